@@ -1,0 +1,3 @@
+# Smallest Failing Example
+
+Shrinks a failing Python script. SPEC.md says what it is to do.
