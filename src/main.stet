@@ -4,23 +4,43 @@
 import cli
 import io
 import system
-import ./runner
+import ./runner { Limits, Outcome }
 
 // Says how a Python script fails.
-data Options { script: cli.File }
+data Options {
+  script: cli.File,
+  steps: runner.Steps = 20_000_000,    // how many lines one run may execute
+  time: Duration = 30s,                // how long one run may take
+  megabytes: runner.Megabytes = 2000,  // how much memory one run may use
+}
 
 Options is cli.Cli { script as "SCRIPT" }
 
 type Stop { exit_code: u8, message: Text }
 
+// Says why a script that ended this way can't be shrunk.
+fn explain(outcome: Outcome, limits: Limits) -> Text {
+  match outcome {
+    :crashed(crash) => "{crash.kind} at line {crash.place.line}"
+    :finished => "the script ends without an error"
+    :invalid(reason) => "the script doesn't compile: {reason}"
+    :not_self_contained(reason) => "the script isn't self-contained: {reason}"
+    :out_of_steps => "the script takes more than {limits.steps} steps (see --steps)"
+    :out_of_time => "the script takes more than {limits.time} (see --time)"
+    :out_of_memory => "the script needs more than {limits.megabytes} MB (see --megabytes)"
+    :broke_python => "the script brings down Python itself"
+  }
+}
+
 fn run(options: Options) {
   source = io.read(options.script.path()) catch e { fail Stop { exit_code: 2, message: "{e}" } }
-  outcome = runner.run(source) catch _ { fail Stop { exit_code: 1, message: "no answer" } }
-  match outcome {
-    :crashed(crash) => Console.print("{crash.kind} at line {crash.place.line}")
-    :finished => fail Stop { exit_code: 1, message: "the script ends without an error" }
-    :invalid(reason) => fail Stop { exit_code: 1, message: "the script doesn't compile: {reason}" }
+  limits = Limits { steps: options.steps, time: options.time, megabytes: options.megabytes }
+  outcome = runner.run(source, limits)
+  if outcome is not :crashed(_) {
+    fail Stop { exit_code: 1, message: explain(outcome, limits) }
   }
+
+  Console.print(explain(outcome, limits))
 }
 
 fn main() -> u8 {

@@ -21,3 +21,12 @@ test "a script that is missing or doesn't fail is refused" with scenarios {
     expect run_command("other.py") == refusal(2, `"other.py": no such file or folder`)
   })
 }
+
+test "a script that doesn't fail within its limits is refused" with scenarios {
+  with_script("x = bytearray(200 << 20)\n1 / 0\n", () => {
+    expect run_command("in.py --steps 1")
+      == refusal(1, "the script takes more than 1 steps (see --steps)")
+    expect run_command("in.py --megabytes 150")
+      == refusal(1, "the script needs more than 150 MB (see --megabytes)")
+  })
+}

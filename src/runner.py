@@ -1,8 +1,13 @@
 """Runs one script and says how it ended. Every call has a new process, so nothing is put back afterward."""
 import ast
+import errno
+import opcode
 import os
+import queue
 import re
+import resource
 import sys
+import threading
 import types
 
 from stet import Crash, Outcome, Place
@@ -10,23 +15,71 @@ from stet import Crash, Outcome, Place
 FILE_NAME = "<script>"
 
 
-def run(source):
+def run(source, max_steps, megabytes):
     silence_output()
     try:
         code = compile(source, FILE_NAME, "exec", dont_inherit=True)
     except (SyntaxError, ValueError, RecursionError, MemoryError) as error:
         return Outcome.invalid(describe(error).replace(FILE_NAME + ", ", ""))
 
-    error = execute(code)
-    if error is None:
-        return Outcome.finished
-    return Outcome.crashed(Crash(kind_of(error), describe(error), failing_place(source, error)))
+    # The first ending counts: the script's own, or the step counter's.
+    endings = queue.SimpleQueue()
+
+    def run_to_end():
+        try:
+            limit_memory(megabytes)
+            steps_taken = count_steps(max_steps, lambda: endings.put(Outcome.out_of_steps))
+            endings.put(outcome_of(execute(code), source, steps_taken))
+        except MemoryError:
+            endings.put(Outcome.out_of_memory)
+        except BaseException:
+            # The script broke something that this file relies on.
+            endings.put(Outcome.broke_python)
+
+    threading.Thread(target=run_to_end, daemon=True).start()
+    return endings.get()
 
 
 def silence_output():
     nowhere = os.open(os.devnull, os.O_WRONLY)
     os.dup2(nowhere, 1)
     os.dup2(nowhere, 2)
+
+
+def limit_memory(megabytes):
+    resource.setrlimit(resource.RLIMIT_DATA, (megabytes << 20, resource.getrlimit(resource.RLIMIT_DATA)[1]))
+
+
+def count_steps(max_steps, report_overrun):
+    """Counts each line of the script that runs from now on. Returns a function that gives the count.
+
+    A thread that goes past the limit is put to sleep for good. An exception wouldn't do, since the
+    script could catch it, and then carry on or raise the very error that is being looked for.
+    """
+    steps = 0
+
+    def on_call(frame, _event, _argument):
+        return on_event if frame.f_code.co_filename == FILE_NAME else None
+
+    def on_event(_frame, event, _argument):
+        nonlocal steps
+        if event == "line":
+            steps += 1
+            if steps > max_steps:
+                report_overrun()
+                threading.Event().wait()
+        return on_event
+
+    # Python itself turns tracing off when a RecursionError strikes in a trace function. This stops
+    # that too, so a script that catches the error is still counted.
+    def keep_counting(event, _arguments):
+        if event == "sys.settrace" and sys.gettrace() is on_call:
+            raise RuntimeError("the step counter can't be replaced")
+
+    sys.addaudithook(keep_counting)
+    threading.settrace(on_call)
+    sys.settrace(on_call)
+    return lambda: steps
 
 
 def execute(code):
@@ -41,6 +94,23 @@ def execute(code):
     except BaseException as error:
         return error
     return None
+
+
+def outcome_of(error, source, steps_taken):
+    if error is None:
+        return Outcome.finished
+    if isinstance(error, MemoryError):
+        return Outcome.out_of_memory
+    if is_from_sandbox(error):
+        return Outcome.not_self_contained(describe(error))
+    return Outcome.crashed(Crash(kind_of(error), describe(error), failing_place(source, error), steps_taken()))
+
+
+def is_from_sandbox(error):
+    """Whether the error is only there because files, the network and installed packages are out of reach."""
+    if isinstance(error, ModuleNotFoundError):
+        return error.name is not None
+    return isinstance(error, OSError) and error.errno in (errno.EACCES, errno.EPERM)
 
 
 def kind_of(error):
@@ -83,8 +153,11 @@ def innermost_position(traceback):
         traceback = traceback.tb_next
 
     for entry in reversed(entries):
-        line, _, column, _ = list(entry.tb_frame.f_code.co_positions())[entry.tb_lasti // 2]
-        if line:
+        code = entry.tb_frame.f_code
+        line, _, column, _ = list(code.co_positions())[entry.tb_lasti // 2]
+
+        # The step counter can meet the recursion limit in a call that hasn't begun. That's the caller's error.
+        if line and code.co_code[entry.tb_lasti] != opcode.opmap["RESUME"]:
             return line, column or 0
     raise LookupError("the error didn't pass through the script")
 

@@ -1,23 +1,55 @@
 // Runs a script in a Python process of its own. runner.py answers the port.
+import tasks
 import ./script { Place }
+
+pub type Steps = Int where it >= 1
+
+// Python needs some memory to start, and the limit has to fit in an Int as bytes.
+pub type Megabytes = Int where 100 <= it <= 1 << 40
+
+// What one run may use. A step is a line of the script, each time that it runs. Time and memory are
+// limited too, since one step such as `10 ** 10 ** 10` can take any amount of them.
+pub data Limits { steps: Steps, time: Duration, megabytes: Megabytes }
 
 // An error that the script didn't catch.
 pub data Crash {
   kind: Text,  // the error's class, such as "KeyError" or "statistics.StatisticsError"
   message: Text,
   place: Place,  // the statement that raised it, in the source that was run
+  steps: Size,
 }
 
 pub type Outcome =
   | crashed(Crash)
   | finished
-  | invalid(reason: Text)  // Python can't compile it.
+  | invalid(reason: Text)             // Python can't compile it.
+  | not_self_contained(reason: Text)  // It needs a file, the network or an installed package.
+  | out_of_steps
+  | out_of_time
+  | out_of_memory
+  | broke_python
 
 pub port Runner {
-  run(source: [u8]) within forever -> Outcome
+  run(source: [u8], max_steps: Steps, megabytes: Megabytes) within forever -> Outcome
 }
 
-pub fn run(source: [u8]) -> Outcome {
-  :ok(outcome) = Runner.run(source) else fail NoAnswer {}
-  outcome
+pub fn run(source: [u8], limits: Limits) -> Outcome {
+  // A crash is only reported if Python saw it in this source, within the step limit.
+  claim if result is :crashed(crash) {
+    crash.steps <= limits.steps and Runner.run(source: source) returned :ok(:crashed(crash))
+  }
+
+  // If Python's process dies, the call panics.
+  answer = tasks.isolated(() => {
+    tasks.limit_waits(limits.time, () => Runner.run(source, limits.steps, limits.megabytes))
+  }) catch _ {
+    return :broke_python
+  }
+
+  match answer {
+    :ok(:crashed(crash)) if crash.steps > limits.steps => :out_of_steps
+    :ok(outcome) => outcome
+    :timed_out | :canceled => :out_of_time
+    :malformed => :broke_python
+  }
 }

@@ -1,5 +1,9 @@
+const limits = Limits { steps: 100_000, time: 60s, megabytes: 500 }
+
+fn outcome_of(source: [u8]) -> Outcome { run(source, limits) }
+
 fn crash_of(source: Str) -> Crash {
-  :crashed(crash) = run(source) else panic("it didn't crash")
+  :crashed(crash) = outcome_of(source) else panic("it didn't crash")
   crash
 }
 
@@ -14,19 +18,20 @@ test "a crash has its kind, message and statement" {
     kind: "ZeroDivisionError",
     message: "division by zero",
     place: Place { line: 2, column: 0 },
+    steps: 2,
   }
 }
 
 test "a script that ends, exits or catches its error has finished" {
-  expect run("print(1)") == :finished
-  expect run("import sys\nsys.exit(3)") == :finished
-  expect run("try: 1 / 0\nexcept ArithmeticError: pass") == :finished
+  expect outcome_of("print(1)") == :finished
+  expect outcome_of("import sys\nsys.exit(3)") == :finished
+  expect outcome_of("try: 1 / 0\nexcept ArithmeticError: pass") == :finished
 }
 
 test "a script that doesn't compile is invalid, which isn't a crash" {
-  expect run("x = (") == :invalid("'(' was never closed (line 1)")
-  expect run("return 1") is :invalid(_)
-  expect run(concat(["x = 1", [0]])) is :invalid(_)
+  expect outcome_of("x = (") == :invalid("'(' was never closed (line 1)")
+  expect outcome_of("return 1") is :invalid(_)
+  expect outcome_of(concat(["x = 1", [0]])) is :invalid(_)
   expect crash_of("eval('(')").kind == "SyntaxError"
 }
 
@@ -66,8 +71,53 @@ test "the script is the main module" {
 }
 
 test "a run sees nothing that an earlier one left, even in a module" {
-  expect run("import builtins, math\nx = builtins.y = math.z = 1") == :finished
+  expect outcome_of("import builtins, math\nx = builtins.y = math.z = 1") == :finished
   expect crash_of("x").kind == "NameError"
   expect crash_of("y").kind == "NameError"
   expect crash_of("import math\nmath.z").kind == "AttributeError"
+}
+
+test "a run may take exactly its steps, and no more" {
+  source = "a = 1\nb = 2\n1 / 0"
+  expect run(source, Limits { ..limits, steps: 3 }) is :crashed(_)
+  expect run(source, Limits { ..limits, steps: 2 }) == :out_of_steps
+}
+
+test "an endless loop runs out of steps, whatever it catches or raises" {
+  source = each(
+    "while True:\n  pass",
+    "import itertools\n[0 for _ in itertools.count() if False]",
+    "try:\n  while True:\n    pass\nexcept BaseException:\n  1 / 0",
+    "try:\n  while True:\n    pass\nfinally:\n  1 / 0",
+    "while True:\n  try:\n    while True:\n      pass\n  except: pass",
+    "def f(): f()\ntry: f()\nexcept RecursionError: pass\nwhile True:\n  pass",
+    "def f():\n  try: f()\n  except RecursionError:\n    while True:\n      pass\nf()",
+    "import sys\ntry: sys.settrace(None)\nexcept RuntimeError: pass\nwhile True:\n  pass",
+    "import threading\ndef f():\n  while True:\n    pass\nt = threading.Thread(target=f)\nt.start()\nt.join()",
+    "class E(Exception):\n  def __str__(self):\n    while True:\n      pass\nraise E",
+  )
+  expect outcome_of(source) == :out_of_steps
+}
+
+test "endless recursion is a crash of the statement that calls" {
+  crash = crash_of("def f(n):\n  m = n + 1\n  return f(m)\nf(0)")
+  expect crash.kind == "RecursionError" and crash.place.line == 3
+}
+
+// Time is simulated here, so test/run.sh tries the real limit.
+test "a run that gives no answer is out of time" {
+  Runner.run.answer_next(:timed_out)
+  expect outcome_of("1 / 0") == :out_of_time
+}
+
+test "running out of memory isn't a crash" {
+  expect outcome_of("bytearray(600 << 20)") == :out_of_memory
+  expect outcome_of("bytearray(100 << 20)") == :finished
+}
+
+test "the sandbox's refusals aren't crashes" {
+  expect outcome_of("import no_such_package")
+    == :not_self_contained("No module named 'no_such_package'")
+  expect outcome_of("open('results.txt', 'w')") is :not_self_contained(_)
+  expect crash_of("raise PermissionError('mine')").kind == "PermissionError"
 }
