@@ -4,6 +4,7 @@
 import cli
 import io
 import system
+import ./progress { Progress }
 import ./runner { Limits, Outcome }
 
 // Says how a Python script fails.
@@ -21,7 +22,7 @@ type Stop { exit_code: u8, message: Text }
 // Says why a script that ended this way can't be shrunk.
 fn explain(outcome: Outcome, limits: Limits) -> Text {
   match outcome {
-    :crashed(crash) => "{crash.kind} at line {crash.place.line}"
+    :crashed(_) => panic("a crash can be shrunk")
     :finished => "the script ends without an error"
     :invalid(reason) => "the script doesn't compile: {reason}"
     :not_self_contained(reason) => "the script isn't self-contained: {reason}"
@@ -35,12 +36,11 @@ fn explain(outcome: Outcome, limits: Limits) -> Text {
 fn run(options: Options) {
   source = io.read(options.script.path()) catch e { fail Stop { exit_code: 2, message: "{e}" } }
   limits = Limits { steps: options.steps, time: options.time, megabytes: options.megabytes }
-  outcome = runner.run(source, limits)
-  if outcome is not :crashed(_) {
-    fail Stop { exit_code: 1, message: explain(outcome, limits) }
+  progress = Progress.start(source, limits) catch e {
+    fail Stop { exit_code: 1, message: explain(e.outcome, limits) }
   }
 
-  Console.print(explain(outcome, limits))
+  Console.print("{progress.original_crash.kind} at line {progress.original_crash.place.line}")
 }
 
 fn main() -> u8 {

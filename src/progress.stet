@@ -1,0 +1,125 @@
+// The smallest failing version so far. Cuts are proposed elsewhere, and only this module accepts
+// them.
+import ./runner { Crash, Limits, Outcome }
+import ./script { Script }
+
+pub data Cut { description: Text, size_before: Size, size_after: Size }
+
+pub type Progress {
+  pub readonly original: Script,
+  pub readonly original_crash: Crash,
+  pub readonly best: Script,
+  pub readonly best_crash: Crash,
+  pub readonly cuts: List<Cut>,
+  pub readonly limits: Limits,  // for each candidate's run
+}
+  // The best version raised the same kind of error as the original, from the same statement.
+  claim @best_crash.kind == @original_crash.kind
+  claim @best.origin_of(@best_crash.place) == @original_crash.place
+  // Every cut made the script smaller, and they lead from the original to the best with no gap.
+  claim every cut in @cuts { cut.size_after < cut.size_before }
+  claim every i in 1..@cuts.size { @cuts[i].size_before == @cuts[i - 1].size_after }
+  claim if @cuts.is_empty() {
+    @best.source == @original.source
+  } else {
+    @cuts[0].size_before == @original.size() and @cuts[@cuts.size - 1].size_after == @best.size()
+  }
+
+// The original didn't crash, so there's nothing to look for.
+pub data NoCrash { outcome: Outcome }
+
+pub fn Progress.start(source: [u8], limits: Limits) -> Progress {
+  claim if succeeds {
+    result.original.source == source
+      and result.cuts.is_empty()
+      and any runner.run(ran, _) returned outcome {
+        ran == source and outcome == :crashed(result.original_crash)
+      }
+  }
+
+  started = Clock.monotonic()
+  outcome = runner.run(source, limits)
+  :crashed(crash) = outcome else fail NoCrash { outcome }
+
+  original = Script { source: copy source }
+  Progress {
+    original,
+    original_crash: crash,
+    best: original,
+    best_crash: crash,
+    cuts: [],
+    limits: candidate_limits(limits, crash.steps, Clock.monotonic() - started),
+  }
+}
+
+// Many cuts make a loop endless. A candidate has less to do than the original, so there's no need
+// to wait for the full limits before giving up on it.
+fn candidate_limits(limits: Limits, original_steps: Size, original_time: Duration) -> Limits {
+  claim result.steps <= limits.steps
+
+  Limits {
+    ..limits,
+    steps: min(limits.steps, 2 * original_steps + 10_000),
+    time: min(limits.time, original_time * 4 + 3s),
+  }
+}
+
+pub table Verdict | meaning: Str {
+  accepted        | "accepted"
+  not_smaller     | "were no smaller"
+  no_error        | "ended without an error"
+  other_error     | "failed in another way"
+  over_limit      | "ran out of steps, time or memory"
+}
+
+// Cutting code causes these errors itself, as when a definition or an argument goes. So only the
+// message tells the original's from a new one.
+fn is_caused_by_cuts(kind: Str) -> Bool {
+  ["NameError", "UnboundLocalError", "AttributeError", "TypeError"].has(kind)
+}
+
+fn is_same_failure(original: Crash, candidate: Script, crash: Crash) -> Bool {
+  crash.kind == original.kind
+    and candidate.origin_of(crash.place) == original.place
+    and (crash.message == original.message or not is_caused_by_cuts(crash.kind))
+}
+
+// Runs the candidate, and makes it the best version if it's smaller and fails as the original does.
+pub fn Progress.offer(edit self, candidate: Script, description: Str) -> Verdict {
+  claim identical(@original, old @original) and @original_crash == old @original_crash
+  claim if result is not :accepted { identical(self, old self) }
+  claim if result is :accepted {
+    identical(@best, candidate)
+      and @best.size() < (old @best).size()
+      and @cuts
+        == old @cuts
+          + [Cut { description, size_before: (old @best).size(), size_after: @best.size() }]
+  }
+
+  // An accepted version was seen to crash, and never ran out of steps.
+  claim if result is :accepted {
+    (any runner.run(ran, _) returned outcome {
+      ran == candidate.source and outcome == :crashed(@best_crash)
+    })
+      and runner.run never returned :out_of_steps
+      and @best_crash.steps <= @limits.steps
+  }
+
+  size_before = @best.size()
+  size_after = candidate.size()
+  if size_after >= size_before { return :not_smaller }
+
+  crash = match runner.run(candidate.source, @limits) {
+    :crashed(crash) => crash
+    :finished => return :no_error
+    :invalid(_) | :not_self_contained(_) | :broke_python => return :other_error
+    :out_of_steps | :out_of_time | :out_of_memory => return :over_limit
+  }
+
+  if not is_same_failure(@original_crash, candidate, crash) { return :other_error }
+
+  @best = candidate
+  @best_crash = crash
+  @cuts.push(Cut { description, size_before, size_after })
+  :accepted
+}

@@ -1,0 +1,63 @@
+import ./runner { Runner }
+import ./script { Place }
+
+const limits = Limits { steps: 1_000_000, time: 60s, megabytes: 500 }
+
+// Makes a candidate whose lines, none of them indented, came from these lines of the original.
+fn version(source: Str, original_lines: [Int]) -> Script {
+  var origins = Map<Place, Place>()
+  for index, line in original_lines {
+    origins[Place { line: index + 1, column: 0 }] = Place { line, column: 0 }
+  }
+
+  Script { source: copy source.bytes, origins }
+}
+
+fn verdict_on(original: Str, candidate: Script) -> Verdict {
+  var progress = Progress.start(original, limits)
+  progress.offer(candidate, "a cut")
+}
+
+test "a smaller version that fails in the same way becomes the best" {
+  var progress = Progress.start("a = 1\nb = 0\n1 / b", limits)
+  expect progress.offer(version("b = 0\n1 / b", [2, 3]), "dropped a") == :accepted
+  expect progress.best.source == "b = 0\n1 / b".bytes
+  expect progress.cuts == [Cut { description: "dropped a", size_before: 9, size_after: 6 }]
+}
+
+test "the same error from another statement is refused, even if that reads the same" {
+  expect verdict_on("1 / 0\n1 / 0", version("1 / 0", [1])) == :accepted
+  expect verdict_on("1 / 0\n1 / 0", version("1 / 0", [2])) == :other_error
+  expect verdict_on("1 / 0\n1 / 0", version("1 / 0", [])) == :other_error
+}
+
+test "another error from the same statement is refused, and so is a subclass" {
+  expect verdict_on("b = 0\n1 / b", version("1 / b", [2])) == :other_error
+  expect verdict_on("raise ArithmeticError", version("1 / 0", [1])) == :other_error
+}
+
+test "a message may change, unless a cut could have caused the error" {
+  expect verdict_on("int('abc')", version("int('')", [1])) == :accepted
+  expect verdict_on("a = 1\na + typo", version("a + typo", [2])) == :other_error
+  expect verdict_on("len('a') + 'b'", version("len()", [1])) == :other_error
+  expect verdict_on("'a'.upper().typo", version("''.typo", [1])) == :accepted
+}
+
+test "a version of the same size is refused without being run" {
+  expect verdict_on("10 / 0", version("11/0", [1])) == :not_smaller
+  expect Runner.run.calls.all(call => call.args.source == "10 / 0".bytes)
+}
+
+test "a version that passes is refused" {
+  expect verdict_on("a = 1\n1 / 0", version("a = 1", [1])) == :no_error
+}
+
+test "a version that would fail in the same way after too many steps is refused" {
+  original = "[0 for _ in range(10 ** 5)[:3]]\n1 / 0"
+  expect verdict_on(original, version("[0 for _ in range(10 ** 5)]\n1 / 0", [1, 2])) == :over_limit
+  expect verdict_on(original, version("[0 for _ in range(10 ** 3)]\n1 / 0", [1, 2])) == :accepted
+}
+
+test "an original that runs out of steps has no failure to look for" {
+  expect Progress.start("while True:\n  pass", limits) fails NoCrash { outcome: :out_of_steps }
+}
