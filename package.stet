@@ -5,3 +5,5 @@ limits src/main.stet
   may read args
 
 foreign src/runner sandboxed per call
+
+foreign src/cutter sandboxed

@@ -1,0 +1,8 @@
+"""Each kind of cut has a module, whose `cuts(tree)` yields pairs of a position and a function.
+
+Positions are tuples of integers, and rise. The function edits the tree and returns a description.
+
+Every statement has an `origin`, which is its place in the original script, or None if a cut made it
+up. Errors are blamed on origins, so no cut may move code that can raise one into a statement with
+another origin.
+"""

@@ -1,0 +1,18 @@
+"""Drops runs of statements."""
+from functools import partial
+
+from .tree import blocks, chunks, describe, quote, statements
+
+
+def cuts(tree):
+    for index, block in enumerate(blocks(tree)):
+        for position, run in chunks(len(block)):
+            yield (index, *position), partial(drop, block, run)
+
+
+def drop(block, run):
+    dropped = block[run]
+    del block[run]
+    what = quote(dropped[0]) if len(dropped) == 1 else f"{len(dropped)} statements"
+    nested = [inner for statement in dropped for inner in statements(statement)]
+    return describe(dropped + nested, f"dropped {what}")

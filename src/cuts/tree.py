@@ -1,0 +1,68 @@
+"""What the kinds of cut share."""
+import ast
+
+BLOCK_FIELDS = ("body", "orelse", "finalbody")
+
+
+def walk(node):
+    """Yields the node and all that's below it, parents first and in the order of the source."""
+    pending = [node]
+    while pending:
+        node = pending.pop()
+        yield node
+        pending.extend(reversed(list(ast.iter_child_nodes(node))))
+
+
+def blocks(node):
+    """Yields each list of statements at or below the node, outer ones first."""
+    for field in BLOCK_FIELDS:
+        if getattr(node, field, None):
+            yield getattr(node, field)
+    for child in ast.iter_child_nodes(node):
+        if isinstance(child, (ast.stmt, ast.ExceptHandler, ast.match_case)):
+            yield from blocks(child)
+
+
+def statements(node):
+    return [statement for block in blocks(node) for statement in block]
+
+
+def chunks(count):
+    """Yields a position and a slice for all of the items, then each half, and so on down to each item.
+
+    Later ones come first, so that a statement is tried after those that may need it.
+    """
+    size = 1 << max(count - 1, 0).bit_length()
+    while size:
+        for start in reversed(range(0, count, size)):
+            if start + size // 2 < count:  # Otherwise the next size has the same slice.
+                yield (-size, -start), slice(start, start + size)
+        size //= 2
+
+
+def with_origin(statement, origin):
+    statement.origin = origin
+    return statement
+
+
+def fill_empty_bodies(tree):
+    for block in blocks(tree):
+        for statement in block:
+            for part in [statement, *getattr(statement, "handlers", []), *getattr(statement, "cases", [])]:
+                if getattr(part, "body", None) == []:
+                    part.body.append(with_origin(ast.Pass(), None))
+
+
+def describe(affected, change):
+    """Puts the original lines of the affected statements in front of a change's description."""
+    lines = [statement.origin.line for statement in affected if statement.origin]
+    if not lines:
+        return change
+    first, last = min(lines), max(lines)
+    return f"line {first}: {change}" if first == last else f"lines {first}-{last}: {change}"
+
+
+def quote(node, width=40):
+    """Returns the start of the node's source."""
+    text = ast.unparse(ast.fix_missing_locations(node)).partition("\n")[0]
+    return f"`{text}`" if len(text) <= width else f"`{text[:width - 3]}...`"

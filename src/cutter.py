@@ -1,0 +1,51 @@
+"""Parses a script, makes one cut, and writes it out again. It never runs the script."""
+import ast
+import sys
+import warnings
+
+from cuts import comments, drop
+from cuts.tree import fill_empty_bodies, statements
+from stet import Candidate, Kind, Place, Script
+
+CUTS = {
+    Kind.comments: comments.cuts,
+    Kind.drop: drop.cuts,
+}
+
+# Writing out a tree takes several calls for each level, and Python compiles some 3,000 levels.
+sys.setrecursionlimit(30_000)
+warnings.simplefilter("ignore")
+
+
+def next_cut(script, kind, start):
+    start = tuple(start)
+    while True:
+        tree = parse(script)
+        position, apply = next(((at, cut) for at, cut in CUTS[kind](tree) if at >= start), (None, None))
+        if position is None:
+            return None
+        try:
+            description = apply()
+            return Candidate(write(tree), description, list(position))
+        except (SyntaxError, ValueError):
+            # Python has no source for this tree, such as a `try` with nothing after it.
+            start = (*position, 0)
+
+
+def parse(script):
+    tree = ast.parse(script.source)
+    for statement in statements(tree):
+        place = place_of(statement)
+        statement.origin = place if script.origins is None else script.origins.get(place)
+    return tree
+
+
+def write(tree):
+    fill_empty_bodies(tree)
+    source = (ast.unparse(ast.fix_missing_locations(tree)) + "\n").encode()
+    pairs = zip(statements(ast.parse(source)), statements(tree), strict=True)
+    return Script(source, {place_of(written): cut.origin for written, cut in pairs if cut.origin})
+
+
+def place_of(statement):
+    return Place(statement.lineno, statement.col_offset)

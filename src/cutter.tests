@@ -1,0 +1,62 @@
+import ./script { Place }
+
+fn candidates(kind: Kind, script: Script) -> List<Candidate> {
+  var found = List<Candidate>(), start: Position = []
+  loop {
+    :ok(next) = Cutter.next_cut(script, kind, start) else panic("no answer")
+    candidate = next else return found
+    start = just_after(candidate.position)
+    found.push(candidate)
+  }
+}
+
+fn original(source: Str) -> Script { Script { source: copy source.bytes } }
+
+// Returns the source that each cut leaves, with its lines joined by " | ".
+fn results(kind: Kind, source: Str) -> List<Text> {
+  candidates(kind, original(source)).map(candidate => {
+    text = candidate.script.source.utf8_lossy()
+    text.lines().filter(line => not line.is_blank()).join(" | ").replace("    ", " ")
+  })
+}
+
+// Returns the original line of each statement that has one.
+fn original_lines(script: Script) -> List<Int> {
+  origins = script.origins else panic("it's the original")
+  origins.keys().sorted_by(place => place.line).filter_map(place => origins.get(place)?.line)
+}
+
+test "comments go" {
+  expect results(:comments, "# secret\nx=1  # more\n") == ["x = 1"]
+}
+
+test "a script in another encoding comes out as UTF-8" {
+  latin = Script { source: concat(["# coding: latin-1\nx = '", [0xe9], "'"]) }
+  expect candidates(:comments, latin)[0].script.source == "x = 'é'\n".bytes
+}
+
+test "long runs are dropped before short ones, and late ones before early ones" {
+  expect results(:drop, "a\nb\nc") == ["", "c", "a | b", "a | c", "b | c"]
+}
+
+test "an emptied body gets a pass, and an emptied else goes" {
+  expect results(:drop, "if a: b\nelse: c") == ["", "if a: |  pass | else: |  c", "if a: |  b"]
+}
+
+test "a cut that has no source is skipped" {
+  expect results(:drop, "try: a\nfinally: b") == ["", "try: |  pass | finally: |  b"]
+}
+
+test "statements keep their origins through several cuts" {
+  first = candidates(:drop, original("a\n\nb; c\nif d:\n  e"))[6]
+  expect first.description == "line 1: dropped `a`"
+  expect first.script.origin_of(Place { line: 2, column: 0 }) == Place { line: 3, column: 3 }
+
+  second = candidates(:drop, first.script).last() else panic("there are no cuts")
+  expect second.description == "line 5: dropped `e`"
+  expect original_lines(second.script) == [3, 3, 4]
+}
+
+test "an expression as deep as Python allows can be written out" {
+  expect results(:comments, "1{" + 1".repeat(2500)}").size == 1
+}
