@@ -1,23 +1,25 @@
-// smallest SCRIPT
+// smallest SCRIPT FOLDER
 //
-// Runs a Python script, and says how it fails.
+// Shrinks a failing Python script, and writes the result in FOLDER.
 import cli
 import io
 import system
 import ./progress { Progress }
 import ./runner { Limits, Outcome }
+import ./search
 
-// Says how a Python script fails.
+// Shrinks a failing Python script, and writes FOLDER/smallest.py.
 data Options {
   script: cli.File,
+  folder: cli.File,
   steps: runner.Steps = 20_000_000,    // how many lines one run may execute
   time: Duration = 30s,                // how long one run may take
   megabytes: runner.Megabytes = 2000,  // how much memory one run may use
 }
 
-Options is cli.Cli { script as "SCRIPT" }
+Options is cli.Cli { script as "SCRIPT", folder as "FOLDER" }
 
-type Stop { exit_code: u8, message: Text }
+type Failure = nothing_to_shrink(Text) | would_replace_original
 
 // Says why a script that ended this way can't be shrunk.
 fn explain(outcome: Outcome, limits: Limits) -> Text {
@@ -26,27 +28,49 @@ fn explain(outcome: Outcome, limits: Limits) -> Text {
     :finished => "the script ends without an error"
     :invalid(reason) => "the script doesn't compile: {reason}"
     :not_self_contained(reason) => "the script isn't self-contained: {reason}"
-    :out_of_steps => "the script takes more than {limits.steps} steps (see --steps)"
+    :out_of_steps => "the script takes more than {limits.steps.with_noun("step")} (see --steps)"
     :out_of_time => "the script takes more than {limits.time} (see --time)"
     :out_of_memory => "the script needs more than {limits.megabytes} MB (see --megabytes)"
     :broke_python => "the script brings down Python itself"
   }
 }
 
-fn run(options: Options) {
-  source = io.read(options.script.path()) catch e { fail Stop { exit_code: 2, message: "{e}" } }
-  limits = Limits { steps: options.steps, time: options.time, megabytes: options.megabytes }
-  progress = Progress.start(source, limits) catch e {
-    fail Stop { exit_code: 1, message: explain(e.outcome, limits) }
+fn protect(original: Path, output: Path) {
+  if io.is_same_file(original, output) { fail Failure.would_replace_original }
+}
+
+fn run(original: Path, folder: Path, limits: Limits) {
+  // The only files that are written were found not to be the original.
+  claim before io.save(path, _, _) { io.is_same_file(original, path) returned false }
+  claim never uses files except [files.read, io.make_folders, io.save]
+
+  script_path: Path = "{folder}/smallest.py"
+  source = io.read(original)
+  protect(original, script_path)
+
+  var progress = Progress.start(source, limits) catch e {
+    fail Failure.nothing_to_shrink(explain(e.outcome, limits))
   }
 
-  Console.print("{progress.original_crash.kind} at line {progress.original_crash.place.line}")
+  io.make_folders(folder)
+  search.shrink(edit progress)
+  io.save(script_path, progress.best.source)
+}
+
+fn report(exit_code: u8, message: Str) -> u8 {
+  io.report(exit_code, "smallest: {system.unquoted_line(message)}")
 }
 
 fn main() -> u8 {
   options = cli.read<Options>("smallest") catch e { return cli.report(e) }
-  run(options) catch stop {
-    return io.report(stop.exit_code, "smallest: {system.unquoted_line(stop.message)}")
+  limits = Limits { steps: options.steps, time: options.time, megabytes: options.megabytes }
+  run(options.script.path(), options.folder.path(), limits) catch e {
+    return match e {
+      Failure(:nothing_to_shrink(reason)) => report(1, reason)
+      Failure(:would_replace_original) => report(2, "the output would replace the script itself")
+      io.Error(error) => report(2, "{error}")
+      NoAnswer(_) => report(2, "Python gave no answer")
+    }
   }
 
   0

@@ -1,5 +1,5 @@
 // These tests run the real main, and the real Python, on a simulated disk.
-import server/scenarios { CommandResult, run_command }
+import server/scenarios { CommandResult, read_file, run_command, write_file }
 
 fn with_script(source: Str, scene: fn()) {
   scenarios.run(main, autostart: false, files: [("in.py", source)], scene)
@@ -9,24 +9,37 @@ fn refusal(exit_code: u8, message: Str) -> CommandResult {
   CommandResult { exit_code, stderr: "smallest: {message}\n" }
 }
 
-test "a failing script's error is named" with scenarios {
-  with_script("x = 0\n1 / x\n", () => {
-    expect run_command("in.py") == CommandResult { stdout: "ZeroDivisionError at line 2\n" }
+test "the smallest script is written, and the original is left alone" with scenarios {
+  source = "x = 1\n1 / 0\n"
+  with_script(source, () => {
+    expect run_command("in.py out") == CommandResult {}
+    expect read_file("out/smallest.py") == "1 / 0\n"
+    expect read_file("in.py") == source
+  })
+}
+
+test "an earlier result isn't shrunk on top of itself" with scenarios {
+  name = "smallest.py"
+  with_script("", () => {
+    write_file(name, "x = 1\n1 / 0\n")
+    expect run_command("{name} .") == refusal(2, "the output would replace the script itself")
+    expect read_file(name) == "x = 1\n1 / 0\n"
   })
 }
 
 test "a script that is missing or doesn't fail is refused" with scenarios {
   with_script("x = 1\n", () => {
-    expect run_command("in.py") == refusal(1, "the script ends without an error")
-    expect run_command("other.py") == refusal(2, `"other.py": no such file or folder`)
+    expect run_command("in.py out") == refusal(1, "the script ends without an error")
+    expect run_command("other.py out") == refusal(2, `"other.py": no such file or folder`)
+    expect read_file("out/smallest.py") is none
   })
 }
 
 test "a script that doesn't fail within its limits is refused" with scenarios {
   with_script("x = bytearray(200 << 20)\n1 / 0\n", () => {
-    expect run_command("in.py --steps 1")
-      == refusal(1, "the script takes more than 1 steps (see --steps)")
-    expect run_command("in.py --megabytes 150")
+    expect run_command("in.py out --steps 1")
+      == refusal(1, "the script takes more than 1 step (see --steps)")
+    expect run_command("in.py out --megabytes 150")
       == refusal(1, "the script needs more than 150 MB (see --megabytes)")
   })
 }

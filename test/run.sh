@@ -2,15 +2,39 @@
 # Runs the built program, $PROGRAM, on real files. It starts in an empty folder.
 set -eu
 
+# Runs the program, and checks its exit code and the last line that it prints.
+expect() {
+  expected="$1 $2"
+  shift 2
+  code=0
+  "$PROGRAM" "$@" > printed 2>&1 || code=$?
+  if [ "$code $(tail -n 1 printed)" != "$expected" ]; then
+    echo "$*: expected '$expected', but got $code: $(cat printed)"
+    exit 1
+  fi
+}
+
 printf 'print("noise")\n1 / 0\n' > in.py
-test "$("$PROGRAM" in.py 2>&1)" = 'ZeroDivisionError at line 2'
+cp in.py copy.py
+expect 0 '' in.py out
+test "$(cat out/smallest.py)" = '1 / 0'
+
+# The original is known by any name, and a link can't lead out of the folder at all.
+mkdir soft hard
+ln -s in.py smallest.py
+ln in.py hard/smallest.py
+ln -s ../in.py soft/smallest.py
+expect 2 'smallest: the output would replace the script itself' in.py .
+expect 2 'smallest: the output would replace the script itself' in.py hard
+expect 2 'smallest: "soft/smallest.py": access is denied' in.py soft
+cmp in.py copy.py
 
 # Each of these is a single step. Python compiles the second to one jump, which never starts a new line.
 for step in 'sum(range(10 ** 15))' 'while True: pass'; do
   echo "$step" > slow.py
-  test "$("$PROGRAM" slow.py --time 1s 2>&1)" = 'smallest: the script takes more than 1s (see --time)'
+  expect 1 'smallest: the script takes more than 1s (see --time)' slow.py out --time 1s
 done
 
 # The death of Python's process fails any simulated test, so it's tried here.
 printf 'import os\nos._exit(0)\n' > dies.py
-test "$("$PROGRAM" dies.py 2>&1 | tail -n 1)" = 'smallest: the script brings down Python itself'
+expect 1 'smallest: the script brings down Python itself' dies.py out

@@ -1,0 +1,31 @@
+import ./cutter { Kind, Position, just_after }
+import ./runner { Limits }
+
+const limits = Limits { steps: 100_000, time: 60s, megabytes: 500 }
+
+// Returns the smallest script, once it has made sure that no single cut works on that.
+fn shrunk(source: Str) -> Text {
+  var progress = Progress.start(source, limits)
+  shrink(edit progress)
+
+  for kind in Kind.all {
+    var start: Position = []
+    while Cutter.next_cut(progress.best, kind, start) is :ok(some(candidate)) {
+      expect progress.offer(candidate.script, candidate.description) != :accepted
+      start = just_after(candidate.position)
+    }
+  }
+
+  progress.best.source.utf8_lossy()
+}
+
+test "what the failure doesn't need is dropped" {
+  expect shrunk("import math\na = 0  # oops\nb = a + 1\nprint(b)\n1 / a\nprint(2)")
+    == "a = 0\n1 / a\n"
+}
+
+test "a later statement with the same error doesn't take over, though it's shorter" {
+  expect shrunk("zero = 0\n1 / zero\n1 / 0") == "zero = 0\n1 / zero\n"
+}
+
+test "a script that can't be cut comes back byte for byte" { expect shrunk("1/0") == "1/0" }
