@@ -5,10 +5,11 @@ import cli
 import io
 import system
 import ./progress { Progress }
+import ./record
 import ./runner { Limits, Outcome }
 import ./search
 
-// Shrinks a failing Python script, and writes FOLDER/smallest.py.
+// Shrinks a failing Python script, and writes smallest.py and cuts.txt in FOLDER.
 data Options {
   script: cli.File,
   folder: cli.File,
@@ -45,16 +46,20 @@ fn run(original: Path, folder: Path, limits: Limits) {
   claim never uses files except [files.read, io.make_folders, io.save]
 
   script_path: Path = "{folder}/smallest.py"
+  record_path: Path = "{folder}/cuts.txt"
   source = io.read(original)
   protect(original, script_path)
+  protect(original, record_path)
 
   var progress = Progress.start(source, limits) catch e {
     fail Failure.nothing_to_shrink(explain(e.outcome, limits))
   }
 
   io.make_folders(folder)
-  search.shrink(edit progress)
+  attempts = search.shrink(edit progress)
   io.save(script_path, progress.best.source)
+  io.save(record_path, record.write(progress, attempts))
+  Console.print(record.summary(progress))
 }
 
 fn report(exit_code: u8, message: Str) -> u8 {

@@ -64,12 +64,12 @@ fn candidate_limits(limits: Limits, original_steps: Size, original_time: Duratio
   }
 }
 
-pub table Verdict | meaning: Str {
+pub table Verdict | heading: Str {
   accepted        | "accepted"
-  not_smaller     | "were no smaller"
-  no_error        | "ended without an error"
-  other_error     | "failed in another way"
-  over_limit      | "ran out of steps, time or memory"
+  not_smaller     | "not smaller"
+  no_error        | "no error"
+  other_error     | "other error"
+  over_limit      | "over a limit"
 }
 
 // Cutting code causes these errors itself, as when a definition or an argument goes. So only the

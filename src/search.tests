@@ -6,7 +6,7 @@ const limits = Limits { steps: 100_000, time: 60s, megabytes: 500 }
 // Returns the smallest script, once it has made sure that no single cut works on that.
 fn shrunk(source: Str) -> Text {
   var progress = Progress.start(source, limits)
-  shrink(edit progress)
+  _ = shrink(edit progress)
 
   for kind in Kind.all {
     var start: Position = []

@@ -16,7 +16,7 @@ expect() {
 
 printf 'print("noise")\n1 / 0\n' > in.py
 cp in.py copy.py
-expect 0 '' in.py out
+expect 0 'ZeroDivisionError from line 2: size 17 to 3 in 1 cut' in.py out
 test "$(cat out/smallest.py)" = '1 / 0'
 
 # The original is known by any name, and a link can't lead out of the folder at all.

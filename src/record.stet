@@ -1,0 +1,60 @@
+// The record of the cuts, for a person to read.
+import printf
+import unicode
+import ./cutter { Kind }
+import ./progress { Progress, Verdict }
+import ./runner { Crash }
+import ./search { Attempt }
+
+// Says in one line what was achieved.
+pub fn summary(progress: Progress) -> Text {
+  crash = progress.original_crash
+  sizes = "size {progress.original.size().with_commas()} to {progress.best.size().with_commas()}"
+  error = "{printf.replace_control_chars(crash.kind)} from line {crash.place.line}"
+  "{error}: {sizes} in {progress.cuts.size.with_noun("cut")}"
+}
+
+pub fn write(progress: Progress, attempts: [Attempt]) -> Text {
+  """
+    {summary(progress)}
+
+    The original fails at {describe(progress.original_crash)}
+    smallest.py fails at {describe(progress.best_crash)}
+
+    Sizes are in bytes, without white space. The lines below are the original's.
+
+    {cuts_table(progress)}
+    {attempts_table(attempts)}
+    """
+}
+
+fn describe(crash: Crash) -> Text {
+  error = if crash.message.is_empty() { crash.kind } else { "{crash.kind}: {crash.message}" }
+  "line {crash.place.line} with {printf.replace_control_chars(error)}"
+}
+
+fn cuts_table(progress: Progress) -> Text {
+  var rows: List<List<Text>> = [["cut", "before", "after", "change"]]
+  for index, cut in progress.cuts {
+    rows.push(["{index + 1}", "{cut.size_before}", "{cut.size_after}", cut.description])
+  }
+
+  unicode.format_table(rows, [:right, :right, :right])
+}
+
+fn attempts_table(attempts: [Attempt]) -> Text {
+  var heading: List<Text> = ["tried"]
+  for verdict in Verdict.all { heading.push(verdict.heading) }
+
+  var rows: List<List<Text>> = [heading]
+  for kind in Kind.all {
+    var row: List<Text> = [kind.name]
+    for verdict in Verdict.all {
+      row.push("{attempts.count(attempt => attempt == Attempt { kind, verdict })}")
+    }
+
+    rows.push(row)
+  }
+
+  unicode.format_table(rows, heading.map(_ => unicode.Align.right))
+}
