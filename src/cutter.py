@@ -3,13 +3,14 @@ import ast
 import sys
 import warnings
 
-from cuts import comments, drop
+from cuts import comments, drop, unwrap
 from cuts.tree import fill_empty_bodies, statements
 from stet import Candidate, Kind, Place, Script
 
 CUTS = {
     Kind.comments: comments.cuts,
     Kind.drop: drop.cuts,
+    Kind.unwrap: unwrap.cuts,
 }
 
 # Writing out a tree takes several calls for each level, and Python compiles some 3,000 levels.

@@ -60,3 +60,17 @@ test "statements keep their origins through several cuts" {
 test "an expression as deep as Python allows can be written out" {
   expect results(:comments, "1{" + 1".repeat(2500)}").size == 1
 }
+
+test "a block is replaced by each of its branches" {
+  expect results(:unwrap, "if a: b\nelse: c") == ["b", "c"]
+  expect results(:unwrap, "try: a\nexcept E: b\nfinally: c") == ["a", "c", "b", "a | c"]
+  expect results(:unwrap, "match a:\n case 1: b\n case 2: c") == ["b", "c"]
+  expect results(:unwrap, "with a as b: c") == ["c", "b = a | c"]
+  expect results(:unwrap, "class A: b") == ["b"]
+}
+
+test "a loop is replaced by one pass, whose made-up assignment has no origin" {
+  source = "for x in xs:\n  f(x)"
+  expect results(:unwrap, source) == ["f(x)", "x = xs[0] | f(x)", "x = xs[-1] | f(x)"]
+  expect original_lines(candidates(:unwrap, original(source))[1].script) == [2]
+}

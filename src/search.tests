@@ -29,3 +29,17 @@ test "a later statement with the same error doesn't take over, though it's short
 }
 
 test "a script that can't be cut comes back byte for byte" { expect shrunk("1/0") == "1/0" }
+
+test "the blocks around the failing statement are unwrapped" {
+  source = """
+    import contextlib
+    if __name__ == '__main__':
+      with contextlib.nullcontext():
+        try:
+          while True:
+            1 / 0
+        finally:
+          print('done')
+    """
+  expect shrunk(source) == "1 / 0\n"
+}
