@@ -3,7 +3,7 @@ import ast
 import sys
 import warnings
 
-from cuts import comments, drop, unwrap
+from cuts import comments, drop, shorten, unwrap
 from cuts.tree import fill_empty_bodies, statements
 from stet import Candidate, Kind, Place, Script
 
@@ -11,6 +11,7 @@ CUTS = {
     Kind.comments: comments.cuts,
     Kind.drop: drop.cuts,
     Kind.unwrap: unwrap.cuts,
+    Kind.shorten: shorten.cuts,
 }
 
 # Writing out a tree takes several calls for each level, and Python compiles some 3,000 levels.

@@ -74,3 +74,20 @@ test "a loop is replaced by one pass, whose made-up assignment has no origin" {
   expect results(:unwrap, source) == ["f(x)", "x = xs[0] | f(x)", "x = xs[-1] | f(x)"]
   expect original_lines(candidates(:unwrap, original(source))[1].script) == [2]
 }
+
+test "collections lose runs of items" {
+  expect results(:shorten, "[a, b]") == ["[]", "[a]", "[b]"]
+  expect results(:shorten, `{a: b, **c}`) == [`{}`, `{a: b}`, `{**c}`]
+  expect results(:shorten, "[]").is_empty()
+}
+
+test "a string loses lines, and then characters" {
+  expect results(:shorten, "x = b'ab'") == ["x = b''", "x = b'a'", "x = b'b'"]
+  expect results(:shorten, `x = 'a,b\nc,d'`)[..3] == ["x = ''", `x = 'a,b\n'`, "x = 'c,d'"]
+}
+
+test "numbers lose digits" {
+  expect results(:shorten, "4321") == ["0", "1", "432", "999"]
+  expect results(:shorten, "3.14159") == ["0", "1", "3", "3.1", "3.142"]
+  expect results(:shorten, "7; True; 1e999; None").is_empty()
+}

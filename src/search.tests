@@ -43,3 +43,23 @@ test "the blocks around the failing statement are unwrapped" {
     """
   expect shrunk(source) == "1 / 0\n"
 }
+
+test "a long list is cut down to the item that matters" {
+  numbers = List.filled_by(300, n => "{n - 211}").join(", ")
+  expect shrunk("[1 / n for n in [{numbers}]]") == "[1 / n for n in [0]]\n"
+}
+
+test "a version that runs out of steps doesn't count, though its handler raises the error" {
+  source = """
+    n = 100
+    try:
+      while n != 100:
+        n += 0
+    finally:
+      1 / 0
+    """
+  var progress = Progress.start(source, limits)
+  :ok(some(endless)) = Cutter.next_cut(progress.best, :shorten, []) else panic("there's no cut")
+  expect endless.description == "line 1: changed `100` to `0`"
+  expect progress.offer(endless.script, "") == :over_limit
+}

@@ -4,13 +4,33 @@ import ast
 BLOCK_FIELDS = ("body", "orelse", "finalbody")
 
 
-def walk(node):
-    """Yields the node and all that's below it, parents first and in the order of the source."""
-    pending = [node]
+class Site:
+    """Where a node is in the tree. `statement` is the nearest one, which may be the node itself."""
+
+    __slots__ = ("node", "parent", "field", "statement")
+
+    def __init__(self, node, parent, field, statement):
+        self.node, self.parent, self.field, self.statement = node, parent, field, statement
+
+    def replace(self, new):
+        holder = getattr(self.parent, self.field)
+        if isinstance(holder, list):
+            holder[holder.index(self.node)] = new
+        else:
+            setattr(self.parent, self.field, new)
+
+
+def sites(root):
+    """Yields the site of each node below the root, parents first."""
+    pending = [Site(root, None, None, root)]
     while pending:
-        node = pending.pop()
-        yield node
-        pending.extend(reversed(list(ast.iter_child_nodes(node))))
+        site = pending.pop()
+        if site.parent is not None:
+            yield site
+        for field, value in reversed(list(ast.iter_fields(site.node))):
+            for child in reversed(value) if isinstance(value, list) else [value]:
+                if isinstance(child, ast.AST):
+                    pending.append(Site(child, site.node, field, child if isinstance(child, ast.stmt) else site.statement))
 
 
 def blocks(node):
