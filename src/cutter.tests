@@ -91,3 +91,22 @@ test "numbers lose digits" {
   expect results(:shorten, "3.14159") == ["0", "1", "3", "3.1", "3.142"]
   expect results(:shorten, "7; True; 1e999; None").is_empty()
 }
+
+test "an expression is replaced by its parts, and by theirs" {
+  expect results(:simplify, "a + -b") == ["a", "-b", "b", "a + b"]
+  expect results(:simplify, "x[a:b]") == ["x", "a", "b"]
+}
+
+test "a statement is replaced by one of its own values, which keeps its origin" {
+  expect results(:simplify, "x: int = a") == ["int", "a", "x = a"]
+
+  // If `b` took the place of the `if`, its errors would be blamed on line 1.
+  expect results(:simplify, "if a:\n  b") == ["a"]
+  expect original_lines(candidates(:simplify, original("if a:\n  b"))[0].script) == [1]
+}
+
+test "arguments, imported names and other parts are left out" {
+  expect results(:simplify, "f(a, k=b)") == ["f", "a", "b", "f(k=b)", "f(a)"]
+  expect results(:simplify, "import a, b") == ["import b", "import a"]
+  expect results(:simplify, "assert a, b") == ["a", "b", "assert a"]
+}

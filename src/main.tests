@@ -10,35 +10,14 @@ fn refusal(exit_code: u8, message: Str) -> CommandResult {
 }
 
 test "the smallest script is written, and the original is left alone" with scenarios {
-  source = "x = 1\n1 / 0\n"
+  source = "pass\n1 / 0\n"
   with_script(source, () => {
     expect run_command("in.py out")
-      == CommandResult { stdout: "ZeroDivisionError from line 2: size 6 to 3 in 1 cut\n" }
+      == CommandResult { stdout: "ZeroDivisionError from line 2: size 7 to 3 in 1 cut\n" }
     expect read_file("out/smallest.py") == "1 / 0\n"
+    expect read_file("out/cuts.txt") is some(cuts)
+      and cuts.contains("1       7      3  line 1: dropped `pass`")
     expect read_file("in.py") == source
-  })
-}
-
-test "the record lists each cut, and counts what was tried" with scenarios {
-  with_script("# My analysis\nn = 0\nprint(n)\n1 / n\n", () => {
-    expect run_command("in.py out").exit_code == 0
-    record = read_file("out/cuts.txt") else panic("there's no record")
-    expect record.starts_with("""
-      ZeroDivisionError from line 4: size 25 to 6 in 2 cuts
-
-      The original fails at line 4 with ZeroDivisionError: division by zero
-      smallest.py fails at line 2 with ZeroDivisionError: division by zero
-
-      Sizes are in bytes, without white space. The lines below are the original's.
-
-      cut  before  after  change
-        1      25     14  dropped the comments and tidied the layout
-        2      14      6  line 3: dropped `print(n)`
-
-         tried  accepted  not smaller  no error  other error  over a limit
-      comments         1            3         0            0             0
-          drop         1            0         5            3             0
-      """)
   })
 }
 

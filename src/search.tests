@@ -63,3 +63,7 @@ test "a version that runs out of steps doesn't count, though its handler raises 
   expect endless.description == "line 1: changed `100` to `0`"
   expect progress.offer(endless.script, "") == :over_limit
 }
+
+test "the failing statement is cut down to the part that fails" {
+  expect shrunk("report = ['mean', round(int('x') / 2, 1)]") == "int('')\n"
+}

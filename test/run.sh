@@ -14,10 +14,15 @@ expect() {
   fi
 }
 
-printf 'print("noise")\n1 / 0\n' > in.py
+printf 'pass\n1 / 0\n' > in.py
 cp in.py copy.py
-expect 0 'ZeroDivisionError from line 2: size 17 to 3 in 1 cut' in.py out
+expect 0 'ZeroDivisionError from line 2: size 7 to 3 in 1 cut' in.py out
 test "$(cat out/smallest.py)" = '1 / 0'
+
+# What the script prints isn't shown.
+printf 'import sys\nprint("noise", flush=True)\nprint("noise", file=sys.stderr)\n' > noisy.py
+expect 1 'smallest: the script ends without an error' noisy.py out
+test "$(wc -l < printed)" = 1
 
 # The original is known by any name, and a link can't lead out of the folder at all.
 mkdir soft hard

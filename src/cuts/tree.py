@@ -84,5 +84,5 @@ def describe(affected, change):
 
 def quote(node, width=40):
     """Returns the start of the node's source."""
-    text = ast.unparse(ast.fix_missing_locations(node)).partition("\n")[0]
+    text = ast.unparse(ast.fix_missing_locations(node)).strip().partition("\n")[0]
     return f"`{text}`" if len(text) <= width else f"`{text[:width - 3]}...`"

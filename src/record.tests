@@ -1,0 +1,52 @@
+import ./runner { Limits }
+import ./script { Place, Script }
+
+const limits = Limits { steps: 1000, time: 60s, megabytes: 500 }
+
+// Makes a version whose last line is the original's line 4.
+fn version(source: Str) -> Script {
+  last = Place { line: source.lines().size, column: 0 }
+  Script {
+    source: copy source.bytes,
+    origins: Map.of_pairs([(last, Place { line: 4, column: 0 })]),
+  }
+}
+
+test "the record lists each cut, and counts what was tried" {
+  var progress = Progress.start("# My analysis\nn = 0\nprint(n)\n1 / n\n", limits)
+  expect progress.offer(version("n = 0\nprint(n)\n1 / n"), "dropped the comments") == :accepted
+  expect progress.offer(version("n = 0\n1 / n"), "line 3: dropped `print(n)`") == :accepted
+  attempts = [
+    Attempt { kind: :comments, verdict: :accepted },
+    Attempt { kind: :drop, verdict: :no_error },
+    Attempt { kind: :drop, verdict: :accepted },
+    Attempt { kind: :drop, verdict: :no_error },
+    Attempt { kind: :shorten, verdict: :over_limit },
+  ]
+
+  expect write(progress, attempts) == """
+    ZeroDivisionError from line 4: size 25 to 6 in 2 cuts
+
+    The original fails at line 4 with ZeroDivisionError: division by zero
+    smallest.py fails at line 2 with ZeroDivisionError: division by zero
+
+    Sizes are in bytes, without white space. The lines below are the original's.
+
+    cut  before  after  change
+      1      25     14  dropped the comments
+      2      14      6  line 3: dropped `print(n)`
+
+       tried  accepted  not smaller  no error  other error  over a limit
+    comments         1            0         0            0             0
+        drop         1            0         2            0             0
+      unwrap         0            0         0            0             0
+     shorten         0            0         0            0             1
+    simplify         0            0         0            0             0
+
+    """
+}
+
+test "a message can't put control characters in the record" {
+  progress = Progress.start(`raise ValueError('a\n\x1bb')`, limits)
+  expect write(progress, []).contains("with ValueError: a��b\n")
+}
