@@ -3,7 +3,7 @@ import ast
 import sys
 import warnings
 
-from cuts import comments, drop, shorten, simplify, unwrap
+from cuts import comments, drop, inline, shorten, simplify, unwrap
 from cuts.tree import fill_empty_bodies, statements
 from stet import Candidate, Kind, Place, Script
 
@@ -13,6 +13,7 @@ CUTS = {
     Kind.unwrap: unwrap.cuts,
     Kind.shorten: shorten.cuts,
     Kind.simplify: simplify.cuts,
+    Kind.inline: inline.cuts,
 }
 
 # Writing out a tree takes several calls for each level, and Python compiles some 3,000 levels.

@@ -2,7 +2,7 @@
 // each kind.
 import ./script { Script }
 
-pub type Kind = comments | drop | unwrap | shorten | simplify
+pub type Kind = comments | drop | unwrap | shorten | simplify | inline
 
 // The cuts of one kind are in the order of their positions. A cut disturbs few of the positions
 // around it, so a search can go on from where it was.

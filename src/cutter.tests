@@ -110,3 +110,34 @@ test "arguments, imported names and other parts are left out" {
   expect results(:simplify, "import a, b") == ["import b", "import a"]
   expect results(:simplify, "assert a, b") == ["a", "b", "assert a"]
 }
+
+test "a helper's statements take the place of its call" {
+  helper = "def f(a, b=2):\n  c = a + b\n  return 1 / c\n"
+  expect results(:inline, "{helper}f(1)") == ["a = 1 | b = 2 | c = a + b | 1 / c"]
+  expect results(:inline, "{helper}y = f(b=x, a=a)") == ["b = x | c = a + b | y = 1 / c"]
+  expect results(:inline, "def f(): g()\ny = f()") == ["g() | y = None"]
+}
+
+test "a call inside an expression leaves a variable, so that no two statements are merged" {
+  source = "def f(a, b=g()):\n  return 1 / a\n2 / f(h())"
+  expect results(:inline, source) == ["a = h() | b = g() | f = 1 / a | 2 / f"]
+  expect original_lines(candidates(:inline, original(source))[0].script) == [3, 1, 2, 3]
+  expect results(:inline, "def f(a): return -a\nf(f(1))") == ["a = 1 | f = -a | a = f | -a"]
+}
+
+test "a helper stays if it calls itself, is passed around or is called oddly" {
+  use = each(
+    "def f(a): f(a)\nf(1)",
+    "def f(a): a\nmap(f, x)",
+    "def f(a): a\nf(*x)",
+    "def f(a): a\nf()",
+    "def f(a): a\nf(**x)",
+  )
+  expect results(:inline, use).is_empty()
+}
+
+test "a variable is inlined only if its value can't raise an error" {
+  expect results(:inline, "a = [1, -2, b]\nf(a, a)") == ["f([1, -2, b], [1, -2, b])"]
+  value = each("1 / 0", "g()", "[-'x']", `{[]}`, `{[]: 1}`, "[*b]", `{**b}`)
+  expect results(:inline, "a = {value}\nf(a)").is_empty()
+}

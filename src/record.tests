@@ -42,6 +42,7 @@ test "the record lists each cut, and counts what was tried" {
       unwrap         0            0         0            0             0
      shorten         0            0         0            0             1
     simplify         0            0         0            0             0
+      inline         0            0         0            0             0
 
     """
 }

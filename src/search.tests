@@ -20,12 +20,12 @@ fn shrunk(source: Str) -> Text {
 }
 
 test "what the failure doesn't need is dropped" {
-  expect shrunk("import math\na = 0  # oops\nb = a + 1\nprint(b)\n1 / a\nprint(2)")
-    == "a = 0\n1 / a\n"
+  expect shrunk("import math\na = 1 - 1  # oops\nb = a + 1\nprint(b)\n1 / a\nprint(2)")
+    == "a = 1 - 1\n1 / a\n"
 }
 
 test "a later statement with the same error doesn't take over, though it's shorter" {
-  expect shrunk("zero = 0\n1 / zero\n1 / 0") == "zero = 0\n1 / zero\n"
+  expect shrunk("divmod(1, 0)\n1 / 0") == "divmod(1, 0)\n"
 }
 
 test "a script that can't be cut comes back byte for byte" { expect shrunk("1/0") == "1/0" }
@@ -66,4 +66,15 @@ test "a version that runs out of steps doesn't count, though its handler raises 
 
 test "the failing statement is cut down to the part that fails" {
   expect shrunk("report = ['mean', round(int('x') / 2, 1)]") == "int('')\n"
+}
+
+test "helpers are inlined, down to the statement that failed in one" {
+  source = """
+    def mean(values):
+      return sum(values) / len(values)
+    def report(rows):
+      print('mean', mean(rows))
+    report([])
+    """
+  expect shrunk(source) == "sum([]) / len([])\n"
 }
