@@ -11,7 +11,7 @@ pub fn shrink(edit progress: Progress) -> List<Attempt> {
   claim progress.original_crash == old progress.original_crash
   claim progress.best.size() <= (old progress.best).size()
 
-  var schedule = Schedule.new(), attempts = List<Attempt>()
+  var schedule = Schedule.new(progress.best.size()), attempts = List<Attempt>()
   while schedule.next() is some(index) {
     lane = schedule.lanes[index]
     :ok(next) = Cutter.next_cut(progress.best, lane.kind, lane.start) else fail NoAnswer {}
@@ -20,10 +20,11 @@ pub fn shrink(edit progress: Progress) -> List<Attempt> {
       continue
     }
 
+    size_before = progress.best.size()
     verdict = progress.offer(candidate.script, candidate.description)
     attempts.push(Attempt { kind: lane.kind, verdict })
     if verdict is :accepted {
-      schedule.note_accepted(index, candidate.position)
+      schedule.note_accepted(index, candidate.position, size_before - progress.best.size())
     } else {
       schedule.note_refused(index, candidate.position)
     }
