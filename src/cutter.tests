@@ -75,9 +75,20 @@ test "a loop is replaced by one pass, whose made-up assignment has no origin" {
   expect original_lines(candidates(:unwrap, original(source))[1].script) == [2]
 }
 
+test "a comprehension is replaced by one pass" {
+  expect results(:unwrap, "[f(x) for x in xs if x]")
+    == ["x = xs[0] | [f(x)]", "x = xs[-1] | [f(x)]"]
+  expect results(:unwrap, `{x: y for x in xs for y in x}`)[0] == `x = xs[0] | y = x[0] | {x: y}`
+}
+
+test "an argument or an item becomes 0, but an operand doesn't" {
+  expect results(:shorten, "f(a.b, k=c) / n") == ["f(0, k=c) / n", "f(a.b, k=0) / n"]
+  expect results(:shorten, "[g()]") == ["[]", "[0]"]
+}
+
 test "collections lose runs of items" {
-  expect results(:shorten, "[a, b]") == ["[]", "[a]", "[b]"]
-  expect results(:shorten, `{a: b, **c}`) == [`{}`, `{a: b}`, `{**c}`]
+  expect results(:shorten, "[1, 2]") == ["[]", "[1]", "[2]"]
+  expect results(:shorten, `{a: 1, **{}}`) == [`{}`, `{a: 1}`, `{**{}}`]
   expect results(:shorten, "[]").is_empty()
 }
 

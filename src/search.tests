@@ -45,8 +45,8 @@ test "the blocks around the failing statement are unwrapped" {
 }
 
 test "a long list is cut down to the item that matters" {
-  numbers = List.filled_by(300, n => "{n - 211}").join(", ")
-  expect shrunk("[1 / n for n in [{numbers}]]") == "[1 / n for n in [0]]\n"
+  numbers = List.filled_by(300, n => if n == 211 { "None" } else { "{n}" }).join(", ")
+  expect shrunk("sum([{numbers}])") == "sum([None])\n"
 }
 
 test "a version that runs out of steps doesn't count, though its handler raises the error" {

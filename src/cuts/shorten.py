@@ -1,4 +1,4 @@
-"""Shortens the data that's written out in the script: collections, strings and numbers."""
+"""Shortens the data that's written out in the script: collections, strings, numbers and arguments."""
 import ast
 import math
 from functools import partial
@@ -10,7 +10,7 @@ def cuts(tree):
     found = list(sites(tree))
 
     # Collections go first, since what's dropped from them needn't be shortened.
-    for stage, cuts_at in enumerate([collection_cuts, string_cuts, number_cuts]):
+    for stage, cuts_at in enumerate([collection_cuts, string_cuts, number_cuts, argument_cuts]):
         for index, site in enumerate(found):
             for position, cut in cuts_at(site):
                 yield (stage, index, *position), cut
@@ -85,3 +85,21 @@ def change_number(site, number):
     before = quote(site.node)
     site.node.value = number
     return describe([site.statement], f"changed {before} to {quote(site.node)}")
+
+
+def argument_cuts(site):
+    """Passes 0 where the value doesn't matter, which frees all the code that worked it out.
+
+    Only what's passed or collected is replaced. Doing this to operands too would turn most failures
+    into something like `0 / 0`, which tells its reader nothing.
+    """
+    is_passed = isinstance(site.parent, (ast.Call, ast.keyword)) and site.field in ("args", "value")
+    is_item = isinstance(site.parent, (ast.List, ast.Tuple, ast.Dict)) and site.field in ("elts", "values")
+    is_computed = isinstance(site.node, (ast.Name, ast.Attribute, ast.Subscript, ast.Call, ast.BinOp))
+    if (is_passed or is_item) and is_computed and not isinstance(getattr(site.node, "ctx", None), (ast.Store, ast.Del)):
+        yield (), partial(replace_with_zero, site)
+
+
+def replace_with_zero(site):
+    site.replace(ast.Constant(0))
+    return describe([site.statement], f"changed {quote(site.node)} to `0`")
