@@ -35,6 +35,19 @@ test "a script in another encoding comes out as UTF-8" {
   expect candidates(:comments, latin)[0].script.source == "x = 'é'\n".bytes
 }
 
+test "a table in a string keeps its lines, where that leaves its value alone" {
+  expect results(:comments, `x = 'a\nb\nc\n'`) == ["x = '''a | b | c | '''"]
+
+  unchanged = each(
+    `x = 'a\nb'`,
+    `x = 'a\r\nb\nc\n'`,
+    `x = 'a\\\nb\nc\n'`,
+    `x = "a\nb\nc\n'"`,
+    `x = f'a\nb\nc\n{d}'`,
+  )
+  expect results(:comments, unchanged) == [unchanged]
+}
+
 test "long runs are dropped before short ones, and late ones before early ones" {
   expect results(:drop, "a\nb\nc") == ["", "c", "a | b", "a | c", "b | c"]
 }
