@@ -70,6 +70,7 @@ pub table Verdict | heading: Str {
   no_error        | "no error"
   other_error     | "other error"
   over_limit      | "over a limit"
+  by_chance       | "by chance"
 }
 
 // Cutting code causes these errors itself, as when a definition or an argument goes. So only the
@@ -82,6 +83,20 @@ fn is_same_failure(original: Crash, candidate: Script, crash: Crash) -> Bool {
   crash.kind == original.kind
     and candidate.origin_of(crash.place) == original.place
     and (crash.message == original.message or not is_caused_by_cuts(crash.kind))
+}
+
+// A cut can leave the failure to luck, as when it takes the `sorted` from around a set of strings.
+const repeats = 2
+
+fn fails_again(original: Crash, candidate: Script, limits: Limits) -> Bool {
+  claim if result { runner.run never returned :out_of_steps }
+
+  for _ in 0..repeats {
+    :crashed(crash) = runner.run(candidate.source, limits) else return false
+    if not is_same_failure(original, candidate, crash) { return false }
+  }
+
+  true
 }
 
 // Runs the candidate, and makes it the best version if it's smaller and fails as the original does.
@@ -117,6 +132,8 @@ pub fn Progress.offer(edit self, candidate: Script, description: Str) -> Verdict
   }
 
   if not is_same_failure(@original_crash, candidate, crash) { return :other_error }
+  if crash.drew_unseeded and not @original_crash.drew_unseeded { return :by_chance }
+  if not fails_again(@original_crash, candidate, @limits) { return :by_chance }
 
   @best = candidate
   @best_crash = crash

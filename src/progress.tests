@@ -61,3 +61,20 @@ test "a version that would fail in the same way after too many steps is refused"
 test "an original that runs out of steps has no failure to look for" {
   expect Progress.start("while True:\n  pass", limits) fails NoCrash { outcome: :out_of_steps }
 }
+
+test "a version that has lost its seed is refused, unless the original had none" {
+  draw = "1 / int(random.random())"
+  unseeded = version("import random\n{draw}", [1, 3])
+  expect verdict_on("import random\nrandom.seed(1)\n{draw}", unseeded) == :by_chance
+  expect verdict_on("import random\npass\n{draw}", unseeded) == :accepted
+}
+
+test "a version that only fails now and then is refused" {
+  var progress = Progress.start("1 / 0\npass", limits)
+  for _ in 0..each(1, 2) {
+    Runner.run.answer_next(:ok(:crashed(progress.original_crash)))
+  }
+
+  Runner.run.answer_next(:ok(:finished))
+  expect progress.offer(version("1 / 0", [1]), "a cut") == :by_chance
+}

@@ -30,7 +30,13 @@ pub fn write(progress: Progress, attempts: [Attempt]) -> Text {
 
 fn describe(crash: Crash) -> Text {
   error = if crash.message.is_empty() { crash.kind } else { "{crash.kind}: {crash.message}" }
-  "line {crash.place.line} with {printf.replace_control_chars(error)}"
+  warning = if crash.drew_unseeded {
+    "\n  It draws random numbers with no seed, so it may not fail every time."
+  } else {
+    ""
+  }
+
+  "line {crash.place.line} with {printf.replace_control_chars(error)}{warning}"
 }
 
 fn cuts_table(progress: Progress) -> Text {

@@ -36,13 +36,13 @@ test "the record lists each cut, and counts what was tried" {
       1      25     14  dropped the comments
       2      14      6  line 3: dropped `print(n)`
 
-       tried  accepted  not smaller  no error  other error  over a limit
-    comments         1            0         0            0             0
-        drop         1            0         2            0             0
-      unwrap         0            0         0            0             0
-     shorten         0            0         0            0             1
-    simplify         0            0         0            0             0
-      inline         0            0         0            0             0
+       tried  accepted  not smaller  no error  other error  over a limit  by chance
+    comments         1            0         0            0             0          0
+        drop         1            0         2            0             0          0
+      unwrap         0            0         0            0             0          0
+     shorten         0            0         0            0             1          0
+    simplify         0            0         0            0             0          0
+      inline         0            0         0            0             0          0
 
     """
 }
@@ -50,4 +50,9 @@ test "the record lists each cut, and counts what was tried" {
 test "a message can't put control characters in the record" {
   progress = Progress.start(`raise ValueError('a\n\x1bb')`, limits)
   expect write(progress, []).contains("with ValueError: a��b\n")
+}
+
+test "the record warns of a failure that may be down to chance" {
+  progress = Progress.start("import random\n1 / int(random.random())", limits)
+  expect write(progress, []).contains("no seed")
 }

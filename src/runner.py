@@ -22,6 +22,8 @@ def run(source, max_steps, megabytes):
     except (SyntaxError, ValueError, RecursionError, MemoryError) as error:
         return Outcome.invalid(describe(error).replace(FILE_NAME + ", ", ""))
 
+    drew_unseeded = watch_random() if b"random" in source else lambda: False
+
     # The first ending counts: the script's own, or the step counter's.
     endings = queue.SimpleQueue()
 
@@ -29,7 +31,7 @@ def run(source, max_steps, megabytes):
         try:
             limit_memory(megabytes)
             steps_taken = count_steps(max_steps, lambda: endings.put(Outcome.out_of_steps))
-            endings.put(outcome_of(execute(code), source, steps_taken))
+            endings.put(outcome_of(execute(code), source, steps_taken, drew_unseeded))
         except MemoryError:
             endings.put(Outcome.out_of_memory)
         except BaseException:
@@ -82,6 +84,31 @@ def count_steps(max_steps, report_overrun):
     return lambda: steps
 
 
+def watch_random():
+    """Returns a function that says whether a number has been drawn from a generator that had no seed."""
+    import random  # This is slow to import, and most scripts don't need it.
+
+    unseeded = {}  # By its id, each such generator and the state that it started in.
+    was_drawn_from = False
+    plain_seed = random.Random.seed
+
+    def has_moved(generator, state):
+        return generator.getstate() != state
+
+    def seed(generator, a=None, version=2):
+        nonlocal was_drawn_from
+        if id(generator) in unseeded:
+            was_drawn_from |= has_moved(*unseeded.pop(id(generator)))
+        plain_seed(generator, a, version)
+        if a is None:
+            unseeded[id(generator)] = generator, generator.getstate()
+
+    random.Random.seed = seed
+    random.seed = random.random.__self__.seed
+    random.seed()
+    return lambda: was_drawn_from or any(has_moved(*entry) for entry in unseeded.values())
+
+
 def execute(code):
     """Runs the code as the main module, and returns the error that it raised, if any."""
     module = sys.modules["__main__"] = types.ModuleType("__main__")
@@ -96,14 +123,15 @@ def execute(code):
     return None
 
 
-def outcome_of(error, source, steps_taken):
+def outcome_of(error, source, steps_taken, drew_unseeded):
     if error is None:
         return Outcome.finished
     if isinstance(error, MemoryError):
         return Outcome.out_of_memory
     if is_from_sandbox(error):
         return Outcome.not_self_contained(describe(error))
-    return Outcome.crashed(Crash(kind_of(error), describe(error), failing_place(source, error), steps_taken()))
+    crash = Crash(kind_of(error), describe(error), failing_place(source, error), steps_taken(), drew_unseeded())
+    return Outcome.crashed(crash)
 
 
 def is_from_sandbox(error):

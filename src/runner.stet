@@ -17,6 +17,7 @@ pub data Crash {
   message: Text,
   place: Place,  // the statement that raised it, in the source that was run
   steps: Size,
+  drew_unseeded: Bool,  // It drew random numbers with no seed, so another run may go differently.
 }
 
 pub type Outcome =

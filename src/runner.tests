@@ -19,6 +19,7 @@ test "a crash has its kind, message and statement" {
     message: "division by zero",
     place: Place { line: 2, column: 0 },
     steps: 2,
+    drew_unseeded: false,
   }
 }
 
@@ -120,4 +121,20 @@ test "the sandbox's refusals aren't crashes" {
     == :not_self_contained("No module named 'no_such_package'")
   expect outcome_of("open('results.txt', 'w')") is :not_self_contained(_)
   expect crash_of("raise PermissionError('mine')").kind == "PermissionError"
+}
+
+test "a draw with no seed is noticed" {
+  draw = each(
+    "random.random()",
+    "random.Random().gauss(0, 1)",
+    "random.seed()\nrandom.random()",
+    "random.random()\nrandom.seed(1)",
+  )
+  expect crash_of("import random\n{draw}\n1 / 0").drew_unseeded
+}
+
+test "a draw with a seed isn't, and gives Python's usual number" {
+  draw = each("random.seed(1)\nx = random.random()", "x = random.Random(1).random()")
+  crash = crash_of("import random\n{draw}\nraise ValueError(x)")
+  expect not crash.drew_unseeded and crash.message == "0.13436424411240122"
 }
