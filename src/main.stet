@@ -3,6 +3,7 @@
 // Shrinks a failing Python script, and writes the result in FOLDER.
 import cli
 import io
+import sockets
 import system
 import ./progress { Progress }
 import ./record
@@ -56,10 +57,14 @@ fn run(original: Path, folder: Path, limits: Limits) {
   }
 
   io.make_folders(folder)
-  attempts = search.shrink(edit progress)
+
+  // A long search can be stopped without losing what it has found.
+  (history, signal) =
+    sockets.until_signal([:int, :term, :hup], 10s, () => search.shrink(edit progress))
   io.save(script_path, progress.best.source)
-  io.save(record_path, record.write(progress, attempts))
-  Console.print(record.summary(progress))
+  io.save(record_path, record.write(progress, history))
+  Console.print(record.summary(progress, history))
+  if signal is some(received) { Signals.exit_with_signal(received) }
 }
 
 fn report(exit_code: u8, message: Str) -> u8 {

@@ -4,19 +4,20 @@ import unicode
 import ./cutter { Kind }
 import ./progress { Progress, Verdict }
 import ./runner { Crash }
-import ./search { Attempt }
+import ./search { Attempt, History }
 
 // Says in one line what was achieved.
-pub fn summary(progress: Progress) -> Text {
+pub fn summary(progress: Progress, history: History) -> Text {
   crash = progress.original_crash
   sizes = "size {progress.original.size().with_commas()} to {progress.best.size().with_commas()}"
   error = "{printf.replace_control_chars(crash.kind)} from line {crash.place.line}"
-  "{error}: {sizes} in {progress.cuts.size.with_noun("cut")}"
+  ending = if history.was_interrupted { ", until it was interrupted" } else { "" }
+  "{error}: {sizes} in {progress.cuts.size.with_noun("cut")}{ending}"
 }
 
-pub fn write(progress: Progress, attempts: [Attempt]) -> Text {
+pub fn write(progress: Progress, history: History) -> Text {
   """
-    {summary(progress)}
+    {summary(progress, history)}
 
     The original fails at {describe(progress.original_crash)}
     smallest.py fails at {describe(progress.best_crash)}
@@ -24,7 +25,7 @@ pub fn write(progress: Progress, attempts: [Attempt]) -> Text {
     Sizes are in bytes, without white space. The lines below are the original's.
 
     {cuts_table(progress)}
-    {attempts_table(attempts)}
+    {attempts_table(history.attempts)}
     """
 }
 

@@ -24,7 +24,7 @@ test "the record lists each cut, and counts what was tried" {
     Attempt { kind: :shorten, verdict: :over_limit },
   ]
 
-  expect write(progress, attempts) == """
+  expect write(progress, History { attempts }) == """
     ZeroDivisionError from line 4: size 25 to 6 in 2 cuts
 
     The original fails at line 4 with ZeroDivisionError: division by zero
@@ -49,10 +49,10 @@ test "the record lists each cut, and counts what was tried" {
 
 test "a message can't put control characters in the record" {
   progress = Progress.start(`raise ValueError('a\n\x1bb')`, limits)
-  expect write(progress, []).contains("with ValueError: a��b\n")
+  expect write(progress, History { attempts: [] }).contains("with ValueError: a��b\n")
 }
 
 test "the record warns of a failure that may be down to chance" {
   progress = Progress.start("import random\n1 / int(random.random())", limits)
-  expect write(progress, []).contains("no seed")
+  expect write(progress, History { attempts: [] }).contains("no seed")
 }

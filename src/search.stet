@@ -1,12 +1,14 @@
 // Tries cuts until none of them works.
+import tasks
 import ./cutter { Cutter, Kind }
 import ./progress { Progress, Verdict }
 import ./schedule { Schedule }
 
 pub data Attempt { kind: Kind, verdict: Verdict }
+pub data History { attempts: List<Attempt>, was_interrupted: Bool = false }
 
-// Returns all that it tried, in order.
-pub fn shrink(edit progress: Progress) -> List<Attempt> {
+// If the task is canceled, this returns early, and `progress` has the best version so far.
+pub fn shrink(edit progress: Progress) -> History {
   claim identical(progress.original, old progress.original)
   claim progress.original_crash == old progress.original_crash
   claim progress.best.size() <= (old progress.best).size()
@@ -14,7 +16,10 @@ pub fn shrink(edit progress: Progress) -> List<Attempt> {
   var schedule = Schedule.new(progress.best.size()), attempts = List<Attempt>()
   while schedule.next() is some(index) {
     lane = schedule.lanes[index]
-    :ok(next) = Cutter.next_cut(progress.best, lane.kind, lane.start) else fail NoAnswer {}
+    answer = Cutter.next_cut(progress.best, lane.kind, lane.start)
+    if tasks.is_canceled() { return History { attempts, was_interrupted: true } }
+
+    :ok(next) = answer else fail NoAnswer {}
     candidate = next else {
       schedule.note_end_of_lap(index)
       continue
@@ -22,6 +27,12 @@ pub fn shrink(edit progress: Progress) -> List<Attempt> {
 
     size_before = progress.best.size()
     verdict = progress.offer(candidate.script, candidate.description)
+
+    // A run that was cut short says nothing about its candidate.
+    if verdict is not :accepted and tasks.is_canceled() {
+      return History { attempts, was_interrupted: true }
+    }
+
     attempts.push(Attempt { kind: lane.kind, verdict })
     if verdict is :accepted {
       schedule.note_accepted(index, candidate.position, size_before - progress.best.size())
@@ -30,5 +41,5 @@ pub fn shrink(edit progress: Progress) -> List<Attempt> {
     }
   }
 
-  attempts
+  History { attempts }
 }
