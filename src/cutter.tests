@@ -165,3 +165,7 @@ test "a variable is inlined only if its value can't raise an error" {
   value = each("1 / 0", "g()", "[-'x']", `{[]}`, `{[]: 1}`, "[*b]", `{**b}`)
   expect results(:inline, "a = {value}\nf(a)").is_empty()
 }
+
+test "a variable that's in its own value is inlined just once" {
+  expect results(:inline, "x = [x]\nf(x)") == ["f([x])"]
+}

@@ -46,7 +46,8 @@ def is_inert(value):
 def inline_variable(site, uses):
     block_of(site).remove(site.node)
     for use in uses:
-        use.replace(site.node.value)
+        if use.statement is not site.node:  # In `x = [x]`, the value would come to hold itself.
+            use.replace(site.node.value)
     return describe([site.node], f"inlined the variable `{site.node.targets[0].id}`")
 
 
