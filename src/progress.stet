@@ -16,6 +16,7 @@ pub type Progress {
   // The best version raised the same kind of error as the original, from the same statement.
   claim @best_crash.kind == @original_crash.kind
   claim @best.origin_of(@best_crash.place) == @original_crash.place
+  claim wording(@best_crash) == wording(@original_crash)
   // Every cut made the script smaller, and they lead from the original to the best with no gap.
   claim every cut in @cuts { cut.size_after < cut.size_before }
   claim every i in 1..@cuts.size { @cuts[i].size_before == @cuts[i - 1].size_after }
@@ -73,16 +74,24 @@ pub table Verdict | heading: Str {
   by_chance       | "by chance"
 }
 
-// Cutting code causes these errors itself, as when a definition or an argument goes. So only the
-// message tells the original's from a new one.
-fn is_caused_by_cuts(kind: Str) -> Bool {
-  ["NameError", "UnboundLocalError", "AttributeError", "TypeError"].has(kind)
+const starts_data = ascii_set(`0123456789-:'"([{<`)
+
+// Returns the part of a message that a cut mustn't change. One statement can raise one class of
+// error for several reasons, and a partner shouldn't be sent after the wrong one. The data that a
+// message quotes may shrink, except in the errors that cutting code causes by itself, where it's
+// the names and types that tell one from another.
+fn wording(crash: Crash) -> Str {
+  if ["NameError", "UnboundLocalError", "AttributeError", "TypeError"].has(crash.kind) {
+    return crash.message
+  }
+
+  crash.message[..crash.message.find_in(starts_data) else crash.message.size]
 }
 
 fn is_same_failure(original: Crash, candidate: Script, crash: Crash) -> Bool {
   crash.kind == original.kind
     and candidate.origin_of(crash.place) == original.place
-    and (crash.message == original.message or not is_caused_by_cuts(crash.kind))
+    and wording(crash) == wording(original)
 }
 
 // A cut can leave the failure to luck, as when it takes the `sorted` from around a set of strings.

@@ -36,7 +36,12 @@ test "another error from the same statement is refused, and so is a subclass" {
   expect verdict_on("raise ArithmeticError", version("1 / 0", [1])) == :other_error
 }
 
-test "a message may change, unless a cut could have caused the error" {
+test "the same class of error for another reason is refused" {
+  original = "import math\nmath.log(0) + min([1])"
+  expect verdict_on(original, version("min([])", [2])) == :other_error
+}
+
+test "a message's data may change, unless a cut could have caused the error" {
   expect verdict_on("int('abc')", version("int('')", [1])) == :accepted
   expect verdict_on("a = 1\na + typo", version("a + typo", [2])) == :other_error
   expect verdict_on("len('a') + 'b'", version("len()", [1])) == :other_error
