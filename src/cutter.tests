@@ -94,9 +94,10 @@ test "a comprehension is replaced by one pass" {
   expect results(:unwrap, `{x: y for x in xs for y in x}`)[0] == `x = xs[0] | y = x[0] | {x: y}`
 }
 
-test "an argument or an item becomes 0, but an operand doesn't" {
-  expect results(:shorten, "f(a.b, k=c) / n") == ["f(0, k=c) / n", "f(a.b, k=0) / n"]
-  expect results(:shorten, "[g()]") == ["[]", "[0]"]
+test "an argument or an item becomes a blank, but an operand doesn't" {
+  expect results(:shorten, "f(a.b) / n") == ["f(0) / n", "f('') / n", "f(0.0) / n"]
+  expect results(:shorten, "f(k=c)") == ["f(k=0)", "f(k='')", "f(k=0.0)"]
+  expect results(:shorten, "[g()]") == ["[]", "[0]", "['']", "[0.0]"]
 }
 
 test "collections lose runs of items" {

@@ -88,7 +88,7 @@ def change_number(site, number):
 
 
 def argument_cuts(site):
-    """Passes 0 where the value doesn't matter, which frees all the code that worked it out.
+    """Passes a blank where only the type matters, which frees all the code that worked it out.
 
     Only what's passed or collected is replaced. Doing this to operands too would turn most failures
     into something like `0 / 0`, which tells its reader nothing.
@@ -97,9 +97,10 @@ def argument_cuts(site):
     is_item = isinstance(site.parent, (ast.List, ast.Tuple, ast.Dict)) and site.field in ("elts", "values")
     is_computed = isinstance(site.node, (ast.Name, ast.Attribute, ast.Subscript, ast.Call, ast.BinOp))
     if (is_passed or is_item) and is_computed and not isinstance(getattr(site.node, "ctx", None), (ast.Store, ast.Del)):
-        yield (), partial(replace_with_zero, site)
+        for choice, blank in enumerate([0, "", 0.0]):
+            yield (choice,), partial(replace_with_blank, site, ast.Constant(blank))
 
 
-def replace_with_zero(site):
-    site.replace(ast.Constant(0))
-    return describe([site.statement], f"changed {quote(site.node)} to `0`")
+def replace_with_blank(site, blank):
+    site.replace(blank)
+    return describe([site.statement], f"changed {quote(site.node)} to {quote(blank)}")

@@ -1,0 +1,23 @@
+#!/bin/sh
+# Shrinks a script of 3,600 lines, and one with 100,000 numbers. Each takes about a minute.
+# Run it in an empty folder, with the built program's path in PROGRAM.
+set -eu
+
+python3 - <<'END'
+with open("long.py", "w") as script:
+    for n in range(600):
+        print(f"def stage{n}(rows):", file=script)
+        print(f"    kept = [row for row in rows if row % {n + 2}]", file=script)
+        print(f"    if len(kept) > {n}:\n        kept.append({n})", file=script)
+        print(f"    return sum(kept) / (len(rows) - {3 if n == 417 else 99})", file=script)
+    for n in range(600):
+        print(f"result{n} = stage{n}([{n}, {n + 1}, {n + 2}])", file=script)
+
+with open("wide.py", "w") as script:
+    print(f"readings = {[None if n == 61234 else n for n in range(100_000)]}\nsum(readings)", file=script)
+END
+
+"$PROGRAM" long.py long | grep '^ZeroDivisionError from line 2090:'
+test "$(cat long/smallest.py)" = 'sum([]) / (len([0, 0, 0]) - 3)'
+"$PROGRAM" wide.py wide | grep '^TypeError from line 2:'
+test "$(cat wide/smallest.py)" = 'sum([None])'
