@@ -10,6 +10,10 @@ import ./record
 import ./runner { Limits, Outcome }
 import ./search
 
+// Nothing is removed, renamed or edited in place, and only `run` saves.
+claim never uses files except [files.read, io.make_folders, io.save]
+claim never uses io.save except [run]
+
 // Shrinks a failing Python script, and writes smallest.py and cuts.txt in FOLDER.
 data Options {
   script: cli.File,
@@ -44,7 +48,6 @@ fn protect(original: Path, output: Path) {
 fn run(original: Path, folder: Path, limits: Limits) {
   // The only files that are written were found not to be the original.
   claim before io.save(path, _, _) { io.is_same_file(original, path) returned false }
-  claim never uses files except [files.read, io.make_folders, io.save]
 
   script_path: Path = "{folder}/smallest.py"
   record_path: Path = "{folder}/cuts.txt"
