@@ -18,3 +18,19 @@
 4. My original file is never changed.
 5. No run sees anything that an earlier run left behind.
 6. The script that I get is the smallest that was found, and the record lists every cut that led to it.
+
+## Other rules
+- The failing statement is the innermost one of the script that was running. An error from inside a
+  library, a lambda or a comprehension belongs to the statement that holds the call or the expression.
+- `sys.exit` isn't a failure, whatever its code. Nor is a script that doesn't compile, runs out of
+  time or memory, kills Python, imports a package that isn't there or is stopped by the sandbox. Such
+  an original is refused, and nothing is written.
+- Within the options' limits, a candidate gets twice the original's steps plus 10,000, and four times
+  its time plus 3 seconds.
+- A candidate has to fail three times in a row. It may only draw from `random` without a seed if the
+  original did, and the record then warns of that.
+- The script reads an empty standard input, and what it prints is discarded. It can't call `sys.settrace`.
+- The first accepted cut loses the comments and the layout, and turns the text into UTF-8. If no cut
+  works, `smallest.py` is a copy of the original.
+- FOLDER is made if it's missing, and an earlier `smallest.py` and `cuts.txt` in it are replaced. If
+  either is the script itself, under any name, the command is refused.
