@@ -50,7 +50,7 @@ These hold whatever cuts are proposed, given what the Python side reports.
   size to the best version's, with no gap.
 - A version is never accepted if one of its runs ran out of steps. Counting them is only tested.
 - The program saves only to paths that it has checked, on that run, are not the original file, and it
-  removes and renames nothing.
+  changes files in no other way. The check is made once, before the search.
 
 ## What's only tested
 - All of the Python: the cuts, the limits, and that a run sees nothing of an earlier one.
