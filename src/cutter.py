@@ -5,7 +5,7 @@ import warnings
 
 from cuts import comments, drop, inline, shorten, simplify, unwrap
 from cuts.tree import fill_empty_bodies, sites, statements
-from stet import Candidate, Kind, Place, Script
+from stet import Candidate, Kind, Place, Script, Version
 
 CUTS = {
     Kind.comments: comments.cuts,
@@ -37,10 +37,14 @@ def next_cut(script, kind, start):
 
 
 def parse(script):
-    tree = ast.parse(script.source)
+    match script:
+        case Script.original(source):
+            origin_of = lambda place: place
+        case Script.cut(Version(source, origins)):
+            origin_of = origins.get
+    tree = ast.parse(source)
     for statement in statements(tree):
-        place = place_of(statement)
-        statement.origin = place if script.origins is None else script.origins.get(place)
+        statement.origin = origin_of(place_of(statement))
     return tree
 
 
@@ -49,7 +53,7 @@ def write(tree):
     keep_line_breaks(tree)
     source = (ast.unparse(ast.fix_missing_locations(tree)) + "\n").encode()
     pairs = zip(statements(ast.parse(source)), statements(tree), strict=True)
-    return Script(source, {place_of(written): cut.origin for written, cut in pairs if cut.origin})
+    return Version(source, {place_of(written): cut.origin for written, cut in pairs if cut.origin})
 
 
 def keep_line_breaks(tree):

@@ -1,6 +1,6 @@
 // Proposes cuts to a script's syntax tree. cutter.py answers the port, with a module in cuts/ for
 // each kind.
-import ./script { Script }
+import ./script { Script, Version }
 
 pub type Kind = comments | drop | unwrap | shorten | simplify | inline
 
@@ -8,7 +8,7 @@ pub type Kind = comments | drop | unwrap | shorten | simplify | inline
 // around it, so a search can go on from where it was.
 pub type Position = List<Int>
 
-pub data Candidate { script: Script, description: Text, position: Position }
+pub data Candidate { version: Version, description: Text, position: Position }
 
 pub port Cutter {
   // Makes the first cut whose position is `start` or later, if there is one.

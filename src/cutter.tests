@@ -10,19 +10,19 @@ fn candidates(kind: Kind, script: Script) -> List<Candidate> {
   }
 }
 
-fn original(source: Str) -> Script { Script { source: copy source.bytes } }
+fn original(source: Str) -> Script { :original(copy source.bytes) }
 
 // Returns the source that each cut leaves, with its lines joined by " | ".
 fn results(kind: Kind, source: Str) -> List<Text> {
   candidates(kind, original(source)).map(candidate => {
-    text = candidate.script.source.utf8_lossy()
+    text = candidate.version.source.utf8_lossy()
     text.lines().filter(line => not line.is_blank()).join(" | ").replace("    ", " ")
   })
 }
 
 // Returns the original line of each statement that has one.
-fn original_lines(script: Script) -> List<Int> {
-  origins = script.origins else panic("it's the original")
+fn original_lines(version: Version) -> List<Int> {
+  origins = version.origins
   origins.keys().sorted_by(place => place.line).filter_map(place => origins.get(place)?.line)
 }
 
@@ -31,8 +31,8 @@ test "comments go" {
 }
 
 test "a script in another encoding comes out as UTF-8" {
-  latin = Script { source: concat(["# coding: latin-1\nx = '", [0xe9], "'"]) }
-  expect candidates(:comments, latin)[0].script.source == "x = 'é'\n".bytes
+  latin = Script.original(concat(["# coding: latin-1\nx = '", [0xe9], "'"]))
+  expect candidates(:comments, latin)[0].version.source == "x = 'é'\n".bytes
 }
 
 test "a table in a string keeps its lines, where that leaves its value alone" {
@@ -63,11 +63,16 @@ test "a cut that has no source is skipped" {
 test "statements keep their origins through several cuts" {
   first = candidates(:drop, original("a\n\nb; c\nif d:\n  e"))[6]
   expect first.description == "line 1: dropped `a`"
-  expect first.script.origin_of(Place { line: 2, column: 0 }) == Place { line: 3, column: 3 }
+  expect first.version.origins.get(Place { line: 2, column: 0 }) == Place { line: 3, column: 3 }
 
-  second = candidates(:drop, first.script).last() else panic("there are no cuts")
+  second = candidates(:drop, :cut(first.version)).last() else panic("there are no cuts")
   expect second.description == "line 5: dropped `e`"
-  expect original_lines(second.script) == [3, 3, 4]
+  expect original_lines(second.version) == [3, 3, 4]
+}
+
+test "a version whose statements were all made up isn't taken for the original" {
+  made_up = Version { source: copy "a\nb".bytes, origins: Map() }
+  expect candidates(:drop, :cut(made_up)).map(cut => cut.version.origins.size) == [0, 0, 0]
 }
 
 test "an expression as deep as Python allows can be written out" {
@@ -85,7 +90,7 @@ test "a block is replaced by each of its branches" {
 test "a loop is replaced by one pass, whose made-up assignment has no origin" {
   source = "for x in xs:\n  f(x)"
   expect results(:unwrap, source) == ["f(x)", "x = xs[0] | f(x)", "x = xs[-1] | f(x)"]
-  expect original_lines(candidates(:unwrap, original(source))[1].script) == [2]
+  expect original_lines(candidates(:unwrap, original(source))[1].version) == [2]
 }
 
 test "a comprehension is replaced by one pass" {
@@ -127,7 +132,7 @@ test "a statement is replaced by one of its own values, which keeps its origin" 
 
   // If `b` took the place of the `if`, its errors would be blamed on line 1.
   expect results(:simplify, "if a:\n  b") == ["a"]
-  expect original_lines(candidates(:simplify, original("if a:\n  b"))[0].script) == [1]
+  expect original_lines(candidates(:simplify, original("if a:\n  b"))[0].version) == [1]
 }
 
 test "arguments, imported names and other parts are left out" {
@@ -146,7 +151,7 @@ test "a helper's statements take the place of its call" {
 test "a call inside an expression leaves a variable, so that no two statements are merged" {
   source = "def f(a, b=g()):\n  return 1 / a\n2 / f(h())"
   expect results(:inline, source) == ["a = h() | b = g() | f = 1 / a | 2 / f"]
-  expect original_lines(candidates(:inline, original(source))[0].script) == [3, 1, 2, 3]
+  expect original_lines(candidates(:inline, original(source))[0].version) == [3, 1, 2, 3]
   expect results(:inline, "def f(a): return -a\nf(f(1))") == ["a = 1 | f = -a | a = f | -a"]
 }
 

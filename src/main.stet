@@ -64,7 +64,7 @@ fn run(original: Path, folder: Path, limits: Limits) {
   // A long search can be stopped without losing what it has found.
   (history, signal) =
     sockets.until_signal([:int, :term, :hup], 10s, () => search.shrink(edit progress))
-  io.save(script_path, progress.best.source)
+  io.save(script_path, progress.best.source())
   io.save(record_path, record.write(progress, history))
   Console.print(record.summary(progress, history))
   if signal is some(received) { Signals.exit_with_signal(received) }

@@ -1,12 +1,12 @@
 // The smallest failing version so far. Cuts are proposed elsewhere, and only this module accepts
 // them.
 import ./runner { Crash, Limits, Outcome }
-import ./script { Script }
+import ./script { Script, Version, size_of }
 
 pub data Cut { description: Text, size_before: Size, size_after: Size }
 
 pub type Progress {
-  pub readonly original: Script,
+  pub readonly original: List<u8>,
   pub readonly original_crash: Crash,
   pub readonly best: Script,
   pub readonly best_crash: Crash,
@@ -15,15 +15,18 @@ pub type Progress {
 }
   // The best version raised the same kind of error as the original, from the same statement.
   claim @best_crash.kind == @original_crash.kind
-  claim @best.origin_of(@best_crash.place) == @original_crash.place
   claim wording(@best_crash) == wording(@original_crash)
+  claim if @best is :cut(version) {
+    version.origins.get(@best_crash.place) == @original_crash.place
+  }
+  // Only the original itself goes by its own line numbers.
+  claim if @best is :original(source) { source == @original and @best_crash == @original_crash }
+  claim (@best is :original(_)) == @cuts.is_empty()
   // Every cut made the script smaller, and they lead from the original to the best with no gap.
   claim every cut in @cuts { cut.size_after < cut.size_before }
   claim every i in 1..@cuts.size { @cuts[i].size_before == @cuts[i - 1].size_after }
-  claim if @cuts.is_empty() {
-    @best.source == @original.source
-  } else {
-    @cuts[0].size_before == @original.size() and @cuts[@cuts.size - 1].size_after == @best.size()
+  claim if not @cuts.is_empty() {
+    @cuts[0].size_before == size_of(@original) and @cuts[@cuts.size - 1].size_after == @best.size()
   }
 
 // The original didn't crash, so there's nothing to look for.
@@ -31,7 +34,7 @@ pub data NoCrash { outcome: Outcome }
 
 pub fn Progress.start(source: [u8], limits: Limits) -> Progress {
   claim if succeeds {
-    result.original.source == source
+    result.original == source
       and result.cuts.is_empty()
       and any runner.run(ran, _) returned outcome {
         ran == source and outcome == :crashed(result.original_crash)
@@ -42,11 +45,10 @@ pub fn Progress.start(source: [u8], limits: Limits) -> Progress {
   outcome = runner.run(source, limits)
   :crashed(crash) = outcome else fail NoCrash { outcome }
 
-  original = Script { source: copy source }
   Progress {
-    original,
+    original: copy source,
     original_crash: crash,
-    best: original,
+    best: :original(copy source),
     best_crash: crash,
     cuts: [],
     limits: candidate_limits(limits, crash.steps, Clock.monotonic() - started),
@@ -88,16 +90,16 @@ fn wording(crash: Crash) -> Str {
   crash.message[..crash.message.find_in(starts_data) else crash.message.size]
 }
 
-fn is_same_failure(original: Crash, candidate: Script, crash: Crash) -> Bool {
+fn is_same_failure(original: Crash, candidate: Version, crash: Crash) -> Bool {
   crash.kind == original.kind
-    and candidate.origin_of(crash.place) == original.place
+    and candidate.origins.get(crash.place) == original.place
     and wording(crash) == wording(original)
 }
 
 // A cut can leave the failure to luck, as when it takes the `sorted` from around a set of strings.
 const repeats = 2
 
-fn fails_again(original: Crash, candidate: Script, limits: Limits) -> Bool {
+fn fails_again(original: Crash, candidate: Version, limits: Limits) -> Bool {
   claim if result { runner.run never returned :out_of_steps }
 
   for _ in 0..repeats {
@@ -109,11 +111,11 @@ fn fails_again(original: Crash, candidate: Script, limits: Limits) -> Bool {
 }
 
 // Runs the candidate, and makes it the best version if it's smaller and fails as the original does.
-pub fn Progress.offer(edit self, candidate: Script, description: Str) -> Verdict {
+pub fn Progress.offer(edit self, candidate: Version, description: Str) -> Verdict {
   claim identical(@original, old @original) and @original_crash == old @original_crash
   claim if result is not :accepted { identical(self, old self) }
   claim if result is :accepted {
-    identical(@best, candidate)
+    identical(@best, :cut(candidate))
       and @best.size() < (old @best).size()
       and @cuts
         == old @cuts
@@ -130,7 +132,7 @@ pub fn Progress.offer(edit self, candidate: Script, description: Str) -> Verdict
   }
 
   size_before = @best.size()
-  size_after = candidate.size()
+  size_after = size_of(candidate.source)
   if size_after >= size_before { return :not_smaller }
 
   crash = match runner.run(candidate.source, @limits) {
@@ -144,7 +146,7 @@ pub fn Progress.offer(edit self, candidate: Script, description: Str) -> Verdict
   if crash.drew_unseeded and not @original_crash.drew_unseeded { return :by_chance }
   if not fails_again(@original_crash, candidate, @limits) { return :by_chance }
 
-  @best = candidate
+  @best = :cut(candidate)
   @best_crash = crash
   @cuts.push(Cut { description, size_before, size_after })
   :accepted

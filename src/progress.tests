@@ -4,16 +4,16 @@ import ./script { Place }
 const limits = Limits { steps: 1_000_000, time: 60s, megabytes: 500 }
 
 // Makes a candidate whose lines, none of them indented, came from these lines of the original.
-fn version(source: Str, original_lines: [Int]) -> Script {
+fn version(source: Str, original_lines: [Int]) -> Version {
   var origins = Map<Place, Place>()
   for index, line in original_lines {
     origins[Place { line: index + 1, column: 0 }] = Place { line, column: 0 }
   }
 
-  Script { source: copy source.bytes, origins }
+  Version { source: copy source.bytes, origins }
 }
 
-fn verdict_on(original: Str, candidate: Script) -> Verdict {
+fn verdict_on(original: Str, candidate: Version) -> Verdict {
   var progress = Progress.start(original, limits)
   progress.offer(candidate, "a cut")
 }
@@ -21,7 +21,7 @@ fn verdict_on(original: Str, candidate: Script) -> Verdict {
 test "a smaller version that fails in the same way becomes the best" {
   var progress = Progress.start("a = 1\nb = 0\n1 / b", limits)
   expect progress.offer(version("b = 0\n1 / b", [2, 3]), "dropped a") == :accepted
-  expect progress.best.source == "b = 0\n1 / b".bytes
+  expect progress.best.source() == "b = 0\n1 / b".bytes
   expect progress.cuts == [Cut { description: "dropped a", size_before: 9, size_after: 6 }]
 }
 

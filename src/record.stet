@@ -4,12 +4,13 @@ import unicode
 import ./cutter { Kind }
 import ./progress { Progress, Verdict }
 import ./runner { Crash }
+import ./script { size_of }
 import ./search { Attempt, History }
 
 // Says in one line what was achieved.
 pub fn summary(progress: Progress, history: History) -> Text {
   crash = progress.original_crash
-  sizes = "size {progress.original.size().with_commas()} to {progress.best.size().with_commas()}"
+  sizes = "size {size_of(progress.original).with_commas()} to {progress.best.size().with_commas()}"
   error = "{printf.replace_control_chars(crash.kind)} from line {crash.place.line}"
   ending = if history.was_interrupted { ", until it was interrupted" } else { "" }
   "{error}: {sizes} in {progress.cuts.size.with_noun("cut")}{ending}"

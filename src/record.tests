@@ -1,12 +1,12 @@
 import ./runner { Limits }
-import ./script { Place, Script }
+import ./script { Place, Version }
 
 const limits = Limits { steps: 1000, time: 60s, megabytes: 500 }
 
 // Makes a version whose last line is the original's line 4.
-fn version(source: Str) -> Script {
+fn version(source: Str) -> Version {
   last = Place { line: source.lines().size, column: 0 }
-  Script {
+  Version {
     source: copy source.bytes,
     origins: Map.of_pairs([(last, Place { line: 4, column: 0 })]),
   }

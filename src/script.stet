@@ -1,22 +1,28 @@
-// A version of the script, and the places of its statements.
+// The original script, the versions that cuts make of it, and the places of their statements.
 
 // Where a statement starts. Lines count from 1, and columns are bytes from 0, as in Python's ast.
 pub data Place { line: Int, column: Int }
 
-pub data Script {
+// What a cut leaves. Its lines have moved, so it always says where its statements came from.
+pub data Version {
   source: List<u8>,
   // For each statement's place in this source, its place in the original. A statement that a cut
-  // made up has no entry. The original itself has no map.
-  origins: Map<Place, Place>? = none,
+  // made up has no entry.
+  origins: Map<Place, Place>,
 }
 
-// Returns where the statement at this place stood in the original.
-pub fn Script.origin_of(self, place: Place) -> Place? {
-  origins = @origins else return place
-  origins.get(place)
+pub type Script = original(List<u8>) | cut(Version)
+
+pub fn Script.source(self) -> [u8] {
+  match self {
+    :original(source) => source
+    :cut(version) => version.source
+  }
 }
+
+pub fn Script.size(self) -> Size { size_of(@source()) }
 
 // White space doesn't count, since every cut lays the script out afresh.
-pub fn Script.size(self) -> Size { @source.count(byte => not byte.is_space()) }
+pub fn size_of(source: [u8]) -> Size { source.count(byte => not byte.is_space()) }
 
-expect Script { source: concat(["if x:\r\n\ty = 1\n"]) }.size() == 7
+expect size_of("if x:\r\n\ty = 1\n") == 7

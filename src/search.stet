@@ -26,7 +26,7 @@ pub fn shrink(edit progress: Progress) -> History {
     }
 
     size_before = progress.best.size()
-    verdict = progress.offer(candidate.script, candidate.description)
+    verdict = progress.offer(candidate.version, candidate.description)
 
     // A run that was cut short says nothing about its candidate.
     if verdict is not :accepted and tasks.is_canceled() {

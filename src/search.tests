@@ -11,12 +11,12 @@ fn shrunk(source: Str) -> Text {
   for kind in Kind.all {
     var start: Position = []
     while Cutter.next_cut(progress.best, kind, start) is :ok(some(candidate)) {
-      expect progress.offer(candidate.script, candidate.description) != :accepted
+      expect progress.offer(candidate.version, candidate.description) != :accepted
       start = just_after(candidate.position)
     }
   }
 
-  progress.best.source.utf8_lossy()
+  progress.best.source().utf8_lossy()
 }
 
 test "what the failure doesn't need is dropped" {
@@ -61,7 +61,7 @@ test "a version that runs out of steps doesn't count, though its handler raises 
   var progress = Progress.start(source, limits)
   :ok(some(endless)) = Cutter.next_cut(progress.best, :shorten, []) else panic("there's no cut")
   expect endless.description == "line 1: changed `100` to `0`"
-  expect progress.offer(endless.script, "") == :over_limit
+  expect progress.offer(endless.version, "") == :over_limit
 }
 
 test "the failing statement is cut down to the part that fails" {
