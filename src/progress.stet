@@ -33,6 +33,12 @@ pub type Progress {
 pub data NoCrash { outcome: Outcome }
 
 pub fn Progress.start(source: [u8], limits: Limits) -> Progress {
+  // Every script that crashes is taken on, within the limits that were asked for.
+  claim before runner.run(ran, given) { ran == source and given == limits }
+  claim if fails {
+    any runner.run(_, _) returned outcome { outcome is not :crashed(_) }
+  }
+
   claim if succeeds {
     result.original == source
       and result.cuts.is_empty()
@@ -60,6 +66,9 @@ pub fn Progress.start(source: [u8], limits: Limits) -> Progress {
 fn candidate_limits(limits: Limits, original_steps: Size, original_time: Duration) -> Limits {
   claim result.steps <= limits.steps
 
+  // A version that takes as many steps as the original isn't cut off.
+  claim if original_steps <= limits.steps { original_steps <= result.steps }
+
   Limits {
     ..limits,
     steps: min(limits.steps, 2 * original_steps + 10_000),
@@ -83,11 +92,38 @@ const starts_data = ascii_set(`0123456789-:'"([{<`)
 // message quotes may shrink, except in the errors that cutting code causes by itself, where it's
 // the names and types that tell one from another.
 fn wording(crash: Crash) -> Str {
+  claim is_wording_of(crash, result)
+
   if ["NameError", "UnboundLocalError", "AttributeError", "TypeError"].has(crash.kind) {
     return crash.message
   }
 
   crash.message[..crash.message.find_in(starts_data) else crash.message.size]
+}
+
+// The rule in NOTES.md, stated apart from `wording` so that one slip can't change both.
+spec fn is_wording_of(crash: Crash, part: [u8]) -> Bool {
+  message = crash.message.bytes
+  if crash.kind is "NameError" | "UnboundLocalError" | "AttributeError" | "TypeError" {
+    return part == message
+  }
+
+  message.starts_with(part)
+    and (every byte in part { not is_data(byte) })
+    and (part.size == message.size or is_data(message[part.size]))
+}
+
+spec fn is_data(byte: u8) -> Bool {
+  byte is '0'..='9' | '\'' | '"' | '(' | '[' | '{' | '<' | ':' | '-'
+}
+
+// Whether a run of the candidate counts as failing like the original.
+spec fn reproduces(original: Crash, candidate: Version, outcome: Outcome) -> Bool {
+  outcome is :crashed(crash)
+    and crash.kind == original.kind
+    and wording(crash) == wording(original)
+    and candidate.origins.get(crash.place) == original.place
+    and (original.drew_unseeded or not crash.drew_unseeded)
 }
 
 fn is_same_failure(original: Crash, candidate: Version, crash: Crash) -> Bool {
@@ -99,12 +135,20 @@ fn is_same_failure(original: Crash, candidate: Version, crash: Crash) -> Bool {
 // A cut can leave the failure to luck, as when it takes the `sorted` from around a set of strings.
 const repeats = 2
 
+fn has_lost_seed(original: Crash, crash: Crash) -> Bool {
+  crash.drew_unseeded and not original.drew_unseeded
+}
+
 fn fails_again(original: Crash, candidate: Version, limits: Limits) -> Bool {
-  claim if result { runner.run never returned :out_of_steps }
+  claim result
+    == every runner.run(_, _) returned outcome { reproduces(original, candidate, outcome) }
+  claim if result { runner.run.calls.size == repeats }
 
   for _ in 0..repeats {
     :crashed(crash) = runner.run(candidate.source, limits) else return false
-    if not is_same_failure(original, candidate, crash) { return false }
+    if not is_same_failure(original, candidate, crash) or has_lost_seed(original, crash) {
+      return false
+    }
   }
 
   true
@@ -131,6 +175,15 @@ pub fn Progress.offer(edit self, candidate: Version, description: Str) -> Verdic
       and @best_crash.steps <= @limits.steps
   }
 
+  // It takes three runs in a row that fail like the original, and nothing but a run that doesn't
+  // can keep a smaller version out.
+  claim before runner.run(ran, limits) { ran == candidate.source and limits == old @limits }
+  claim if result is :accepted { runner.run.calls.size == 3 }
+  claim (result is :accepted)
+    == (size_of(candidate.source) < (old @best).size() and every runner.run(_, _) returned outcome {
+      reproduces(@original_crash, candidate, outcome)
+    })
+
   size_before = @best.size()
   size_after = size_of(candidate.source)
   if size_after >= size_before { return :not_smaller }
@@ -143,7 +196,7 @@ pub fn Progress.offer(edit self, candidate: Version, description: Str) -> Verdic
   }
 
   if not is_same_failure(@original_crash, candidate, crash) { return :other_error }
-  if crash.drew_unseeded and not @original_crash.drew_unseeded { return :by_chance }
+  if has_lost_seed(@original_crash, crash) { return :by_chance }
   if not fails_again(@original_crash, candidate, @limits) { return :by_chance }
 
   @best = :cut(candidate)

@@ -74,6 +74,24 @@ test "a version that has lost its seed is refused, unless the original had none"
   expect verdict_on("import random\npass\n{draw}", unseeded) == :accepted
 }
 
+test "a version is refused if a repeat is out of steps, fails elsewhere or has lost its seed" {
+  var progress = Progress.start("1 / 0\npass", limits)
+  crash = progress.original_crash
+  for _ in 0..each(1, 2) { Runner.run.answer_next(:ok(:crashed(crash))) }
+
+  Runner.run.answer_next(
+    :ok(
+      each(
+        Outcome.out_of_steps,
+        :crashed(Crash { ..crash, steps: progress.limits.steps + 1 }),
+        :crashed(Crash { ..crash, place: Place { line: 2, column: 0 } }),
+        :crashed(Crash { ..crash, drew_unseeded: true }),
+      )
+    )
+  )
+  expect progress.offer(version("1 / 0", [1]), "a cut") == :by_chance
+}
+
 test "a version that only fails now and then is refused" {
   var progress = Progress.start("1 / 0\npass", limits)
   for _ in 0..each(1, 2) {

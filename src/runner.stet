@@ -40,6 +40,12 @@ pub fn run(source: [u8], limits: Limits) -> Outcome {
     crash.steps <= limits.steps and Runner.run(source: source) returned :ok(:crashed(crash))
   }
 
+  // Python is asked just once, so a run that was out of steps has no second chance to crash.
+  claim Runner.run.calls.size <= 1
+  claim before Runner.run(_, steps, megabytes) {
+    steps == limits.steps and megabytes == limits.megabytes
+  }
+
   // If Python's process dies, the call panics.
   answer = tasks.isolated(() => {
     tasks.limit_waits(limits.time, () => Runner.run(source, limits.steps, limits.megabytes))

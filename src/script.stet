@@ -23,6 +23,10 @@ pub fn Script.source(self) -> [u8] {
 pub fn Script.size(self) -> Size { size_of(@source()) }
 
 // White space doesn't count, since every cut lays the script out afresh.
-pub fn size_of(source: [u8]) -> Size { source.count(byte => not byte.is_space()) }
+pub fn size_of(source: [u8]) -> Size {
+  claim result == source.count(byte => byte is not ' ' | '\t' | '\n' | '\r' | 0x0c)
+
+  source.count(byte => not byte.is_space())
+}
 
 expect size_of("if x:\r\n\ty = 1\n") == 7
