@@ -5,14 +5,16 @@ import cli
 import io
 import sockets
 import system
+import ./original { Original, WouldReplaceOriginal }
 import ./progress { Progress }
 import ./record
 import ./runner { Limits, Outcome }
 import ./search
 
-// Nothing is removed, renamed or edited in place, and only `run` saves.
+// Nothing is removed, renamed or edited in place, and nothing is saved without a check.
 claim never uses files except [files.read, io.make_folders, io.save]
-claim never uses io.save except [run]
+claim never uses io.save except [Original.save_other]
+claim never uses Original.save_other except [run]
 
 // Shrinks a failing Python script, and writes smallest.py and cuts.txt in FOLDER.
 data Options {
@@ -25,7 +27,7 @@ data Options {
 
 Options is cli.Cli { script as "SCRIPT", folder as "FOLDER" }
 
-type Failure = nothing_to_shrink(Text) | would_replace_original
+type NothingToShrink { reason: Text }
 
 // Says why a script that ended this way can't be shrunk.
 fn explain(outcome: Outcome, limits: Limits) -> Text {
@@ -41,22 +43,21 @@ fn explain(outcome: Outcome, limits: Limits) -> Text {
   }
 }
 
-fn protect(original: Path, output: Path) {
-  if io.is_same_file(original, output) { fail Failure.would_replace_original }
-}
-
-fn run(original: Path, folder: Path, limits: Limits) {
-  // The only files that are written were found not to be the original.
-  claim before io.save(path, _, _) { io.is_same_file(original, path) returned false }
+fn run(path: Path, folder: Path, limits: Limits) {
+  // It's the user's script that each save spares.
+  claim before Original.save_other(spared, _, _) { spared.path == path }
 
   script_path: Path = "{folder}/smallest.py"
   record_path: Path = "{folder}/cuts.txt"
-  source = io.read(original)
-  protect(original, script_path)
-  protect(original, record_path)
+  original = Original.open(path)
+  source = original.read()
+
+  // The saves check this again, but the user shouldn't have to wait for them.
+  original.protect(script_path)
+  original.protect(record_path)
 
   var progress = Progress.start(source, limits) catch e {
-    fail Failure.nothing_to_shrink(explain(e.outcome, limits))
+    fail NothingToShrink { reason: explain(e.outcome, limits) }
   }
 
   io.make_folders(folder)
@@ -64,8 +65,8 @@ fn run(original: Path, folder: Path, limits: Limits) {
   // A long search can be stopped without losing what it has found.
   (history, signal) =
     sockets.until_signal([:int, :term, :hup], 10s, () => search.shrink(edit progress))
-  io.save(script_path, progress.best.source())
-  io.save(record_path, record.write(progress, history))
+  original.save_other(script_path, progress.best.source())
+  original.save_other(record_path, record.write(progress, history))
   Console.print(record.summary(progress, history))
   if signal is some(received) { Signals.exit_with_signal(received) }
 }
@@ -79,8 +80,8 @@ fn main() -> u8 {
   limits = Limits { steps: options.steps, time: options.time, megabytes: options.megabytes }
   run(options.script.path(), options.folder.path(), limits) catch e {
     return match e {
-      Failure(:nothing_to_shrink(reason)) => report(1, reason)
-      Failure(:would_replace_original) => report(2, "the output would replace the script itself")
+      NothingToShrink(refusal) => report(1, refusal.reason)
+      WouldReplaceOriginal(_) => report(2, "the output would replace the script itself")
       io.Error(error) => report(2, "{error}")
       NoAnswer(_) => report(2, "Python gave no answer")
     }

@@ -1,5 +1,9 @@
 // These tests run the real main, and the real Python, on a simulated disk.
+import file_details
+import system { FakeDisk }
 import server/scenarios { CommandResult, read_file, run_command, write_file }
+import ./cutter { Cutter, Kind, Position }
+import ./script { Script }
 
 fn with_script(source: Str, scene: fn()) {
   scenarios.run(main, autostart: false, files: [("in.py", source)], scene)
@@ -45,4 +49,42 @@ test "a script that doesn't fail within its limits is refused" with scenarios {
     expect run_command("in.py out --megabytes 150")
       == refusal(1, "the script needs more than 150 MB (see --megabytes)")
   })
+}
+
+// What the user may do to her script while the search is running.
+type Meddling = rename | link | edit_and_link
+type Meddler { meddling: Meddling, output: Path, is_done: Bool = false }
+
+const limits = Limits { steps: 100, time: 60s, megabytes: 500 }
+const mine = "pass\n1 / 0\n"
+
+Meddler is Cutter {
+  fn next_cut(edit self, _script: Script, _kind: Kind, _start: Position) -> Cutter.next_cut {
+    if not replace(edit @is_done, true) {
+      meddle(@meddling, @output) catch e { panic("{e}") }
+    }
+
+    :ok(none)
+  }
+}
+
+fn meddle(meddling: Meddling, output: Path) {
+  // An editor saves by putting a new file in the old one's place.
+  if meddling is :edit_and_link { io.save("in.py", mine) }
+  if meddling is :rename {
+    io.rename("in.py", output)
+  } else {
+    file_details.make_symlink("in.py", output)
+  }
+}
+
+test "a script that becomes an output during the search isn't replaced"
+    with Fs, Disk, FileInfo, FileControl = FakeDisk.new() {
+  output: Path = "./{each("smallest.py", "cuts.txt")}"
+  io.save("in.py", mine)
+  with Cutter = Meddler { meddling: each(Meddling.all), output }, Signals = sockets.FakeSignals {} {
+    expect run("in.py", ".", limits) fails WouldReplaceOriginal {}
+  }
+
+  expect io.read_text(output) == mine
 }

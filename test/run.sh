@@ -19,6 +19,10 @@ cp in.py copy.py
 expect 0 'ZeroDivisionError from line 2: size 7 to 3 in 1 cut' in.py out
 test "$(cat out/smallest.py)" = '1 / 0'
 
+# The script may come through a pipe.
+cat in.py | expect 0 'ZeroDivisionError from line 2: size 7 to 3 in 1 cut' /dev/stdin out
+expect 2 "smallest: \"out\": it's a folder" out out
+
 # What the script prints isn't shown.
 printf 'import sys\nprint("noise", flush=True)\nprint("noise", file=sys.stderr)\n' > noisy.py
 expect 1 'smallest: the script ends without an error' noisy.py out
