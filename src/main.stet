@@ -43,18 +43,47 @@ fn explain(outcome: Outcome, limits: Limits) -> Text {
   }
 }
 
+fn script_path(folder: Path) -> Path { "{folder}/smallest.py" }
+fn record_path(folder: Path) -> Path { "{folder}/cuts.txt" }
+
 fn run(path: Path, folder: Path, limits: Limits) {
   // It's the user's script that each save spares.
   claim before Original.save_other(spared, _, _) { spared.path == path }
 
-  script_path: Path = "{folder}/smallest.py"
-  record_path: Path = "{folder}/cuts.txt"
+  // There's one search, and it starts from the user's script.
+  claim search.shrink.calls.size <= 1
+  claim before search.shrink(progress) {
+    any Original.read(opened) returned source {
+      opened.path == path and progress.original == source
+    }
+  }
+
+  // Both files are saved once, with what that search ended on.
+  claim Original.save_other.calls.size <= 2
+  claim before Original.save_other(_, output, contents) {
+    any search.shrink(progress) returned history {
+      (output == script_path(folder) and contents == progress.best.source())
+        or (output == record_path(folder) and contents == record.write(progress, history).bytes)
+    }
+  }
+
+  claim if succeeds {
+    any search.shrink(progress) returned history {
+      (any Original.save_other(_, output, contents) returned _ {
+        output == script_path(folder) and contents == progress.best.source()
+      })
+        and (any Original.save_other(_, output, contents) returned _ {
+          output == record_path(folder) and contents == record.write(progress, history).bytes
+        })
+    }
+  }
+
   original = Original.open(path)
   source = original.read()
 
   // The saves check this again, but the user shouldn't have to wait for them.
-  original.protect(script_path)
-  original.protect(record_path)
+  original.protect(script_path(folder))
+  original.protect(record_path(folder))
 
   var progress = Progress.start(source, limits) catch e {
     fail NothingToShrink { reason: explain(e.outcome, limits) }
@@ -65,8 +94,8 @@ fn run(path: Path, folder: Path, limits: Limits) {
   // A long search can be stopped without losing what it has found.
   (history, signal) =
     sockets.until_signal([:int, :term, :hup], 10s, () => search.shrink(edit progress))
-  original.save_other(script_path, progress.best.source())
-  original.save_other(record_path, record.write(progress, history))
+  original.save_other(script_path(folder), progress.best.source())
+  original.save_other(record_path(folder), record.write(progress, history))
   Console.print(record.summary(progress, history))
   if signal is some(received) { Signals.exit_with_signal(received) }
 }
@@ -76,6 +105,8 @@ fn report(exit_code: u8, message: Str) -> u8 {
 }
 
 fn main() -> u8 {
+  claim if result == 0 { run never failed }
+
   options = cli.read<Options>("smallest") catch e { return cli.report(e) }
   limits = Limits { steps: options.steps, time: options.time, megabytes: options.megabytes }
   run(options.script.path(), options.folder.path(), limits) catch e {

@@ -25,6 +25,26 @@ test "the smallest script is written, and the original is left alone" with scena
   })
 }
 
+test "an earlier run's files are replaced, by a copy of the original if no cut works"
+    with scenarios {
+  with_script("1/0", () => {
+    write_file("smallest.py", "an earlier script")
+    write_file("cuts.txt", "an earlier record")
+    expect run_command("in.py .").exit_code == 0
+    expect read_file("smallest.py") == "1/0"
+    expect read_file("cuts.txt") is some(cuts)
+      and cuts.starts_with("ZeroDivisionError from line 1: size 3 to 3 in 0 cuts\n")
+  })
+}
+
+test "a result that can't be saved isn't reported as a success" with scenarios {
+  blocked = each("smallest.py", "cuts.txt")
+  with_script("1/0", () => {
+    write_file("out/{blocked}/notes", "")
+    expect run_command("in.py out") == refusal(2, "\"out/{blocked}\": it's a folder")
+  })
+}
+
 test "an earlier result isn't shrunk on top of itself" with scenarios {
   name = each("smallest.py", "cuts.txt")
   with_script("", () => {

@@ -2,7 +2,7 @@
 import printf
 import unicode
 import ./cutter { Kind }
-import ./progress { Progress, Verdict }
+import ./progress { Cut, Progress, Verdict }
 import ./runner { Crash }
 import ./script { size_of }
 import ./search { Attempt, History }
@@ -17,6 +17,8 @@ pub fn summary(progress: Progress, history: History) -> Text {
 }
 
 pub fn write(progress: Progress, history: History) -> Text {
+  claim result.contains(cuts_table(progress.cuts))
+
   """
     {summary(progress, history)}
 
@@ -25,7 +27,7 @@ pub fn write(progress: Progress, history: History) -> Text {
 
     Sizes are in bytes, without white space. The lines below are the original's.
 
-    {cuts_table(progress)}
+    {cuts_table(progress.cuts)}
     {attempts_table(history.attempts)}
     """
 }
@@ -41,13 +43,25 @@ fn describe(crash: Crash) -> Text {
   "line {crash.place.line} with {printf.replace_control_chars(error)}{warning}"
 }
 
-fn cuts_table(progress: Progress) -> Text {
+fn cuts_table(cuts: [Cut]) -> Text {
+  claim result == unicode.format_table(cut_rows(cuts), [:right, :right, :right])
+
+  unicode.format_table(cut_rows(cuts), [:right, :right, :right])
+}
+
+fn cut_rows(cuts: [Cut]) -> List<List<Text>> {
+  // Below the heading, each cut has a row, in order.
+  claim result.size == cuts.size + 1
+  claim every index, cut in cuts {
+    result[index + 1] == ["{index + 1}", "{cut.size_before}", "{cut.size_after}", cut.description]
+  }
+
   var rows: List<List<Text>> = [["cut", "before", "after", "change"]]
-  for index, cut in progress.cuts {
+  for index, cut in cuts {
     rows.push(["{index + 1}", "{cut.size_before}", "{cut.size_after}", cut.description])
   }
 
-  unicode.format_table(rows, [:right, :right, :right])
+  rows
 }
 
 fn attempts_table(attempts: [Attempt]) -> Text {

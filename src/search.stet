@@ -3,6 +3,7 @@ import tasks
 import ./cutter { Cutter, Kind }
 import ./progress { Progress, Verdict }
 import ./schedule { Schedule }
+import ./script { size_of }
 
 pub data Attempt { kind: Kind, verdict: Verdict }
 pub data History { attempts: List<Attempt>, was_interrupted: Bool = false }
@@ -12,6 +13,14 @@ pub fn shrink(edit progress: Progress) -> History {
   claim identical(progress.original, old progress.original)
   claim progress.original_crash == old progress.original_crash
   claim progress.best.size() <= (old progress.best).size()
+
+  // No version that was accepted is lost, or missing from the list of cuts.
+  claim every Progress.offer(_, candidate, _) returned verdict {
+    if verdict is :accepted { progress.best.size() <= size_of(candidate.source) }
+  }
+
+  claim progress.cuts.size
+    == (old progress.cuts).size + Progress.offer.calls.count(call => call.result == :accepted)
 
   var schedule = Schedule.new(progress.best.size()), attempts = List<Attempt>()
   while schedule.next() is some(index) {
