@@ -1,85 +1,63 @@
 #!/usr/bin/env python3
 """Shrinks generated scripts with the built program, and checks each result with plain Python.
 
-The scripts are full of statements that could raise the same ValueError. Each calls a different math
-function, so the function that fails tells which statement it was, with no help from the program.
-To try more scripts, pass their number.
+For each form of statement, one script fails in it, among others that could raise the same ValueError.
+To try more scripts of each form, pass their number.
 """
 import os
-import random
 import re
 import subprocess
 import sys
 from concurrent.futures import ThreadPoolExecutor
+from itertools import product
 from pathlib import Path
 
+sys.dont_write_bytecode = True
+from generator import FORMS, Generator
+
 FAIL_AT_ZERO = ["log", "log2", "log10", "acosh", "gamma", "lgamma"]
+MAX_SIZE = 550  # Each of these takes a few seconds to shrink.
 ORACLE = """
-import sys
-failed = []
-sys.setprofile(lambda frame, event, function: failed.append(function.__name__) if event == "c_exception" else None)
+import math, sys
+
+def signing_errors(name, function):
+    def call(*arguments):
+        try:
+            return function(*arguments)
+        except ValueError as error:
+            error.function = "math." + name
+            raise
+    return call
+
+for name in sys.argv[2:]:
+    setattr(math, name, signing_errors(name, getattr(math, name)))
 try:
-    exec(compile(open(sys.argv[1]).read(), "script", "exec"), {"__name__": "__main__"})
+    exec(compile(open(sys.argv[1], "rb").read(), "script", "exec"), {"__name__": "__main__"})
 except Exception as error:
-    print(type(error).__name__, failed[0] if failed else "")
+    print(type(error).__name__, getattr(error, "function", ""))
 """
 
 
-class Generator:
-    def __init__(self, seed):
-        self.random = random.Random(seed)
-        self.unused = self.random.sample(FAIL_AT_ZERO, len(FAIL_AT_ZERO))
-        self.helpers = []
-
-    def value(self):
-        choices = ["x", "x - 1", "x + 1", "len([x, 5])", "min(n for n in [x, 2])"]
-        return self.random.choice(choices + [f"{helper}(x)" for helper in self.helpers] * 2)
-
-    def risky_value(self):
-        if self.unused and self.random.random() < 0.5:
-            return f"int(math.{self.unused.pop()}({self.value()})) % 2 + {self.value()}"
-        return self.value()
-
-    def block(self, depth):
-        return [line for _ in range(self.random.randint(1, 3)) for line in self.statement(depth)]
-
-    def statement(self, depth):
-        form = self.random.randrange(6 if depth else 2)
-        if form < 2:
-            return [["x = ", ""][form] + self.risky_value()]
-        before, after = [
-            ([f"if {self.risky_value()} != 7:"], []),
-            ([f"for x in [3, {self.risky_value()}, 1]:"], []),
-            (["try:"], ["finally:", "  pass"]),
-            ([f"i{depth} = 0", f"while i{depth} < 2:", f"  i{depth} += 1"], []),
-        ][form - 2]
-        return before + ["  " + line for line in self.block(depth - 1)] + after
-
-    def script(self):
-        lines = ["import math"]
-        for helper in ["first", "second"]:
-            lines += [f"def {helper}(x):", *("  " + line for line in self.block(1)), f"  return {self.risky_value()}"]
-            self.helpers.append(helper)
-        return "\n".join(lines + ["x = 2"] + self.block(2) + self.block(2)) + "\n"
-
-
 def failure_of(path):
-    return subprocess.run([sys.executable, "-S", "-c", ORACLE, path], capture_output=True, text=True, check=True).stdout
+    command = [sys.executable, "-S", "-c", ORACLE, path, *FAIL_AT_ZERO]
+    return subprocess.run(command, capture_output=True, text=True, check=True).stdout.split()
 
 
 def size_of(text):
-    return len("".join(text.split()))
+    return len(b"".join(text.encode().split()))
 
 
-def failing_scripts(count):
-    seed = 0
-    while count:
-        seed += 1
-        path = Path(f"{seed}.py")
-        path.write_text(Generator(seed).script())
-        if failure_of(path).startswith("ValueError"):
-            count -= 1
-            yield path
+def script_failing_in(form, number):
+    path = Path(f"{form} {number}.py")
+    for attempt in range(10_000):
+        generator = Generator(f"{path} {attempt}", [f"math.{name}" for name in FAIL_AT_ZERO], share_risky=0.2)
+        source = generator.script(form)
+        if form in generator.form_of.values() and size_of(source) <= MAX_SIZE:
+            path.write_text(source)
+            match failure_of(path):
+                case ["ValueError", function] if generator.form_of[function] == form:
+                    return path
+    raise LookupError(f"no script fails in the form {form}")
 
 
 def check(path):
@@ -98,5 +76,6 @@ def check(path):
     assert sizes[-1] == size_of(smallest) < size_of(source) / 2, "the result isn't small" + context
 
 
-with ThreadPoolExecutor(2) as pool:
-    list(pool.map(check, failing_scripts(int(sys.argv[1]) if sys.argv[1:] else 10)))
+rounds = int(sys.argv[1]) if sys.argv[1:] else 1
+with ThreadPoolExecutor(4) as pool:
+    list(pool.map(lambda case: check(script_failing_in(*case)), product(FORMS, range(rounds))))
