@@ -51,7 +51,7 @@ def script_failing_in(form, number):
     path = Path(f"{form} {number}.py")
     for attempt in range(10_000):
         generator = Generator(f"{path} {attempt}", [f"math.{name}" for name in FAIL_AT_ZERO], share_risky=0.2)
-        source = generator.script(form)
+        source = generator.script(form, depth=2)
         if form in generator.form_of.values() and size_of(source) <= MAX_SIZE:
             path.write_text(source)
             match failure_of(path):

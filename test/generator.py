@@ -14,8 +14,9 @@ SIMPLE = {
     "semicolons": "VALUE; y = 'é→√∑'; x = VALUE; VALUE",
     "one-line blocks": "if VALUE != 7: VALUE; x = VALUE\nelse: VALUE",
     "several lines": "VALUE; x = [\n0,\nVALUE][1]; \\\nVALUE",
+    "f-string": "VALUE; x = int(f'''\n{VALUE}'''); VALUE",
     "lambda": "NAME = lambda x: VALUE\nNAME(x) + VALUE",
-    "comprehension": "x = sum([VALUE for x in [1, x]])",
+    "comprehension": "x = sum([VALUE for x in [1, x]])\n[x for x in [VALUE]]",
     "decorator": "@(lambda f, n=VALUE: f)\ndef NAME(): return VALUE\nNAME()",
 }
 COMPOUND = {
@@ -73,10 +74,10 @@ class Generator:
 
         return re.sub(r"VALUE|( +)BLOCK", fill, template)
 
-    def script(self, form):
+    def script(self, form, depth):
         """Returns a script that has a statement of this form, among others."""
         parts = ["import math"]
         for helper in ["first", "second"]:
-            parts += [f"def {helper}(x):", textwrap.indent(f"{self.block(1)}\nreturn {self.value('return')}", "  ")]
+            parts += [f"def {helper}(x):", textwrap.indent(f"{self.block(depth - 1)}\nreturn {self.value('return')}", "  ")]
             self.helpers.append(helper)
-        return "\n".join(parts + ["x = 2", self.statement(form, 2), self.block(2)]) + "\n"
+        return "\n".join(parts + ["x = 2", self.statement(form, depth), self.block(depth)]) + "\n"
