@@ -21,10 +21,13 @@
 
 ## Other rules
 - The failing statement is the innermost one of the script that was running. An error from inside a
-  library, a lambda or a comprehension belongs to the statement that holds the call or the expression.
-- `sys.exit` isn't a failure, whatever its code. Nor is a script that doesn't compile, runs out of
-  time or memory, kills Python, imports a package that isn't there or is stopped by the sandbox. Such
-  an original is refused, and nothing is written.
+  library, a lambda or a comprehension belongs to the statement that holds the call or the expression. A
+  group that `except*` makes at the top level belongs to the statement that raised its first error.
+- `sys.exit`, `exit` and `quit` aren't failures, whatever their code. Nor is a script that doesn't
+  compile, runs out of time or memory, kills Python, imports a package that isn't there or is stopped
+  by the sandbox, which has no temporary folder, signal handlers or `asyncio.get_event_loop`. Such an
+  original is refused, and nothing is written. Such a candidate is refused, and the search goes on.
+- The script can recurse as deep as in plain Python. If it sets its own limit, it gets a few calls less.
 - Within the options' limits, a candidate gets twice the original's steps plus 10,000, and four times
   its time plus 3 seconds.
 - A candidate has to fail three times in a row. It may only draw from `random` without a seed if the

@@ -6,6 +6,7 @@ import os
 import queue
 import re
 import resource
+import site
 import sys
 import threading
 import types
@@ -13,6 +14,9 @@ import types
 from stet import Crash, Outcome, Place
 
 FILE_NAME = "<script>"
+
+# What the library says because a script here has no temporary folder, and isn't on the main thread.
+SANDBOX_MESSAGES = ("No usable temporary directory", "only works in main thread", "There is no current event loop")
 
 
 def run(source, max_steps, megabytes):
@@ -114,6 +118,12 @@ def execute(code):
     module = sys.modules["__main__"] = types.ModuleType("__main__")
     module.__file__ = FILE_NAME
     sys.argv = [FILE_NAME]
+
+    # This Python starts without `exit`, `quit`, `help` and `license`, but the user's has them.
+    site.setquit()
+    site.sethelper()
+    site.setcopyright()
+    sys.setrecursionlimit(sys.getrecursionlimit() + own_depth())
     try:
         exec(code, module.__dict__)
     except SystemExit:
@@ -121,6 +131,14 @@ def execute(code):
     except BaseException as error:
         return error
     return None
+
+
+def own_depth():
+    """Returns the depth that isn't the script's: the frames below it, `exec`, and the step counter's two hooks."""
+    frames, frame = 0, sys._getframe(1)
+    while frame:
+        frames, frame = frames + 1, frame.f_back
+    return frames + 3
 
 
 def outcome_of(error, source, steps_taken, drew_unseeded):
@@ -135,7 +153,9 @@ def outcome_of(error, source, steps_taken, drew_unseeded):
 
 
 def is_from_sandbox(error):
-    """Whether the error is only there because files, the network and installed packages are out of reach."""
+    """Whether the error is only there because files, signals, the network and installed packages are out of reach."""
+    if type(error) in (FileNotFoundError, ValueError, RuntimeError):
+        return any(message in describe(error) for message in SANDBOX_MESSAGES)
     if isinstance(error, ModuleNotFoundError):
         return error.name is not None
     return isinstance(error, OSError) and error.errno in (errno.EACCES, errno.EPERM)
@@ -163,7 +183,7 @@ def printable(text):
 
 def failing_place(source, error):
     """Returns the statement that was running in the innermost of the script's own frames."""
-    line, column = innermost_position(error.__traceback__)
+    line, column = innermost_position(error)
     statements = [node for node in ast.walk(ast.parse(source)) if isinstance(node, ast.stmt)]
     on_line = [node for node in statements if start_of(node)[0] <= line <= node.end_lineno]
 
@@ -173,8 +193,8 @@ def failing_place(source, error):
     return Place(innermost.lineno, innermost.col_offset)
 
 
-def innermost_position(traceback):
-    entries = []
+def innermost_position(error):
+    entries, traceback = [], error.__traceback__
     while traceback is not None:
         if traceback.tb_frame.f_code.co_filename == FILE_NAME:
             entries.append(traceback)
@@ -187,6 +207,10 @@ def innermost_position(traceback):
         # The step counter can meet the recursion limit in a call that hasn't begun. That's the caller's error.
         if line and code.co_code[entry.tb_lasti] != opcode.opmap["RESUME"]:
             return line, column or 0
+
+    # A group that `except*` puts together has no line of its own.
+    if isinstance(error, BaseExceptionGroup):
+        return innermost_position(error.exceptions[0])
     raise LookupError("the error didn't pass through the script")
 
 

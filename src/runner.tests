@@ -26,6 +26,7 @@ test "a crash has its kind, message and statement" {
 test "a script that ends, exits or catches its error has finished" {
   expect outcome_of("print(1)") == :finished
   expect outcome_of("import sys\nsys.exit(3)") == :finished
+  expect outcome_of(each("exit(3)", "quit()", "help, license")) == :finished
   expect outcome_of("try: 1 / 0\nexcept ArithmeticError: pass") == :finished
 }
 
@@ -50,6 +51,24 @@ test "the innermost statement of the script is blamed" {
   expect blamed("if 1:\n  x = f'''\n\{1 / 0}'''") == (2, 2)
   expect blamed("try:\n  1 / 0\nexcept Exception as e:\n  raise e") == (2, 2)
   expect blamed("try:\n  1 / 0\nexcept Exception:\n  raise KeyError") == (4, 2)
+}
+
+test "an error from a statement's own workings is blamed on it, and not on its block" {
+  expect blamed("import io\nwith io.StringIO() as (a, b):\n  pass") == (2, 0)
+  expect blamed("import contextlib\nwith contextlib.ExitStack() as s:\n  s.callback(int, 'a')")
+    == (2, 0)
+  expect blamed("try:\n  1 / 0\nexcept 5:\n  pass") == (1, 0)
+  expect blamed("match 1:\n  case 0: pass\n  case len(): pass") == (1, 0)
+  expect blamed("class A(int, str):\n  pass") == (1, 0)
+  expect blamed("for a, b in [(1, 2), 3]:\n  pass") == (1, 0)
+  expect blamed("def f():\n  yield\ng = f()\nnext(g)\ng.throw(KeyError)") == (2, 2)
+}
+
+test "a group that except* makes is blamed on the statement that raised its first error" {
+  expect blamed("try:\n  1 / 0\nexcept* ZeroDivisionError:\n  raise") == (2, 2)
+  expect blamed(
+    "try:\n  raise ExceptionGroup('', [KeyError(), OSError()])\nexcept* KeyError:\n  1 / 0"
+  ) == (4, 2)
 }
 
 test "an error from a library is blamed on the statement that called it" {
@@ -105,6 +124,13 @@ test "endless recursion is a crash of the statement that calls" {
   expect crash.kind == "RecursionError" and crash.place.line == 3
 }
 
+// Plain Python allows 1,000 frames, of which the module takes one.
+test "a script can recurse as deep as in plain Python, and no deeper" {
+  countdown = "def f(n):\n  return n and f(n - 1)\n"
+  expect outcome_of("{countdown}f(998)") == :finished
+  expect crash_of("{countdown}f(999)").kind == "RecursionError"
+}
+
 // Time is simulated here, so test/run.sh tries the real limit.
 test "a run that gives no answer is out of time" {
   Runner.run.answer_next(:timed_out)
@@ -121,6 +147,15 @@ test "the sandbox's refusals aren't crashes" {
     == :not_self_contained("No module named 'no_such_package'")
   expect outcome_of("open('results.txt', 'w')") is :not_self_contained(_)
   expect crash_of("raise PermissionError('mine')").kind == "PermissionError"
+}
+
+test "nor is the lack of a temporary folder or the main thread" {
+  source = each(
+    "import tempfile\ntempfile.TemporaryFile()",
+    "import signal\nsignal.signal(signal.SIGALRM, print)",
+    "import asyncio\nasyncio.get_event_loop()",
+  )
+  expect outcome_of(source) is :not_self_contained(_)
 }
 
 test "a draw with no seed is noticed" {
