@@ -31,8 +31,8 @@ def next_cut(script, kind, start):
         try:
             description = apply()
             return Candidate(write(tree), description, list(position))
-        except (SyntaxError, ValueError):
-            # Python has no source for this tree, such as a `try` with nothing after it.
+        except (SyntaxError, ValueError, MemoryError, RecursionError):
+            # Python has no source for this tree, such as a `try` with nothing after it, or it's too deep to parse.
             start = (*position, 0)
 
 

@@ -79,6 +79,11 @@ test "an expression as deep as Python allows can be written out" {
   expect results(:comments, "1{" + 1".repeat(2500)}").size == 1
 }
 
+test "a cut that nests deeper than Python can parse is skipped" {
+  nested = "{"[".repeat(150)}{"]".repeat(150)}"
+  expect results(:inline, "a = {nested}\n{"not ".repeat(2500)}a").is_empty()
+}
+
 test "a block is replaced by each of its branches" {
   expect results(:unwrap, "if a: b\nelse: c") == ["b", "c"]
   expect results(:unwrap, "try: a\nexcept E: b\nfinally: c") == ["a", "c", "b", "a | c"]
