@@ -1,5 +1,6 @@
-import ./cutter { Kind, Position, just_after }
-import ./runner { Limits }
+import ./cutter { Candidate, Kind, Position, just_after }
+import ./runner { Crash, Limits, Megabytes, Runner, Steps }
+import ./script { Place, Script, Version }
 
 const limits = Limits { steps: 100_000, time: 60s, megabytes: 500 }
 
@@ -77,4 +78,52 @@ test "helpers are inlined, down to the statement that failed in one" {
     report([])
     """
   expect shrunk(source) == "sum([]) / len([])\n"
+}
+
+const top = Place { line: 1, column: 0 }
+
+// Every script fails in the same way.
+shared type AlwaysCrashes {}
+
+AlwaysCrashes is Runner {
+  fn run(self, _source: [u8], _max_steps: Steps, _megabytes: Megabytes) -> Runner.run {
+    :ok(:crashed(Crash {
+      kind: "KeyError",
+      message: "",
+      place: top,
+      steps: 1,
+      drew_unseeded: false,
+    }))
+  }
+}
+
+// Each kind has 100 cuts. Those of one kind save 50 bytes, and the others save nothing.
+type OneKindWorks { working: Kind }
+
+OneKindWorks is Cutter {
+  fn next_cut(self, script: Script, kind: Kind, start: Position) -> Cutter.next_cut {
+    positions: List<Position> = List.filled_by(100, n => [n])
+    position = positions.first_where(cut => cut >= start) else return :ok(none)
+    saved = if kind == @working { 50 } else { 0 }
+    version = Version {
+      source: copy script.source().last_items(max(script.size() - saved, 0)),
+      origins: Map.of_pairs([(top, top)]),
+    }
+
+    :ok(Candidate { version, description: kind.name, position })
+  }
+}
+
+test "the search gives most of its tries to the kind of cut that has been working" {
+  working = each(Kind.all)
+  with Runner = AlwaysCrashes {}, Cutter = OneKindWorks { working } {
+    var progress = Progress.start("x".repeat(20_000), limits)
+    attempts = shrink(edit progress).attempts
+    expect progress.best.size() == 0
+    expect attempts.count(attempt => attempt.verdict is :accepted) == 400
+
+    // The first guesses take some 200 refused tries to wear off, so look at the end of the work.
+    last = attempts.find_last_where(attempt => attempt.verdict is :accepted) else panic("no cut")
+    expect attempts[last - 100..last].count(attempt => attempt.kind == working) > 80
+  }
 }
