@@ -36,4 +36,5 @@
 - The first accepted cut loses the comments and the layout, and turns the text into UTF-8. If no cut
   works, `smallest.py` is a copy of the original.
 - FOLDER is made if it's missing, and an earlier `smallest.py` and `cuts.txt` in it are replaced. If
-  either is the script itself, under any name, the command is refused.
+  either is the script itself, under any name, the command is refused. If it only becomes the script
+  during the search, the command stops when it comes to save that file, with exit code 2.

@@ -30,7 +30,8 @@ single cut works, so a still smaller script may exist. Ctrl-C stops it sooner, a
 so far. A script's size is its bytes without white space.
 
 The script has to be self-contained. Each run has a new, sandboxed Python with the standard library,
-but not your files, your packages or the network.
+but not your files, your packages or the network. If a candidate kills that Python, a report of a
+panic is printed, and the search goes on.
 
 | Option | Limits each run to | Default |
 |-|-|-|
@@ -43,18 +44,28 @@ It exits with 0 once both files are written, with 1 if the script has no failure
 
 ## What's proved
 These hold whatever cuts are proposed, given what the Python side reports.
-- A version is only accepted after a run of exactly its text crashed with the original's kind of
-  error, at a statement that is marked as the original's failing one. Finding the statement that
-  raised, and carrying the marks through a cut, are only tested.
-- Every accepted cut makes the script strictly smaller. The list of cuts leads from the original's
-  size to the best version's, with no gap.
+- A version is accepted exactly when it's strictly smaller, and three runs of its text each crash with
+  the original's kind of error, at a statement that is marked as the original's failing one, with no
+  lost seed. No candidate is judged by its own line numbers. Finding the statement that raised, and
+  carrying the marks through a cut, are only tested.
 - A version is never accepted if one of its runs ran out of steps. Counting them is only tested.
-- The program saves only to paths that it has checked, on that run, are not the original file, and it
-  changes files in no other way. The check is made once, before the search.
+- The list of cuts has one for each accepted version, and leads from the original's size to the best
+  version's with no gap. The best version is at least as small as every accepted one.
+- Only two things are ever saved: the best version, and a record with a row for each of its cuts.
+  A search that ends with exit code 0 has saved both. They're saved one after the other, so a kill, a
+  failed save or a second run into the same folder can leave one beside another run's.
+- Each save is checked on the spot to be neither the file that was read, even if that has been renamed,
+  nor the file that now has its name. The Stet code changes files in no other way. Another program
+  could still move the script in the instant between that check and the save.
 
 ## What's only tested
-- All of the Python: the cuts, the limits, and that a run sees nothing of an earlier one.
-  `test/generated.py` shrinks scripts full of look-alike errors, and checks the results with plain Python.
-- That good cuts are accepted, that the search favors what works, and that it ends with no cut left.
-- That the two files hold the best version and its cuts.
+- That errors are blamed on the right statement, and that cuts keep the marks. `test/marks.py` tries
+  both on generated scripts, with 22 forms of statement. `test/generated.py` shrinks a script that
+  fails in each form, among look-alike errors, and checks the results with plain Python.
+- The rest of the Python: the cuts and their descriptions, the limits, and that a script fails here
+  as it does in plain Python.
+- That a run sees nothing of an earlier one, and can't change your files. The sandbox enforces that.
+- That the search goes on after a candidate kills or hangs Python, in `test/hostile.sh`.
+- That the search favors what works, that it ends with no cut left, and that Ctrl-C keeps its result.
+- Reading the arguments, the two files' names, and the record's layout and other lines.
 - `slow/large.sh` shrinks a script of 3,600 lines and one with 100,000 numbers, in about a minute each.
