@@ -12,7 +12,15 @@ pub fn Original.open(path: Path) -> Original {
   Original { path, file: io.open(path) }
 }
 
-pub fn Original.read(self) -> List<u8> { @file.read_all() }
+pub fn Original.read(self) -> List<u8> {
+  claim if succeeds {
+    any io.File.read_all(file, _) returned contents {
+      identical(file, @file) and contents == result
+    }
+  }
+
+  @file.read_all()
+}
 
 // Fails if the output is the file that was read, or the one that now has its name.
 pub fn Original.protect(self, output: Path) {

@@ -14,6 +14,9 @@ pub data Version {
 pub type Script = original(List<u8>) | cut(Version)
 
 pub fn Script.source(self) -> [u8] {
+  claim if self is :original(source) { result == source }
+  claim if self is :cut(version) { result == version.source }
+
   match self {
     :original(source) => source
     :cut(version) => version.source

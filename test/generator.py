@@ -62,8 +62,8 @@ class Generator:
         return f"{self.random.choice(shapes).replace('CALL', call)} + {self.safe_value()}"
 
     def block(self, depth):
-        forms = FORMS if depth else SIMPLE
-        return "\n".join(self.statement(self.random.choice(list(forms)), depth) for _ in range(self.random.randint(1, 2)))
+        forms, count = list(FORMS if depth else SIMPLE), self.random.randint(1, 2)
+        return "\n".join(self.statement(self.random.choice(forms), depth) for _ in range(count))
 
     def statement(self, form, depth):
         self.names += 1
