@@ -101,3 +101,9 @@ test "a version that only fails now and then is refused" {
   Runner.run.answer_next(:ok(:finished))
   expect progress.offer(version("1 / 0", [1]), "a cut") == :by_chance
 }
+
+test "a group isn't taken for one that holds another error" {
+  collect = "errors = []\ntry: 1 / x\nexcept Exception as e: errors.append(e)\n"
+  rest = "{collect}raise ExceptionGroup('bad rows', errors)"
+  expect verdict_on("x = 0\n{rest}", version(rest, [2, 3, 4, 5])) == :other_error
+}
