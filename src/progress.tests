@@ -107,3 +107,37 @@ test "a group isn't taken for one that holds another error" {
   rest = "{collect}raise ExceptionGroup('bad rows', errors)"
   expect verdict_on("x = 0\n{rest}", version(rest, [2, 3, 4, 5])) == :other_error
 }
+
+// Each of these calls `task`, and lets its error end the script.
+const deliveries: List<Text> = [
+  "task()",
+  "try: task()\nexcept Exception as e: raise e",
+  "try: task()\nexcept* Exception: raise",
+  "try: task()\nexcept Exception as e: kept = e\nraise ExceptionGroup('rows', [kept])",
+  "try: task()\nexcept* Exception as e: kept = e\nraise ExceptionGroup('rows', [kept])",
+]
+
+// Offers the second script as a cut of the first, in which no statement has moved.
+fn verdict_between(original: Str, candidate: Str) -> Verdict {
+  lines = List.filled_by(candidate.lines().size, index => index + 1)
+  verdict_on("{original}\n{"#".repeat(candidate.size)}", version(candidate, lines))
+}
+
+test "a failure only passes for itself, however its error is delivered" {
+  delivery = each(deliveries)
+  (mine, other) = each(
+    ("task = lambda: 1 / 0", "task = lambda: [][0]"),
+    ("task = lambda: int('')", "task = lambda: min([])"),
+    ("task = lambda: typo", "task = lambda: dropped"),
+    ("task = lambda: 1 / 0\npass", "pass\ntask = lambda: 1 / 0"),
+  )
+  expect verdict_between("{mine}\n{delivery}", "{mine}\n{delivery}") == :accepted
+  expect verdict_between("{mine}\n{delivery}", "{other}\n{delivery}") == :other_error
+}
+
+test "a group doesn't pass for a bare error, nor that for a group" {
+  bare = "task = lambda: 1 / 0\ntask()"
+  grouped = "task = lambda: 1 / 0\n{each(deliveries[2..])}"
+  expect verdict_between(bare, grouped) == :other_error
+  expect verdict_between(grouped, bare) == :other_error
+}
