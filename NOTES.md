@@ -21,8 +21,9 @@
 
 ## Other rules
 - The failing statement is the innermost one of the script that was running. An error from inside a
-  library, a lambda or a comprehension belongs to the statement that holds the call or the expression. A
-  group that `except*` makes at the top level belongs to the statement that raised its first error.
+  library, a lambda or a comprehension belongs to the statement that holds the call or the expression.
+- A group of errors goes by its first one: its class, message and statement. It has to stay in the same
+  class of group, and the others may go.
 - `sys.exit`, `exit` and `quit` aren't failures, whatever their code. Nor is a script that doesn't
   compile, runs out of time or memory, kills Python, imports a package that isn't there or is stopped
   by the sandbox, which has no temporary folder, signal handlers or `asyncio.get_event_loop`. Such an

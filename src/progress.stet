@@ -14,7 +14,7 @@ pub type Progress {
   pub readonly limits: Limits,  // for each candidate's run
 }
   // The best version raised the same kind of error as the original, from the same statement.
-  claim @best_crash.kind == @original_crash.kind
+  claim @best_crash.kind == @original_crash.kind and @best_crash.group == @original_crash.group
   claim wording(@best_crash) == wording(@original_crash)
   claim if @best is :cut(version) {
     version.origins.get(@best_crash.place) == @original_crash.place
@@ -121,6 +121,7 @@ spec fn is_data(byte: u8) -> Bool {
 spec fn reproduces(original: Crash, candidate: Version, outcome: Outcome) -> Bool {
   outcome is :crashed(crash)
     and crash.kind == original.kind
+    and crash.group == original.group
     and wording(crash) == wording(original)
     and candidate.origins.get(crash.place) == original.place
     and (original.drew_unseeded or not crash.drew_unseeded)
@@ -128,6 +129,7 @@ spec fn reproduces(original: Crash, candidate: Version, outcome: Outcome) -> Boo
 
 fn is_same_failure(original: Crash, candidate: Version, crash: Crash) -> Bool {
   crash.kind == original.kind
+    and crash.group == original.group
     and candidate.origins.get(crash.place) == original.place
     and wording(crash) == wording(original)
 }

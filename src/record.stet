@@ -11,7 +11,7 @@ import ./search { Attempt, History }
 pub fn summary(progress: Progress, history: History) -> Text {
   crash = progress.original_crash
   sizes = "size {size_of(progress.original).with_commas()} to {progress.best.size().with_commas()}"
-  error = "{printf.replace_control_chars(crash.kind)} from line {crash.place.line}"
+  error = "{printf.replace_control_chars(name_of(crash))} from line {crash.place.line}"
   ending = if history.was_interrupted { ", until it was interrupted" } else { "" }
   "{error}: {sizes} in {progress.cuts.size.with_noun("cut")}{ending}"
 }
@@ -32,8 +32,13 @@ pub fn write(progress: Progress, history: History) -> Text {
     """
 }
 
+fn name_of(crash: Crash) -> Text {
+  if crash.group is some(group) { "{crash.kind} in {group}" } else { crash.kind }
+}
+
 fn describe(crash: Crash) -> Text {
-  error = if crash.message.is_empty() { crash.kind } else { "{crash.kind}: {crash.message}" }
+  name = name_of(crash)
+  error = if crash.message.is_empty() { name } else { "{name}: {crash.message}" }
   warning = if crash.drew_unseeded {
     "\n  It draws random numbers with no seed, so it may not fail every time."
   } else {

@@ -47,6 +47,11 @@ test "the record lists each cut, and counts what was tried" {
     """
 }
 
+test "an error in a group is named with it" {
+  progress = Progress.start("raise ExceptionGroup('rows', [KeyError(1)])", limits)
+  expect write(progress, History { attempts: [] }).contains("with KeyError in ExceptionGroup: 1\n")
+}
+
 test "a message can't put control characters in the record" {
   progress = Progress.start(`raise ValueError('a\n\x1bb')`, limits)
   expect write(progress, History { attempts: [] }).contains("with ValueError: a��b\n")

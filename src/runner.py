@@ -141,15 +141,27 @@ def own_depth():
     return frames + 3
 
 
-def outcome_of(error, source, steps_taken, drew_unseeded):
-    if error is None:
+def outcome_of(raised, source, steps_taken, drew_unseeded):
+    if raised is None:
         return Outcome.finished
+    error = unpack(raised)[-1]
     if isinstance(error, MemoryError):
         return Outcome.out_of_memory
     if is_from_sandbox(error):
         return Outcome.not_self_contained(describe(error))
-    crash = Crash(kind_of(error), describe(error), failing_place(source, error), steps_taken(), drew_unseeded())
-    return Outcome.crashed(crash)
+    return Outcome.crashed(Crash(
+        kind=kind_of(error),
+        group=None if error is raised else kind_of(raised),
+        message=describe(error),
+        place=failing_place(source, raised),
+        steps=steps_taken(),
+        drew_unseeded=drew_unseeded(),
+    ))
+
+
+def unpack(error):
+    """Returns the error, and if it's a group its first member, and so on down to one that isn't a group."""
+    return [error, *unpack(error.exceptions[0])] if isinstance(error, BaseExceptionGroup) else [error]
 
 
 def is_from_sandbox(error):
@@ -183,7 +195,8 @@ def printable(text):
 
 def failing_place(source, error):
     """Returns the statement that was running in the innermost of the script's own frames."""
-    line, column = innermost_position(error)
+    # An error can be put in a group without being raised, and then only the group has a position.
+    line, column = next(filter(None, map(innermost_position, reversed(unpack(error)))))
     statements = [node for node in ast.walk(ast.parse(source)) if isinstance(node, ast.stmt)]
     on_line = [node for node in statements if start_of(node)[0] <= line <= node.end_lineno]
 
@@ -207,11 +220,7 @@ def innermost_position(error):
         # The step counter can meet the recursion limit in a call that hasn't begun. That's the caller's error.
         if line and code.co_code[entry.tb_lasti] != opcode.opmap["RESUME"]:
             return line, column or 0
-
-    # A group that `except*` puts together has no line of its own.
-    if isinstance(error, BaseExceptionGroup):
-        return innermost_position(error.exceptions[0])
-    raise LookupError("the error didn't pass through the script")
+    return None
 
 
 def start_of(statement):

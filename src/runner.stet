@@ -11,9 +11,10 @@ pub type Megabytes = Int where 100 <= it <= 1 << 40
 // limited too, since one step such as `10 ** 10 ** 10` can take any amount of them.
 pub data Limits { steps: Steps, time: Duration, megabytes: Megabytes }
 
-// An error that the script didn't catch.
+// An error that the script didn't catch. Of a group of errors, it's the first.
 pub data Crash {
-  kind: Text,  // the error's class, such as "KeyError" or "statistics.StatisticsError"
+  kind: Text,           // the error's class, such as "KeyError" or "statistics.StatisticsError"
+  group: Text? = none,  // the class of the group that it came in, such as "ExceptionGroup"
   message: Text,
   place: Place,  // the statement that raised it, in the source that was run
   steps: Size,

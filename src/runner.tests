@@ -71,6 +71,10 @@ test "a group that except* makes is blamed on the statement that raised its firs
   ) == (4, 2)
 }
 
+test "an error that's put in a group without being raised is blamed on the group's statement" {
+  expect blamed("error = KeyError()\nraise ExceptionGroup('', [error])") == (2, 0)
+}
+
 test "an error from a library is blamed on the statement that called it" {
   crash = crash_of("import statistics\nstatistics.mean([])")
   expect crash.kind == "statistics.StatisticsError" and crash.place.line == 2
