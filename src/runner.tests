@@ -177,3 +177,11 @@ test "a draw with a seed isn't, and gives Python's usual number" {
   crash = crash_of("import random\n{draw}\nraise ValueError(x)")
   expect not crash.drew_unseeded and crash.message == "0.13436424411240122"
 }
+
+test "a library's draw with no seed is noticed" {
+  expect crash_of("import statistics\nstatistics.NormalDist().samples(1)\n1 / 0").drew_unseeded
+}
+
+test "copying a generator that has a seed isn't a draw without one" {
+  expect not crash_of("import copy, random\ncopy.deepcopy(random.Random(5))\n1 / 0").drew_unseeded
+}
