@@ -185,3 +185,20 @@ test "a library's draw with no seed is noticed" {
 test "copying a generator that has a seed isn't a draw without one" {
   expect not crash_of("import copy, random\ncopy.deepcopy(random.Random(5))\n1 / 0").drew_unseeded
 }
+
+test "a draw is said to have no seed exactly when two runs get different numbers" {
+  seed = each("1", "None")
+  draw = each(
+    "import random\nrandom.seed(seed)\nx = random.random()",
+    "import statistics\nx = statistics.NormalDist().samples(1, seed=seed)",
+    "import copy, random\nx = copy.deepcopy(random.Random(seed)).random()",
+    "import pickle, random\nx = pickle.loads(pickle.dumps(random.Random(seed))).random()",
+    "import random\nrandom.setstate(random.Random(seed).getstate())\nx = random.random()",
+    "import random\nr = random.Random(seed)\ns = r.getstate()\nx = r.random()\nr.setstate(s)",
+    "import random\nr = random.Random(seed)\ns = r.getstate()\nr.seed(2)\nr.setstate(s)\nx = r.random()",
+  )
+  source = "seed = {seed}\n{draw}\nraise ValueError(x)"
+  crash = crash_of(source)
+  expect crash.kind == "ValueError"
+  expect crash.drew_unseeded == (crash.message != crash_of(source).message)
+}
