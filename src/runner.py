@@ -4,6 +4,7 @@ import errno
 import opcode
 import os
 import queue
+import random
 import re
 import resource
 import site
@@ -26,7 +27,7 @@ def run(source, max_steps, megabytes):
     except (SyntaxError, ValueError, RecursionError, MemoryError) as error:
         return Outcome.invalid(describe(error).replace(FILE_NAME + ", ", ""))
 
-    drew_unseeded = watch_random() if b"random" in source else lambda: False
+    drew_unseeded = watch_random()
 
     # The first ending counts: the script's own, or the step counter's.
     endings = queue.SimpleQueue()
@@ -90,25 +91,42 @@ def count_steps(max_steps, report_overrun):
 
 def watch_random():
     """Returns a function that says whether a number has been drawn from a generator that had no seed."""
-    import random  # This is slow to import, and most scripts don't need it.
-
-    unseeded = {}  # By its id, each such generator and the state that it started in.
+    chance_states = set()  # The states that generators got for want of a seed.
+    unseeded = {}  # By its id, each generator that was put in one of those, and which one.
     was_drawn_from = False
-    plain_seed = random.Random.seed
+
+    def state_of(generator):
+        return hash(random.Random.getstate(generator))
 
     def has_moved(generator, state):
-        return generator.getstate() != state
+        return state_of(generator) != state
 
-    def seed(generator, a=None, version=2):
+    def before_reset(generator):
         nonlocal was_drawn_from
         if id(generator) in unseeded:
             was_drawn_from |= has_moved(*unseeded.pop(id(generator)))
+
+    def after_reset(generator):
+        if (state := state_of(generator)) in chance_states:
+            unseeded[id(generator)] = generator, state
+
+    def seed(generator, a=None, version=2):
+        before_reset(generator)
         plain_seed(generator, a, version)
         if a is None:
-            unseeded[id(generator)] = generator, generator.getstate()
+            chance_states.add(state_of(generator))
+            after_reset(generator)
 
-    random.Random.seed = seed
-    random.seed = random.random.__self__.seed
+    # Copying or unpickling a generator makes one with no seed, and then calls this.
+    def setstate(generator, state):
+        before_reset(generator)
+        plain_setstate(generator, state)
+        after_reset(generator)
+
+    plain_seed, plain_setstate = random.Random.seed, random.Random.setstate
+    random.Random.seed, random.Random.setstate = seed, setstate
+    shared = random.random.__self__
+    random.seed, random.setstate = shared.seed, shared.setstate
     random.seed()
     return lambda: was_drawn_from or any(has_moved(*entry) for entry in unseeded.values())
 
