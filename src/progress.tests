@@ -141,3 +141,12 @@ test "a group doesn't pass for a bare error, nor that for a group" {
   expect verdict_between(bare, grouped) == :other_error
   expect verdict_between(grouped, bare) == :other_error
 }
+
+test "a version that leaves its failure to the order of a set is refused" {
+  fail_if_sorted = "1 / (low > high)"
+  var progress = Progress.start("low, high = sorted(\{'A', 'B'})\n{fail_if_sorted}", limits)
+  unsorted = version("low, high = \{'A', 'B'}\n{fail_if_sorted}", [1, 2])
+
+  // A search offers the same cut again in each lap.
+  for _ in 0..50 { expect progress.offer(unsorted, "a cut") != :accepted }
+}
