@@ -150,3 +150,32 @@ test "a version that leaves its failure to the order of a set is refused" {
   // A search offers the same cut again in each lap.
   for _ in 0..50 { expect progress.offer(unsorted, "a cut") != :accepted }
 }
+
+test "a long run of luck isn't enough for a version that can see a set's order" {
+  items = each(
+    `{'a', 'b'}`,
+    `{c for c in 'ab'}`,
+    "set('ab')",
+    "list(frozenset('ab'))",
+    "map(set, ['ab'])",
+    "sorted(set('ab'), key=len)",
+    "dict(a=1, b=2).keys() - ['c']",
+    "[] | dict(a=1, b=2).items()",
+  )
+  source = "x = {items}\n1 / 0"
+  var progress = Progress.start("{source}\npass", limits)
+  for _ in 0..19 {
+    Runner.run.answer_next(:ok(:crashed(progress.original_crash)))
+  }
+
+  Runner.run.answer_next(:ok(:finished))
+  expect progress.offer(version(source, [1, 2]), "a cut") == :by_chance
+  expect progress.offer(version(source, [1, 2]), "a cut") == :accepted
+}
+
+test "a set whose order can't be seen doesn't slow the search" {
+  source =
+    "x = {each("sorted(set('ab'))", "len(set('ab'))", `'a' in {'a', 'b'}`, "['set']")}\n1 / 0"
+  expect verdict_between(source, source) == :accepted
+  expect Runner.run.calls.count(call => call.args.source == source.bytes) == 3
+}
