@@ -31,7 +31,8 @@
 - The script can recurse as deep as in plain Python. If it sets its own limit, it gets a few calls less.
 - Within the options' limits, a candidate gets twice the original's steps plus 10,000, and four times
   its time plus 3 seconds.
-- A candidate has to fail three times in a row. It may only draw from `random` without a seed if the
+- A candidate has to fail three times in a row, or 20 if it makes a set and doesn't just sort, count or
+  search it on the spot. It may only draw from `random` without a seed, even through a library, if the
   original did, and the record then warns of that.
 - The script reads an empty standard input, and what it prints is discarded. It can't call `sys.settrace`.
 - The first accepted cut loses the comments and the layout, and turns the text into UTF-8. If no cut

@@ -134,14 +134,17 @@ fn is_same_failure(original: Crash, candidate: Version, crash: Crash) -> Bool {
     and wording(crash) == wording(original)
 }
 
-// A cut can leave the failure to luck, as when it takes the `sorted` from around a set of strings.
-const repeats = 2
+// A cut can leave the failure to luck, most often by taking the `sorted` from around a set of
+// strings. An even chance then gets through once in a million offers.
+fn repeats_after(crash: Crash) -> Size {
+  if crash.may_see_set_order { 19 } else { 2 }
+}
 
 fn has_lost_seed(original: Crash, crash: Crash) -> Bool {
   crash.drew_unseeded and not original.drew_unseeded
 }
 
-fn fails_again(original: Crash, candidate: Version, limits: Limits) -> Bool {
+fn fails_again(original: Crash, candidate: Version, limits: Limits, repeats: Size) -> Bool {
   claim result
     == every runner.run(_, _) returned outcome { reproduces(original, candidate, outcome) }
   claim if result { runner.run.calls.size == repeats }
@@ -177,10 +180,13 @@ pub fn Progress.offer(edit self, candidate: Version, description: Str) -> Verdic
       and @best_crash.steps <= @limits.steps
   }
 
-  // It takes three runs in a row that fail like the original, and nothing but a run that doesn't
+  // It takes several runs in a row that fail like the original, and nothing but a run that doesn't
   // can keep a smaller version out.
   claim before runner.run(ran, limits) { ran == candidate.source and limits == old @limits }
-  claim if result is :accepted { runner.run.calls.size == 3 }
+  claim if result is :accepted {
+    runner.run.calls.size == (if @best_crash.may_see_set_order { 20 } else { 3 })
+  }
+
   claim (result is :accepted)
     == (size_of(candidate.source) < (old @best).size() and every runner.run(_, _) returned outcome {
       reproduces(@original_crash, candidate, outcome)
@@ -199,7 +205,9 @@ pub fn Progress.offer(edit self, candidate: Version, description: Str) -> Verdic
 
   if not is_same_failure(@original_crash, candidate, crash) { return :other_error }
   if has_lost_seed(@original_crash, crash) { return :by_chance }
-  if not fails_again(@original_crash, candidate, @limits) { return :by_chance }
+  if not fails_again(@original_crash, candidate, @limits, repeats_after(crash)) {
+    return :by_chance
+  }
 
   @best = :cut(candidate)
   @best_crash = crash

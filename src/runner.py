@@ -131,6 +131,24 @@ def watch_random():
     return lambda: was_drawn_from or any(has_moved(*entry) for entry in unseeded.values())
 
 
+def may_see_set_order(tree):
+    """Whether the script makes a set, other than just to sort it, count it or look something up in it."""
+    sets, harmless = set(), set()
+    for node in ast.walk(tree):
+        match node:
+            case ast.Set() | ast.SetComp() | ast.Name("set" | "frozenset"):
+                sets.add(node)
+            case ast.BinOp(left, _, right) if is_dict_view(left) or is_dict_view(right):
+                sets.add(node)
+            case ast.Call(ast.Name("sorted" | "len"), [items], []) | ast.Compare(_, [ast.In() | ast.NotIn()], [items]):
+                harmless.add(items.func if isinstance(items, ast.Call) else items)
+    return bool(sets - harmless)
+
+
+def is_dict_view(node):
+    return isinstance(node, ast.Call) and isinstance(node.func, ast.Attribute) and node.func.attr in ("keys", "items")
+
+
 def execute(code):
     """Runs the code as the main module, and returns the error that it raised, if any."""
     module = sys.modules["__main__"] = types.ModuleType("__main__")
@@ -167,13 +185,15 @@ def outcome_of(raised, source, steps_taken, drew_unseeded):
         return Outcome.out_of_memory
     if is_from_sandbox(error):
         return Outcome.not_self_contained(describe(error))
+    tree = ast.parse(source)
     return Outcome.crashed(Crash(
         kind=kind_of(error),
         group=None if error is raised else kind_of(raised),
         message=describe(error),
-        place=failing_place(source, raised),
+        place=failing_place(tree, raised),
         steps=steps_taken(),
         drew_unseeded=drew_unseeded(),
+        may_see_set_order=may_see_set_order(tree),
     ))
 
 
@@ -211,11 +231,11 @@ def printable(text):
     return text.encode("utf-8", "backslashreplace").decode()
 
 
-def failing_place(source, error):
+def failing_place(tree, error):
     """Returns the statement that was running in the innermost of the script's own frames."""
     # An error can be put in a group without being raised, and then only the group has a position.
     line, column = next(filter(None, map(innermost_position, reversed(unpack(error)))))
-    statements = [node for node in ast.walk(ast.parse(source)) if isinstance(node, ast.stmt)]
+    statements = [node for node in ast.walk(tree) if isinstance(node, ast.stmt)]
     on_line = [node for node in statements if start_of(node)[0] <= line <= node.end_lineno]
 
     # Inside an f-string of several lines, Python 3.11 gets the column wrong.

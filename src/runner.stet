@@ -19,6 +19,7 @@ pub data Crash {
   place: Place,  // the statement that raised it, in the source that was run
   steps: Size,
   drew_unseeded: Bool,  // It drew random numbers with no seed, so another run may go differently.
+  may_see_set_order: Bool = false,  // That order changes from run to run.
 }
 
 pub type Outcome =

@@ -76,7 +76,7 @@ def check_blame(source):
         try:
             exec(code, {"trap": Trap(name)})
         except Sprung as error:
-            blamed = runner.failing_place(source, error)
+            blamed = runner.failing_place(ast.parse(source), error)
             assert blamed == place, f"{name} is at {place}, but {blamed} was blamed\n{source.decode()}"
             reached.append(name)
     return reached
