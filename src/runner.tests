@@ -202,3 +202,22 @@ test "a draw is said to have no seed exactly when two runs get different numbers
   expect crash.kind == "ValueError"
   expect crash.drew_unseeded == (crash.message != crash_of(source).message)
 }
+
+test "a self-contained script gets as far as its own crash" {
+  start = each(
+    "import doctest; doctest.testmod()",
+    "import os; os.chdir(os.path.dirname(__file__))",
+    "import inspect; inspect.getsource(lambda: 0)",
+    "import sys; sys.setrecursionlimit(5005); f = lambda n: n and f(n - 1); f(5000)",
+  )
+  expect crash_of("{start}\n1 / 0").kind == "ZeroDivisionError"
+}
+
+test "a refusal by the sandbox isn't a crash when it comes as another error" {
+  source = each(
+    "import getpass\ngetpass.getuser()",
+    "import sqlite3\nsqlite3.connect('results.db')",
+    "try: import no_such_package\nexcept ImportError: raise RuntimeError('please install it')",
+  )
+  expect outcome_of(source) is :not_self_contained(_)
+}
