@@ -28,13 +28,14 @@
   compile, runs out of time or memory, kills Python, imports a package that isn't there or is stopped
   by the sandbox, which has no temporary folder, signal handlers or `asyncio.get_event_loop`. Such an
   original is refused, and nothing is written. Such a candidate is refused, and the search goes on.
-- The script can recurse as deep as in plain Python. If it sets its own limit, it gets a few calls less.
+- The script can recurse as deep as in plain Python, even if it sets its own limit. Endless recursion
+  may be blamed on another of its statements than there.
 - Within the options' limits, a candidate gets twice the original's steps plus 10,000, and four times
   its time plus 3 seconds.
 - A candidate has to fail three times in a row, or 20 if it makes a set and doesn't just sort, count or
   search it on the spot. It may only draw from `random` without a seed, even through a library, if the
   original did, and the record then warns of that.
-- The script reads an empty standard input, and what it prints is discarded. It can't call `sys.settrace`.
+- The script reads an empty standard input, and what it prints is discarded. It can't set a trace function.
 - The first accepted cut loses the comments and the layout, and turns the text into UTF-8. If no cut
   works, `smallest.py` is a copy of the original.
 - FOLDER is made if it's missing, and an earlier `smallest.py` and `cuts.txt` in it are replaced. If

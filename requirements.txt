@@ -1,2 +1,2 @@
-# files: src/cuts
+# files: src/cuts src/decoding.py
 # Only the standard library is used.

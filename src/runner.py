@@ -1,7 +1,9 @@
 """Runs one script and says how it ended. Every call has a new process, so nothing is put back afterward."""
 import ast
 import errno
+import linecache
 import opcode
+import operator
 import os
 import queue
 import random
@@ -12,9 +14,11 @@ import sys
 import threading
 import types
 
+from decoding import lines_of
 from stet import Crash, Outcome, Place
 
 FILE_NAME = "<script>"
+FILE_PATH = os.path.abspath(FILE_NAME)  # The script's `__file__`. There's no such file.
 
 # What the library says because a script here has no temporary folder, and isn't on the main thread.
 SANDBOX_MESSAGES = ("No usable temporary directory", "only works in main thread", "There is no current event loop")
@@ -36,7 +40,7 @@ def run(source, max_steps, megabytes):
         try:
             limit_memory(megabytes)
             steps_taken = count_steps(max_steps, lambda: endings.put(Outcome.out_of_steps))
-            endings.put(outcome_of(execute(code), source, steps_taken, drew_unseeded))
+            endings.put(outcome_of(execute(code, source), source, steps_taken, drew_unseeded))
         except MemoryError:
             endings.put(Outcome.out_of_memory)
         except BaseException:
@@ -86,6 +90,10 @@ def count_steps(max_steps, report_overrun):
     sys.addaudithook(keep_counting)
     threading.settrace(on_call)
     sys.settrace(on_call)
+
+    # `doctest` puts back the trace function that it found, which does no harm.
+    plain_settrace = sys.settrace
+    sys.settrace = lambda function: None if function is sys.gettrace() else plain_settrace(function)
     return lambda: steps
 
 
@@ -149,17 +157,22 @@ def is_dict_view(node):
     return isinstance(node, ast.Call) and isinstance(node.func, ast.Attribute) and node.func.attr in ("keys", "items")
 
 
-def execute(code):
+def execute(code, source):
     """Runs the code as the main module, and returns the error that it raised, if any."""
     module = sys.modules["__main__"] = types.ModuleType("__main__")
-    module.__file__ = FILE_NAME
+    module.__file__ = FILE_PATH
     sys.argv = [FILE_NAME]
+
+    # This is where `inspect` and `doctest` look for the script's text.
+    lines = lines_of(source)
+    for name in (FILE_NAME, FILE_PATH):
+        linecache.cache[name] = len(source), None, lines, name
 
     # This Python starts without `exit`, `quit`, `help` and `license`, but the user's has them.
     site.setquit()
     site.sethelper()
     site.setcopyright()
-    sys.setrecursionlimit(sys.getrecursionlimit() + own_depth())
+    discount_depth(own_depth())
     try:
         exec(code, module.__dict__)
     except SystemExit:
@@ -175,6 +188,19 @@ def own_depth():
     while frame:
         frames, frame = frames + 1, frame.f_back
     return frames + 3
+
+
+def discount_depth(depth):
+    """Leaves this many calls out of the recursion limit, even one that the script sets."""
+    plain_set = sys.setrecursionlimit
+
+    def set_limit(limit):
+        limit = operator.index(limit)
+        plain_set(limit + depth if 0 < limit < 2**31 - depth else limit)
+        sys.getrecursionlimit = lambda: limit
+
+    set_limit(sys.getrecursionlimit())
+    sys.setrecursionlimit = set_limit
 
 
 def outcome_of(raised, source, steps_taken, drew_unseeded):

@@ -90,6 +90,10 @@ test "any message can be reported" {
   expect crash_of("class E(Exception): __str__ = None\nraise E").place.line == 2
 }
 
+test "a comment may have a byte that isn't in the script's encoding" {
+  expect outcome_of(concat(["# coding: utf-8 ", [0xe9], "\n1 / 0"])) is :crashed(_)
+}
+
 test "the script is the main module" {
   expect crash_of("if __name__ == '__main__': 1 / 0").kind == "ZeroDivisionError"
 }
