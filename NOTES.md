@@ -26,8 +26,10 @@
   class of group, and the others may go.
 - `sys.exit`, `exit` and `quit` aren't failures, whatever their code. Nor is a script that doesn't
   compile, runs out of time or memory, kills Python, imports a package that isn't there or is stopped
-  by the sandbox, which has no temporary folder, signal handlers or `asyncio.get_event_loop`. Such an
-  original is refused, and nothing is written. Such a candidate is refused, and the search goes on.
+  by the sandbox, which has no temporary folder, user name, environment variables of yours, signal
+  handlers or `asyncio.get_event_loop`. Nor is an error that's raised from such a refusal, while handling
+  it or in a group with it. Such an original is refused, and nothing is written. Such a candidate is
+  refused, and the search goes on.
 - The script can recurse as deep as in plain Python, even if it sets its own limit. Endless recursion
   may be blamed on another of its statements than there.
 - Within the options' limits, a candidate gets twice the original's steps plus 10,000, and four times

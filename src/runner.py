@@ -20,8 +20,16 @@ from stet import Crash, Outcome, Place
 FILE_NAME = "<script>"
 FILE_PATH = os.path.abspath(FILE_NAME)  # The script's `__file__`. There's no such file.
 
-# What the library says because a script here has no temporary folder, and isn't on the main thread.
-SANDBOX_MESSAGES = ("No usable temporary directory", "only works in main thread", "There is no current event loop")
+NO_TRACING = "it sets a trace function, which would stop the step counter"
+
+# What's said because a script here has no files, users or trace function, and isn't on the main thread.
+SANDBOX_MESSAGES = {
+    "FileNotFoundError": ["No usable temporary directory", FILE_NAME],
+    "KeyError": ["getpwuid()"],
+    "RuntimeError": ["only works in main thread", "There is no current event loop", NO_TRACING],
+    "ValueError": ["only works in main thread"],
+    "sqlite3.OperationalError": ["unable to open database file"],
+}
 
 
 def run(source, max_steps, megabytes):
@@ -85,7 +93,7 @@ def count_steps(max_steps, report_overrun):
     # that too, so a script that catches the error is still counted.
     def keep_counting(event, _arguments):
         if event == "sys.settrace" and sys.gettrace() is on_call:
-            raise RuntimeError("the step counter can't be replaced")
+            raise RuntimeError(NO_TRACING)
 
     sys.addaudithook(keep_counting)
     threading.settrace(on_call)
@@ -206,11 +214,15 @@ def discount_depth(depth):
 def outcome_of(raised, source, steps_taken, drew_unseeded):
     if raised is None:
         return Outcome.finished
+    for error in with_causes(raised):
+        if is_out_of_memory(error):
+            return Outcome.out_of_memory
+        if is_from_sandbox(error):
+            return Outcome.not_self_contained(describe(error))
+        if is_missing_variable(error):
+            return Outcome.not_self_contained(f"it reads the environment variable {describe(error)}")
+
     error = unpack(raised)[-1]
-    if isinstance(error, MemoryError):
-        return Outcome.out_of_memory
-    if is_from_sandbox(error):
-        return Outcome.not_self_contained(describe(error))
     tree = ast.parse(source)
     return Outcome.crashed(Crash(
         kind=kind_of(error),
@@ -228,10 +240,36 @@ def unpack(error):
     return [error, *unpack(error.exceptions[0])] if isinstance(error, BaseExceptionGroup) else [error]
 
 
+def with_causes(error):
+    """Yields the error, and every one that led to it or is grouped in it."""
+    pending, seen = [error], set()
+    while pending:
+        error = pending.pop()
+        if error is not None and id(error) not in seen:
+            seen.add(id(error))
+            yield error
+            pending += [error.__cause__, error.__context__]
+            if isinstance(error, BaseExceptionGroup):
+                pending += error.exceptions
+
+
+def is_out_of_memory(error):
+    # Each thread's stack counts toward the limit.
+    return isinstance(error, MemoryError) or (type(error) is RuntimeError and describe(error) == "can't start new thread")
+
+
+def is_missing_variable(error):
+    """Whether the error is from a lookup in `os.environ`, which has next to nothing here."""
+    lookup = os.environ.__getitem__.__code__
+    return isinstance(error, KeyError) and any(entry.tb_frame.f_code is lookup for entry in traceback_of(error))
+
+
 def is_from_sandbox(error):
     """Whether the error is only there because files, signals, the network and installed packages are out of reach."""
-    if type(error) in (FileNotFoundError, ValueError, RuntimeError):
-        return any(message in describe(error) for message in SANDBOX_MESSAGES)
+    if any(message in describe(error) for message in SANDBOX_MESSAGES.get(kind_of(error), [])):
+        return True
+    if kind_of(error) == "socket.gaierror":
+        return True
     if isinstance(error, ModuleNotFoundError):
         return error.name is not None
     return isinstance(error, OSError) and error.errno in (errno.EACCES, errno.EPERM)
@@ -270,13 +308,15 @@ def failing_place(tree, error):
     return Place(innermost.lineno, innermost.col_offset)
 
 
-def innermost_position(error):
-    entries, traceback = [], error.__traceback__
-    while traceback is not None:
-        if traceback.tb_frame.f_code.co_filename == FILE_NAME:
-            entries.append(traceback)
-        traceback = traceback.tb_next
+def traceback_of(error):
+    entry = error.__traceback__
+    while entry is not None:
+        yield entry
+        entry = entry.tb_next
 
+
+def innermost_position(error):
+    entries = [entry for entry in traceback_of(error) if entry.tb_frame.f_code.co_filename == FILE_NAME]
     for entry in reversed(entries):
         code = entry.tb_frame.f_code
         line, _, column, _ = list(code.co_positions())[entry.tb_lasti // 2]

@@ -147,6 +147,9 @@ test "a run that gives no answer is out of time" {
 
 test "running out of memory isn't a crash" {
   expect outcome_of("bytearray(600 << 20)") == :out_of_memory
+  expect outcome_of("try: bytearray(600 << 20)\nfinally: 1 / 0") == :out_of_memory
+  expect outcome_of("import threading as t\nt.stack_size(600 << 20)\nt.Thread().start()")
+    == :out_of_memory
   expect outcome_of("bytearray(100 << 20)") == :finished
 }
 
@@ -219,6 +222,7 @@ test "a self-contained script gets as far as its own crash" {
 
 test "a refusal by the sandbox isn't a crash when it comes as another error" {
   source = each(
+    "import urllib.request\nurllib.request.urlopen('http://data.example')",
     "import getpass\ngetpass.getuser()",
     "import sqlite3\nsqlite3.connect('results.db')",
     "try: import no_such_package\nexcept ImportError: raise RuntimeError('please install it')",
