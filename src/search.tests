@@ -127,3 +127,9 @@ test "the search gives most of its tries to the kind of cut that has been workin
     expect attempts[last - 100..last].count(attempt => attempt.kind == working) > 80
   }
 }
+
+test "a script is shrunk though ast writes its literals longer, or can't write them" {
+  literal = each("1e15", "f\"\{'\u{202f}'.join('12')}\"")
+  source = "a = {literal}\nb = {literal}\nprint(a)\n1 / (a != b)"
+  expect not shrunk(source).contains("print")
+}
