@@ -1,4 +1,5 @@
-import ./script { Place }
+import ./runner { Limits }
+import ./script { Place, size_of }
 
 fn candidates(kind: Kind, script: Script) -> List<Candidate> {
   var found = List<Candidate>(), start: Position = []
@@ -179,4 +180,29 @@ test "a variable is inlined only if its value can't raise an error" {
 
 test "a variable that's in its own value is inlined just once" {
   expect results(:inline, "x = [x]\nf(x)") == ["f([x])"]
+}
+
+test "a literal that no cut has touched keeps its value, and gets no larger" {
+  literal = each(
+    "1e15",
+    "1e-3",
+    ".5",
+    "1.",
+    "1e9j",
+    "1_000",
+    "0x{"f".repeat(4000)}",
+    `r'\d\.\d'`,
+    `b'\0'`,
+    "'\u{a0}'",
+    `f'{1=}'`,
+    "f\"\{'\u{a0}'}\"",
+    "(f\"\{'\u{a0}'}\"  # secret\r\n  r'\\d')",
+    "'''a\r\nb'''",
+  )
+  source = "é = [{literal}, {literal} .__class__]"
+  written = candidates(:comments, original(source))[0].version.source
+  expect size_of(written) <= size_of(source) and not written.contains("secret")
+
+  both = concat([written, "first = é\n", source, "\nassert first == é"])
+  expect runner.run(both, Limits { steps: 100, time: 60s, megabytes: 500 }) == :finished
 }
