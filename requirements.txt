@@ -1,2 +1,2 @@
-# files: src/cuts src/decoding.py
+# files: src/cuts src/decoding.py src/spelling.py
 # Only the standard library is used.

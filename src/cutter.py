@@ -4,7 +4,8 @@ import sys
 import warnings
 
 from cuts import comments, drop, inline, shorten, simplify, unwrap
-from cuts.tree import fill_empty_bodies, sites, statements
+from cuts.tree import fill_empty_bodies, statements
+from spelling import spell_literals
 from stet import Candidate, Kind, Place, Script, Version
 
 CUTS = {
@@ -43,6 +44,7 @@ def parse(script):
         case Script.cut(Version(source, origins)):
             origin_of = origins.get
     tree = ast.parse(source)
+    tree.source = source
     for statement in statements(tree):
         statement.origin = origin_of(place_of(statement))
     return tree
@@ -50,32 +52,10 @@ def parse(script):
 
 def write(tree):
     fill_empty_bodies(tree)
-    keep_line_breaks(tree)
-    source = (ast.unparse(ast.fix_missing_locations(tree)) + "\n").encode()
+    spell_literals(ast.fix_missing_locations(tree), tree.source)
+    source = (ast.unparse(tree) + "\n").encode()
     pairs = zip(statements(ast.parse(source)), statements(tree), strict=True)
     return Version(source, {place_of(written): cut.origin for written, cut in pairs if cut.origin})
-
-
-def keep_line_breaks(tree):
-    """Has a table in a string written as lines. On one line it's unreadable, and its escapes make it larger."""
-    in_f_string = set()
-    for site in sites(tree):
-        if isinstance(site.parent, ast.JoinedStr) or site.parent in in_f_string:
-            in_f_string.add(site.node)
-        elif isinstance(site.node, ast.Constant) and is_plain_table(site.node.value):
-            # ast has no node for source that's already written, but it copies a name as it is.
-            site.replace(ast.Name(f"'''{site.node.value}'''"))
-
-
-def is_plain_table(text):
-    return (
-        isinstance(text, str)
-        and text.count("\n") > 2  # With fewer, the escapes are no longer than the extra quotes.
-        and text.replace("\n", "").replace("\t", "").isprintable()
-        and "\\" not in text
-        and "'''" not in text
-        and not text.endswith("'")
-    )
 
 
 def place_of(statement):
