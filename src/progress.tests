@@ -179,3 +179,8 @@ test "a set whose order can't be seen doesn't slow the search" {
   expect verdict_between(source, source) == :accepted
   expect Runner.run.calls.count(call => call.args.source == source.bytes) == 3
 }
+
+test "one of decimal's invalid operations isn't taken for another" {
+  start = "from decimal import Decimal\n"
+  expect verdict_between("{start}Decimal('0') / 0", "{start}Decimal('')") == :other_error
+}
