@@ -184,3 +184,20 @@ test "one of decimal's invalid operations isn't taken for another" {
   start = "from decimal import Decimal\n"
   expect verdict_between("{start}Decimal('0') / 0", "{start}Decimal('')") == :other_error
 }
+
+test "errors of one class with different reasons are told apart, throughout Python's arithmetic" {
+  (mine, other) = each(
+    ("D(0) / 0", "D('inf') * 0"),
+    ("D('1e99') // 1", "D('n/a')"),
+    ("2.0 ** 9999", "math.exp(9999)"),
+    ("int(math.inf)", "float(9 ** 999)"),
+    ("int(math.nan)", "math.sqrt(-1)"),
+    ("fractions.Fraction(1, 0)", "1 / 0"),
+    ("statistics.stdev([1])", "statistics.mean([])"),
+    ("datetime.date(1, 2, 30)", "datetime.date(1, 0, 1)"),
+    ("[].index(1)", "[].remove(1)"),
+  )
+  start = "import datetime, fractions, math, statistics\nfrom decimal import Decimal as D\n"
+  expect verdict_between("{start}{mine}", "{start}{mine}") == :accepted
+  expect verdict_between("{start}{mine}", "{start}{other}") == :other_error
+}
