@@ -288,6 +288,10 @@ def describe(error):
         message = str(error)
     except BaseException:
         return "(its message can't be printed)"
+
+    # `decimal` gives its reasons as a list of classes, which would be taken for data that a cut may change.
+    if type(error).__module__ == "decimal":
+        message = ", ".join(re.findall(r"<class 'decimal\.(\w+)'>", message)) or message
     return printable(re.sub(r" at 0x[0-9a-f]+", "", message))
 
 
