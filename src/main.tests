@@ -1,9 +1,10 @@
 // These tests run the real main, and the real Python, on a simulated disk.
 import file_details
+import sim
 import system { FakeDisk }
 import server/scenarios { CommandResult, read_file, run_command, write_file }
-import ./cutter { Cutter, Kind, Position }
-import ./script { Script }
+import ./cutter { Candidate, Cutter, Kind, Position }
+import ./script { Place, Script, Version }
 
 fn with_script(source: Str, scene: fn()) {
   scenarios.run(main, autostart: false, files: [("in.py", source)], scene)
@@ -107,4 +108,29 @@ test "a script that becomes an output during the search isn't replaced"
   }
 
   expect io.read_text(output) == mine
+}
+
+// Drops the `pass`, and then dies, as Python's process would.
+shared type DyingCutter {}
+
+DyingCutter is Cutter {
+  fn next_cut(self, script: Script, _kind: Kind, _start: Position) -> Cutter.next_cut {
+    if script is :cut(_) { panic("the library's process ended") }
+
+    origins = Map.of_pairs([(Place { line: 1, column: 0 }, Place { line: 2, column: 0 })])
+    version = Version { source: copy "1 / 0\n".bytes, origins }
+    :ok(Candidate { version, description: "dropped `pass`", position: [0] })
+  }
+}
+
+test "what the search has found is saved if the cutter dies"
+    with Fs, Disk, FileInfo, FileControl = FakeDisk.new() {
+  sim.allow_panics(1)
+  io.save("in.py", mine)
+  with Cutter = DyingCutter {}, Signals = sockets.FakeSignals {} {
+    expect run("in.py", ".", limits) fails NoAnswer {}
+  }
+
+  expect io.read_text("smallest.py") == "1 / 0\n"
+  expect io.read_text("cuts.txt").contains("in 1 cut, until the cutter failed\n")
 }
