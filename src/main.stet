@@ -58,6 +58,9 @@ fn run(path: Path, folder: Path, limits: Limits) {
     }
   }
 
+  // No failure of the search can come between what it has found and the saves.
+  claim search.shrink never failed
+
   // Both files are saved once, with what that search ended on.
   claim Original.save_other.calls.size <= 2
   claim before Original.save_other(_, output, contents) {

@@ -110,12 +110,20 @@ test "a script that becomes an output during the search isn't replaced"
   expect io.read_text(output) == mine
 }
 
+type Death = panics | garbles | hangs
+
 // Drops the `pass`, and then dies, as Python's process would.
-shared type DyingCutter {}
+shared type DyingCutter { death: Death }
 
 DyingCutter is Cutter {
   fn next_cut(self, script: Script, _kind: Kind, _start: Position) -> Cutter.next_cut {
-    if script is :cut(_) { panic("the library's process ended") }
+    if script is :cut(_) {
+      return match @death {
+        :panics => panic("the library's process ended")
+        :garbles => :malformed
+        :hangs => :timed_out
+      }
+    }
 
     origins = Map.of_pairs([(Place { line: 1, column: 0 }, Place { line: 2, column: 0 })])
     version = Version { source: copy "1 / 0\n".bytes, origins }
@@ -125,9 +133,10 @@ DyingCutter is Cutter {
 
 test "what the search has found is saved if the cutter dies"
     with Fs, Disk, FileInfo, FileControl = FakeDisk.new() {
+  death = each(Death.all)
   sim.allow_panics(1)
   io.save("in.py", mine)
-  with Cutter = DyingCutter {}, Signals = sockets.FakeSignals {} {
+  with Cutter = DyingCutter { death }, Signals = sockets.FakeSignals {} {
     expect run("in.py", ".", limits) fails NoAnswer {}
   }
 
