@@ -59,7 +59,7 @@ fn run(path: Path, folder: Path, limits: Limits) {
   }
 
   // No failure of the search can come between what it has found and the saves.
-  claim search.shrink never failed
+  claim not search.shrink called or Original.save_other called
 
   // Both files are saved once, with what that search ended on.
   claim Original.save_other.calls.size <= 2
@@ -101,6 +101,7 @@ fn run(path: Path, folder: Path, limits: Limits) {
   original.save_other(record_path(folder), record.write(progress, history))
   Console.print(record.summary(progress, history))
   if signal is some(received) { Signals.exit_with_signal(received) }
+  if history.ending is :cutter_failed { fail NoAnswer {} }
 }
 
 fn report(exit_code: u8, message: Str) -> u8 {
@@ -117,7 +118,7 @@ fn main() -> u8 {
       NothingToShrink(refusal) => report(1, refusal.reason)
       WouldReplaceOriginal(_) => report(2, "the output would replace the script itself")
       io.Error(error) => report(2, "{error}")
-      NoAnswer(_) => report(2, "Python gave no answer")
+      NoAnswer(_) => report(2, "Python gave no answer, so the best version so far was saved")
     }
   }
 

@@ -74,14 +74,15 @@ test "a script that doesn't fail within its limits is refused" with scenarios {
 
 // What the user may do to her script while the search is running.
 type Meddling = rename | link | edit_and_link
-type Meddler { meddling: Meddling, output: Path, is_done: Bool = false }
+type Meddler { meddling: Meddling, output: Path }
 
 const limits = Limits { steps: 100, time: 60s, megabytes: 500 }
 const mine = "pass\n1 / 0\n"
 
 Meddler is Cutter {
-  fn next_cut(edit self, _script: Script, _kind: Kind, _start: Position) -> Cutter.next_cut {
-    if not replace(edit @is_done, true) {
+  fn next_cut(self, _script: Script, kind: Kind, _start: Position) -> Cutter.next_cut {
+    // With no cuts to try, each kind is asked just once.
+    if kind is :comments {
       meddle(@meddling, @output) catch e { panic("{e}") }
     }
 

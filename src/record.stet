@@ -12,7 +12,12 @@ pub fn summary(progress: Progress, history: History) -> Text {
   crash = progress.original_crash
   sizes = "size {size_of(progress.original).with_commas()} to {progress.best.size().with_commas()}"
   error = "{printf.replace_control_chars(name_of(crash))} from line {crash.place.line}"
-  ending = if history.was_interrupted { ", until it was interrupted" } else { "" }
+  ending = match history.ending {
+    :no_cut_left => ""
+    :interrupted => ", until it was interrupted"
+    :cutter_failed => ", until the cutter failed"
+  }
+
   "{error}: {sizes} in {progress.cuts.size.with_noun("cut")}{ending}"
 }
 

@@ -1,15 +1,22 @@
 // Tries cuts until none of them works.
 import tasks
-import ./cutter { Cutter, Kind }
+import ./cutter { Cutter, Kind, Position }
 import ./progress { Progress, Verdict }
 import ./schedule { Schedule }
-import ./script { size_of }
+import ./script { Script, size_of }
 
 pub data Attempt { kind: Kind, verdict: Verdict }
-pub data History { attempts: List<Attempt>, was_interrupted: Bool = false }
+pub type Ending = no_cut_left | interrupted | cutter_failed
+pub data History { attempts: List<Attempt>, ending: Ending = :no_cut_left }
 
-// If the task is canceled, this returns early, and `progress` has the best version so far.
+// If Python's process dies, the call panics.
+fn ask_cutter(script: Script, kind: Kind, start: Position) -> Cutter.next_cut {
+  tasks.isolated(() => Cutter.next_cut(script, kind, start)) catch _ { :malformed }
+}
+
+// However this ends, `progress` has the best version so far.
 pub fn shrink(edit progress: Progress) -> History {
+  claim never uses Cutter except [ask_cutter]
   claim identical(progress.original, old progress.original)
   claim progress.original_crash == old progress.original_crash
   claim progress.best.size() <= (old progress.best).size()
@@ -25,10 +32,10 @@ pub fn shrink(edit progress: Progress) -> History {
   var schedule = Schedule.new(progress.best.size()), attempts = List<Attempt>()
   while schedule.next() is some(index) {
     lane = schedule.lanes[index]
-    answer = Cutter.next_cut(progress.best, lane.kind, lane.start)
-    if tasks.is_canceled() { return History { attempts, was_interrupted: true } }
+    answer = ask_cutter(progress.best, lane.kind, lane.start)
+    if tasks.is_canceled() { return History { attempts, ending: :interrupted } }
 
-    :ok(next) = answer else fail NoAnswer {}
+    :ok(next) = answer else return History { attempts, ending: :cutter_failed }
     candidate = next else {
       schedule.note_end_of_lap(index)
       continue
@@ -39,7 +46,7 @@ pub fn shrink(edit progress: Progress) -> History {
 
     // A run that was cut short says nothing about its candidate.
     if verdict is not :accepted and tasks.is_canceled() {
-      return History { attempts, was_interrupted: true }
+      return History { attempts, ending: :interrupted }
     }
 
     attempts.push(Attempt { kind: lane.kind, verdict })
