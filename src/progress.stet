@@ -47,6 +47,13 @@ pub fn Progress.start(source: [u8], limits: Limits) -> Progress {
       }
   }
 
+  // A candidate has the steps and the memory to do what the original did, within the same limits.
+  claim if succeeds {
+    result.original_crash.steps <= result.limits.steps <= limits.steps
+      and result.limits.time <= limits.time
+      and result.limits.megabytes == limits.megabytes
+  }
+
   started = Clock.monotonic()
   outcome = runner.run(source, limits)
   :crashed(crash) = outcome else fail NoCrash { outcome }
@@ -68,6 +75,8 @@ fn candidate_limits(limits: Limits, original_steps: Size, original_time: Duratio
 
   // A version that takes as many steps as the original isn't cut off.
   claim if original_steps <= limits.steps { original_steps <= result.steps }
+  claim result.megabytes == limits.megabytes and result.time <= limits.time
+  claim if original_time >= 0s { result.time >= min(limits.time, original_time + 3s) }
 
   Limits {
     ..limits,

@@ -42,6 +42,13 @@ pub fn run(source: [u8], limits: Limits) -> Outcome {
     crash.steps <= limits.steps and Runner.run(source: source) returned :ok(:crashed(crash))
   }
 
+  // Nor is such a crash reported as anything else, unless the call broke.
+  claim every Runner.run(_, _, _) returned reported {
+    if reported is :ok(:crashed(crash)) and crash.steps <= limits.steps {
+      result == :crashed(crash) or result is :broke_python
+    }
+  }
+
   // Python is asked just once, so a run that was out of steps has no second chance to crash.
   claim Runner.run.calls.size <= 1
   claim before Runner.run(_, steps, megabytes) {
