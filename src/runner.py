@@ -268,7 +268,7 @@ def is_from_sandbox(error):
     """Whether the error is only there because files, signals, the network and installed packages are out of reach."""
     if any(message in describe(error) for message in SANDBOX_MESSAGES.get(kind_of(error), [])):
         return True
-    if kind_of(error) == "socket.gaierror":
+    if kind_of(error) == "socket.gaierror":  # No host's name can be looked up.
         return True
     if isinstance(error, ModuleNotFoundError):
         return error.name is not None
