@@ -7,9 +7,24 @@
 - **Is "the same kind of error" just its class?** Here it is a little more, since by class alone
   `math.log(0) + min([1])` shrinks to `min([])`, which is another bug. The message has to match as far
   as its first digit, quote, bracket, colon or dash. Cutting code causes NameErrors, AttributeErrors
-  and TypeErrors of its own, so for those all of it has to match.
+  and TypeErrors of its own, so for those all of it has to match. Both have a cost. A message that
+  starts with data, such as `[Errno 2] …`, isn't compared at all, and a script whose TypeError quotes
+  the time or a set comes back uncut.
 - **What is "smaller"?** Fewer bytes, not counting white space, so that layout is neither a gain nor
-  a loss.
+  a loss. But the first cut also has to pay for the brackets that Python's ast adds, as in
+  `a, b = (1, 2)`, so a short script with many of those may come back uncut.
+- **How sure must it be that the result fails every time?** The runs below can't rule out luck. A
+  failure that depends on a set's order can get through if it happens nine times in ten, or if a library
+  made the set. More runs would make each accepted cut slower.
+- **Should one draw with no seed let every seed be cut?** It does now, even if the draw only makes a
+  run's id. A script that always fails can then shrink to one that fails half the time, with a warning
+  only in the record.
+- **Should a script be refused if it carries on without what the sandbox lacks?** After an empty `glob`,
+  `os.environ.get`, `except ImportError: pass` or a test for the main thread, it may fail otherwise than
+  for its author, and that failure is shrunk. Refusing them all would turn away harmless scripts too.
+- **Must the two files always match?** They're saved in turn, at the end. So a kill, a failed save or two
+  runs into one folder can leave a mismatched pair, and a kill or a failed save loses the search. A new
+  folder for each run would rule out the mismatch.
 
 ## Rules that must always hold
 1. Every accepted version raises the same kind of error as my script, from the same statement of it.
@@ -26,10 +41,12 @@
   class of group, and the others may go.
 - `sys.exit`, `exit` and `quit` aren't failures, whatever their code. Nor is a script that doesn't
   compile, runs out of time or memory, kills Python, imports a package that isn't there or is stopped
-  by the sandbox, which has no temporary folder, user name, environment variables of yours, signal
-  handlers or `asyncio.get_event_loop`. Nor is an error that's raised from such a refusal, while handling
-  it or in a group with it. Such an original is refused, and nothing is written. Such a candidate is
-  refused, and the search goes on.
+  by the sandbox. Such an original is refused, and nothing is written. Such a candidate is refused,
+  and the search goes on.
+- The sandbox has no temporary folder, user name, signal handlers or `asyncio.get_event_loop`. The
+  script's `__file__` is a name in the working folder, which can't be opened.
+- A lack of memory, a missing package or a stop by the sandbox is still refused if another error is
+  raised from it, while handling it or in a group with it.
 - The script can recurse as deep as in plain Python, even if it sets its own limit. Endless recursion
   may be blamed on another of its statements than there.
 - Within the options' limits, a candidate gets twice the original's steps plus 10,000, and four times

@@ -30,8 +30,10 @@ single cut works, so a still smaller script may exist. Ctrl-C stops it sooner, a
 so far. A script's size is its bytes without white space.
 
 The script has to be self-contained. Each run has a new, sandboxed Python with the standard library,
-but not your files, your packages or the network. If a candidate kills that Python, a report of a
-panic is printed, and the search goes on.
+but not your files, your packages, your environment variables or the network. A script that stops for
+want of those is refused. One that carries on, as after a `glob` that finds nothing, may fail in
+another way here, so **check that the error that's printed is yours.** If a candidate kills its
+Python, a report of a panic is printed, and the search goes on.
 
 | Option | Limits each run to | Default |
 |-|-|-|
@@ -40,14 +42,17 @@ panic is printed, and the search goes on.
 | `--megabytes N` | this much memory | 2000 |
 
 It exits with 0 once both files are written, with 1 if the script has no failure to shrink, and with
-2 for a wrong argument or a file that can't be read or written.
+2 for a wrong argument or a file that can't be read or written. If the Python that makes the cuts
+dies, it writes the best so far and exits with 2.
 
 ## What's proved
 These hold whatever cuts are proposed, given what the Python side reports.
-- A version is accepted exactly when it's strictly smaller, and three runs of its text each crash with
-  the original's kind of error, at a statement that is marked as the original's failing one, with no
-  lost seed. No candidate is judged by its own line numbers. Finding the statement that raised, and
-  carrying the marks through a cut, are only tested.
+- A version is accepted exactly when it's strictly smaller, and each of its runs fails like the
+  original: with the same class and wording of error, from the same original statement, and with no
+  lost seed. It gets three runs, or 20 if it can see the order of a set. Finding the statement, and
+  following it through the cuts by a mark, are only tested. So is noticing seeds and sets.
+- Each run gets at least as many steps as the original took, and the same memory. That it gets enough
+  time is only tested.
 - A version is never accepted if one of its runs ran out of steps. Counting them is only tested.
 - The list of cuts has one for each accepted version, and leads from the original's size to the best
   version's with no gap. The best version is at least as small as every accepted one.
@@ -63,9 +68,10 @@ These hold whatever cuts are proposed, given what the Python side reports.
   both on generated scripts, with 22 forms of statement. `test/generated.py` shrinks a script that
   fails in each form, among look-alike errors, and checks the results with plain Python.
 - The rest of the Python: the cuts and their descriptions, the limits, and that a script fails here
-  as it does in plain Python.
+  as it does in plain Python, which `test/plain.py` compares.
 - That a run sees nothing of an earlier one, and can't change your files. The sandbox enforces that.
-- That the search goes on after a candidate kills or hangs Python, in `test/hostile.sh`.
+- That the search goes on after a candidate kills or hangs Python, in `test/hostile.sh`, and that its
+  result is saved if the Python that makes the cuts dies.
 - That the search favors what works, that it ends with no cut left, and that Ctrl-C keeps its result.
 - Reading the arguments, the two files' names, and the record's layout and other lines.
 - `slow/large.sh` shrinks a script of 3,600 lines and one with 100,000 numbers, in about a minute each.
