@@ -1,30 +1,9 @@
 # Notes
 
 ## Open questions about the spec
-- **Should the test in front of a `raise` be kept?** A script that fails at its own
-  `if total < 0: raise ValueError(…)` shrinks to the `raise` alone. That is the smallest script with
-  the same error from the same statement, as the spec asks, but it no longer shows why.
-- **Is "the same kind of error" just its class?** Here it is a little more, since by class alone
-  `math.log(0) + min([1])` shrinks to `min([])`, which is another bug. The message has to match as far
-  as its first digit, quote, bracket, colon or dash. Cutting code causes NameErrors, AttributeErrors
-  and TypeErrors of its own, so for those all of it has to match. Both have a cost. A message that
-  starts with data, such as `[Errno 2] …`, isn't compared at all, and a script whose TypeError quotes
-  the time or a set comes back uncut.
-- **What is "smaller"?** Fewer bytes, not counting white space, so that layout is neither a gain nor
-  a loss. But the first cut also has to pay for the brackets that Python's ast adds, as in
-  `a, b = (1, 2)`, so a short script with many of those may come back uncut.
-- **How sure must it be that the result fails every time?** The runs below can't rule out luck. A
-  failure that depends on a set's order can get through if it happens nine times in ten, or if a library
-  made the set. More runs would make each accepted cut slower.
 - **Should one draw with no seed let every seed be cut?** It does now, even if the draw only makes a
   run's id. A script that always fails can then shrink to one that fails half the time, with a warning
   only in the record.
-- **Should a script be refused if it carries on without what the sandbox lacks?** After an empty `glob`,
-  `os.environ.get`, `except ImportError: pass` or a test for the main thread, it may fail otherwise than
-  for its author, and that failure is shrunk. Refusing them all would turn away harmless scripts too.
-- **Must the two files always match?** They're saved in turn, at the end. So a kill, a failed save or two
-  runs into one folder can leave a mismatched pair, and a kill or a failed save loses the search. A new
-  folder for each run would rule out the mismatch.
 
 ## Rules that must always hold
 1. Every accepted version raises the same kind of error as my script, from the same statement of it.
@@ -35,6 +14,10 @@
 6. The script that I get is the smallest that was found, and the record lists every cut that led to it.
 
 ## Other rules
+- The same kind of error means its class and its wording. The wording is the message as far as its first
+  digit, quote, opening bracket, colon or dash.
+- Cutting code causes NameErrors, UnboundLocalErrors, AttributeErrors and TypeErrors of its own, so for
+  those the whole message has to match.
 - The failing statement is the innermost one of the script that was running. An error from inside a
   library, a lambda or a comprehension belongs to the statement that holds the call or the expression.
 - A group of errors goes by its first one: its class, message and statement. It has to stay in the same

@@ -31,9 +31,8 @@ so far. A script's size is its bytes without white space.
 
 The script has to be self-contained. Each run has a new, sandboxed Python with the standard library,
 but not your files, your packages, your environment variables or the network. A script that stops for
-want of those is refused. One that carries on, as after a `glob` that finds nothing, may fail in
-another way here, so **check that the error that's printed is yours.** If a candidate kills its
-Python, a report of a panic is printed, and the search goes on.
+want of those is refused. If a candidate kills its Python, a report of a panic is printed, and the
+search goes on.
 
 | Option | Limits each run to | Default |
 |-|-|-|
@@ -44,6 +43,20 @@ Python, a report of a panic is printed, and the search goes on.
 It exits with 0 once both files are written, with 1 if the script has no failure to shrink, and with
 2 for a wrong argument or a file that can't be read or written. If the Python that makes the cuts
 dies, it writes the best so far and exits with 2.
+
+## Limits that you may meet
+- A script that carries on without what the sandbox lacks, as after a `glob` that finds nothing, isn't
+  refused. It may fail in another way here, so **check that the error that's printed is yours.** A crash
+  inside `except ImportError:` is refused.
+- A script that fails at its own `raise` may shrink to that alone, without the test in front of it.
+- The same kind of error means its class and its wording, which is the message as far as its first
+  digit, quote, bracket, colon or dash. The rest counts as data, and may change.
+- A short script with many bare tuples may come back uncut, since the first cut has to pay for the
+  brackets that Python adds, as in `a, b = (1, 2)`.
+- A version has to fail three times in a row, or 20 if it can see a set's order. That can't rule out
+  luck, as when a failure happens nine times in ten, or a library made the set.
+- The two files are saved in turn, at the end. They may not match after a kill, a failed save or two
+  runs into one folder, and a kill or a failed save loses the search.
 
 ## What's proved
 These hold whatever cuts are proposed, given what the Python side reports.
@@ -57,8 +70,7 @@ These hold whatever cuts are proposed, given what the Python side reports.
 - The list of cuts has one for each accepted version, and leads from the original's size to the best
   version's with no gap. The best version is at least as small as every accepted one.
 - Only two things are ever saved: the best version, and a record with a row for each of its cuts.
-  A search that ends with exit code 0 has saved both. They're saved one after the other, so a kill, a
-  failed save or a second run into the same folder can leave one beside another run's.
+  A search that ends with exit code 0 has saved both.
 - Each save is checked on the spot to be neither the file that was read, even if that has been renamed,
   nor the file that now has its name. The Stet code changes files in no other way. Another program
   could still move the script in the instant between that check and the save.
