@@ -72,6 +72,34 @@ test "a script that doesn't fail within its limits is refused" with scenarios {
   })
 }
 
+fn expect_shrunk(source: Str, summary: Str, smallest: Str, stderr: Str = "") {
+  with_script(source, () => {
+    expect run_command("in.py out") == CommandResult { stdout: "{summary}\n", stderr }
+    expect read_file("out/smallest.py") == smallest
+  })
+}
+
+test "a run's id is cut, and the seed stays" with scenarios {
+  start = "import random\nrun_id = random.randrange(1000000)\n"
+  (seeded_draw, sizes) = each(
+    ("random.seed(1)\nwet_days = random.randrange(2)\n", "111 to 64"),
+    ("rng = random.Random(1)\nwet_days = rng.randrange(2)\n", "114 to 67"),
+  )
+  expect_shrunk(
+    "{start}{seeded_draw}print(run_id, 10 / wet_days)\n",
+    "ZeroDivisionError from line 5: size {sizes} in 7 cuts",
+    "import random\n{seeded_draw}0 / wet_days\n",
+  )
+}
+
+test "a seed can go once no draw is left without one" with scenarios {
+  expect_shrunk(
+    "import random\nrun_id = random.random()\nrandom.seed(1)\n1 / 0\n",
+    "ZeroDivisionError from line 4: size 51 to 3 in 4 cuts",
+    "1 / 0\n",
+  )
+}
+
 // What the user may do to her script while the search is running.
 type Meddling = rename | link | edit_and_link
 type Meddler { meddling: Meddling, output: Path }

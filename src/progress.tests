@@ -201,3 +201,9 @@ test "errors of one class with different reasons are told apart, throughout Pyth
   expect verdict_between("{start}{mine}", "{start}{mine}") == :accepted
   expect verdict_between("{start}{mine}", "{start}{other}") == :other_error
 }
+
+test "an unrelated draw with no seed doesn't let a seed be cut" {
+  start = "import random\nrun_id = random.random()\n"
+  draw = "1 / int(random.random())"
+  expect verdict_between("{start}random.seed(1)\n{draw}", "{start}pass\n{draw}") == :by_chance
+}
