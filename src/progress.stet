@@ -189,6 +189,9 @@ pub fn Progress.offer(edit self, candidate: Version, description: Str) -> Verdic
       and @best_crash.steps <= @limits.steps
   }
 
+  // Once a version has no unseeded draw, no later version has one.
+  claim if @best_crash.drew_unseeded { (old @best_crash).drew_unseeded }
+
   // It takes several runs in a row that fail like the original, and nothing but a run that doesn't
   // can keep a smaller version out.
   claim before runner.run(ran, limits) { ran == candidate.source and limits == old @limits }

@@ -207,3 +207,70 @@ test "an unrelated draw with no seed doesn't let a seed be cut" {
   draw = "1 / int(random.random())"
   expect verdict_between("{start}random.seed(1)\n{draw}", "{start}pass\n{draw}") == :by_chance
 }
+
+// Makes a script that draws without a seed, runs this code, and then fails whatever was drawn.
+fn with_run_id(code: Str) -> Text {
+  "import random, statistics, threading\nrun_id = random.random()\n{code}\n1 / 0"
+}
+
+test "a seed only goes with the last draw that has none, however it's given or taken away" {
+  (seeded, cut) = each(
+    ("random.seed(0)", "random.seed()"),
+    ("random.seed('oslo')", "random.seed"),
+    ("random.Random(1).random()", "random.Random().random()"),
+    ("random.Random().seed(1)", "random.Random()"),
+    ("from random import seed as s; s(a=1)", "from random import seed as s"),
+    ("class R(random.Random): pass\nR(1)", "class R(random.Random): pass\nR()"),
+    ("statistics.NormalDist().samples(1, seed=5)", "statistics.NormalDist().samples(1)"),
+    ("random.setstate(random.Random(1).getstate())", "random.Random(1).getstate()"),
+    ("random.Random(1), random.Random(1)", "random.Random(1)"),
+    ("[random.Random(n) for n in [1, 2]]", "[random.Random(n) for n in [1]]"),
+    ("f = lambda n=None: random.seed(n)\nf(1)", "f = lambda n=None: random.seed(n)\nf()"),
+    ("t = threading.Thread(target=random.seed, args=[1]); t.start(); t.join()", "pass"),
+    // Here another seed starts to be given, so there are as many as before.
+    ("x = random.seed(1)\nx and random.Random(1)", "x = 1\nx and random.Random(1)"),
+  )
+  original = with_run_id(seeded)
+  expect verdict_between(original, original) == :accepted
+  expect verdict_between(original, with_run_id(cut)) == :by_chance
+  expect verdict_on(original, version("1 / 0", [original.lines().size])) == :accepted
+}
+
+test "a seed isn't taken away by changing it, or by cutting a draw or a generator that has none" {
+  (seeded, cut) = each(
+    ("random.seed(2024)", "random.seed(0)"),
+    ("random.Random(1).random()", "random.Random(1)"),
+    ("random.Random(), random.Random(1)", "random.Random(1)"),
+    ("random.setstate(random.getstate()), random.seed(1)", "random.seed(1)"),
+  )
+  expect verdict_between(with_run_id(seeded), with_run_id(cut)) == :accepted
+}
+
+test "in any order of drops, a version goes by the one that it was cut from" {
+  lines = ["import random", "random.Random(1)", "random.random()", "random.Random(2)", "1 / 0"]
+  draw = 3
+  var progress = Progress.start(lines.join("\n"), limits)
+  var kept: List<Int> = [1, 2, 3, 4, 5]
+  for dropped in each([2, 3, 4], [2, 4, 3], [3, 2, 4], [3, 4, 2], [4, 2, 3], [4, 3, 2]) {
+    left = kept.filter(line => line != dropped)
+    verdict = progress.offer(version(left.map(line => lines[line - 1]).join("\n"), left), "a cut")
+    expect verdict == if left.has(draw) { :by_chance } else { :accepted }
+    if verdict is :accepted { kept = left }
+  }
+}
+
+test "once no draw is without a seed, none comes back" {
+  var progress = Progress.start(with_run_id("(random.Random(1) or random).random()"), limits)
+  seeded = version("import random\n(random.Random(1) or random).random()\n1 / 0", [1, 3, 4])
+  unseeded = version("import random\nrandom.Random(1), random.random()\n1 / 0", [1, 3, 4])
+  expect progress.offer(seeded, "a cut") == :accepted
+  expect progress.offer(unseeded, "a cut") == :by_chance
+}
+
+test "a seed is followed as cuts move it" {
+  var progress = Progress.start(with_run_id("pass\npass\nrandom.seed(1)"), limits)
+  expect progress.offer(version(with_run_id("pass\nrandom.seed(1)"), [1, 2, 4, 5, 6]), "")
+    == :accepted
+  expect progress.offer(version(with_run_id("random.seed(1)"), [1, 2, 5, 6]), "") == :accepted
+  expect progress.offer(version(with_run_id("random.seed()"), [1, 2, 5, 6]), "") == :by_chance
+}
