@@ -1,9 +1,7 @@
 # Notes
 
 ## Open questions about the spec
-- **Should one draw with no seed let every seed be cut?** It does now, even if the draw only makes a
-  run's id. A script that always fails can then shrink to one that fails half the time, with a warning
-  only in the record.
+None.
 
 ## Rules that must always hold
 1. Every accepted version raises the same kind of error as my script, from the same statement of it.
@@ -12,6 +10,8 @@
 4. My original file is never changed.
 5. No run sees anything that an earlier run left behind.
 6. The script that I get is the smallest that was found, and the record lists every cut that led to it.
+7. No cut takes a seed away and leaves a version that draws without one.
+8. Once a version has no unseeded draw, no later version has one.
 
 ## Other rules
 - The same kind of error means its class and its wording. The wording is the message as far as its first
@@ -35,8 +35,11 @@
 - Within the options' limits, a candidate gets twice the original's steps plus 10,000, and four times
   its time plus 3 seconds.
 - A candidate has to fail three times in a row, or 20 if it makes a set and doesn't just sort, count or
-  search it on the spot. It may only draw from `random` without a seed, even through a library, if the
-  original did, and the record then warns of that.
+  search it on the spot.
+- A version may draw from `random` without a seed, even through a library, only if the version that it
+  was cut from did, and the cut took no seed away. The record then warns of that.
+- A cut takes a seed away if any statement of the original gives fewer seeds after it than before, used or
+  not. Restoring or copying a seeded generator's state counts as giving one. A seed's value may shrink.
 - The script reads an empty standard input, and what it prints is discarded. It can't set a trace function.
 - The first accepted cut loses the comments and the layout, and turns the text into UTF-8. If no cut
   works, `smallest.py` is a copy of the original.

@@ -1,7 +1,7 @@
 // The smallest failing version so far. Cuts are proposed elsewhere, and only this module accepts
 // them.
 import ./runner { Crash, Limits, Outcome }
-import ./script { Script, Version, size_of }
+import ./script { Place, Script, Version, size_of }
 
 pub data Cut { description: Text, size_before: Size, size_after: Size }
 
@@ -126,14 +126,25 @@ spec fn is_data(byte: u8) -> Bool {
   byte is '0'..='9' | '\'' | '"' | '(' | '[' | '{' | '<' | ':' | '-'
 }
 
-// Whether a run of the candidate counts as failing like the original.
-spec fn reproduces(original: Crash, candidate: Version, outcome: Outcome) -> Bool {
+// Whether a run of the candidate counts as failing like the original, and not just by chance.
+spec fn reproduces(progress: Progress, candidate: Version, outcome: Outcome) -> Bool {
+  original = progress.original_crash
   outcome is :crashed(crash)
     and crash.kind == original.kind
     and crash.group == original.group
     and wording(crash) == wording(original)
     and candidate.origins.get(crash.place) == original.place
-    and (original.drew_unseeded or not crash.drew_unseeded)
+    and if crash.drew_unseeded {
+      progress.best_crash.drew_unseeded and keeps_seeds(progress, candidate, crash)
+    }
+}
+
+// Whether each statement gave as many seeds in this run of the candidate as in the best version.
+spec fn keeps_seeds(progress: Progress, candidate: Version, crash: Crash) -> Bool {
+  every origin: Place? {
+    seeds_from(origin, :cut(candidate), crash)
+      >= seeds_from(origin, progress.best, progress.best_crash)
+  }
 }
 
 fn is_same_failure(original: Crash, candidate: Version, crash: Crash) -> Bool {
@@ -149,18 +160,34 @@ fn repeats_after(crash: Crash) -> Size {
   if crash.may_see_set_order { 19 } else { 2 }
 }
 
-fn has_lost_seed(original: Crash, crash: Crash) -> Bool {
-  crash.drew_unseeded and not original.drew_unseeded
+// Returns how many seeds this statement of the original gave, in a run of the script.
+fn seeds_from(origin: Place?, script: Script, crash: Crash) -> Int {
+  claim result
+    == crash.seedings.filter(call => script.origin_of(call.place) == origin).sum(call => call.seeds)
+
+  crash.seedings.sum(call => if script.origin_of(call.place) == origin { call.seeds } else { 0 })
 }
 
-fn fails_again(original: Crash, candidate: Version, limits: Limits, repeats: Size) -> Bool {
-  claim result
-    == every runner.run(_, _) returned outcome { reproduces(original, candidate, outcome) }
+// Whether the candidate may owe a draw with no seed to its cut. Each statement's seeds are counted
+// apart, or a cut could make up for one that it took away by letting another be given.
+fn Progress.has_lost_seed(self, candidate: Version, crash: Crash) -> Bool {
+  if not crash.drew_unseeded { return false }
+  if not @best_crash.drew_unseeded { return true }
+
+  cut = Script.cut(candidate)
+  @best_crash.seedings.any(seeding => {
+    origin = @best.origin_of(seeding.place)
+    seeds_from(origin, cut, crash) < seeds_from(origin, @best, @best_crash)
+  })
+}
+
+fn Progress.fails_again(self, candidate: Version, repeats: Size) -> Bool {
+  claim result == every runner.run(_, _) returned outcome { reproduces(self, candidate, outcome) }
   claim if result { runner.run.calls.size == repeats }
 
   for _ in 0..repeats {
-    :crashed(crash) = runner.run(candidate.source, limits) else return false
-    if not is_same_failure(original, candidate, crash) or has_lost_seed(original, crash) {
+    :crashed(crash) = runner.run(candidate.source, @limits) else return false
+    if not is_same_failure(@original_crash, candidate, crash) or @has_lost_seed(candidate, crash) {
       return false
     }
   }
@@ -192,6 +219,11 @@ pub fn Progress.offer(edit self, candidate: Version, description: Str) -> Verdic
   // Once a version has no unseeded draw, no later version has one.
   claim if @best_crash.drew_unseeded { (old @best_crash).drew_unseeded }
 
+  // No cut takes a seed away and leaves a version that draws without one.
+  claim if result is :accepted and @best_crash.drew_unseeded {
+    keeps_seeds(old self, candidate, @best_crash)
+  }
+
   // It takes several runs in a row that fail like the original, and nothing but a run that doesn't
   // can keep a smaller version out.
   claim before runner.run(ran, limits) { ran == candidate.source and limits == old @limits }
@@ -200,9 +232,8 @@ pub fn Progress.offer(edit self, candidate: Version, description: Str) -> Verdic
   }
 
   claim (result is :accepted)
-    == (size_of(candidate.source) < (old @best).size() and every runner.run(_, _) returned outcome {
-      reproduces(@original_crash, candidate, outcome)
-    })
+    == (size_of(candidate.source) < (old @best).size()
+      and every runner.run(_, _) returned outcome { reproduces(old self, candidate, outcome) })
 
   size_before = @best.size()
   size_after = size_of(candidate.source)
@@ -216,10 +247,8 @@ pub fn Progress.offer(edit self, candidate: Version, description: Str) -> Verdic
   }
 
   if not is_same_failure(@original_crash, candidate, crash) { return :other_error }
-  if has_lost_seed(@original_crash, crash) { return :by_chance }
-  if not fails_again(@original_crash, candidate, @limits, repeats_after(crash)) {
-    return :by_chance
-  }
+  if @has_lost_seed(candidate, crash) { return :by_chance }
+  if not @fails_again(candidate, repeats_after(crash)) { return :by_chance }
 
   @best = :cut(candidate)
   @best_crash = crash

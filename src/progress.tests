@@ -219,7 +219,7 @@ test "a seed only goes with the last draw that has none, however it's given or t
     ("random.seed('oslo')", "random.seed"),
     ("random.Random(1).random()", "random.Random().random()"),
     ("random.Random().seed(1)", "random.Random()"),
-    ("from random import seed as s; s(a=1)", "from random import seed as s"),
+    ("from random import seed as s\ns(a=1)", "from random import seed as s\ns()"),
     ("class R(random.Random): pass\nR(1)", "class R(random.Random): pass\nR()"),
     ("statistics.NormalDist().samples(1, seed=5)", "statistics.NormalDist().samples(1)"),
     ("random.setstate(random.Random(1).getstate())", "random.Random(1).getstate()"),

@@ -1,6 +1,8 @@
 """Runs one script and says how it ended. Every call has a new process, so nothing is put back afterward."""
 import ast
 import errno
+import functools
+import itertools
 import linecache
 import opcode
 import operator
@@ -13,9 +15,10 @@ import site
 import sys
 import threading
 import types
+from collections import Counter, defaultdict
 
 from decoding import lines_of
-from stet import Crash, Outcome, Place
+from stet import Crash, Outcome, Place, Seeding
 
 FILE_NAME = "<script>"
 FILE_PATH = os.path.abspath(FILE_NAME)  # The script's `__file__`. There's no such file.
@@ -39,7 +42,8 @@ def run(source, max_steps, megabytes):
     except (SyntaxError, ValueError, RecursionError, MemoryError) as error:
         return Outcome.invalid(describe(error).replace(FILE_NAME + ", ", ""))
 
-    drew_unseeded = watch_random()
+    seeds = Seeds()
+    drew_unseeded = watch_random(seeds.note)
 
     # The first ending counts: the script's own, or the step counter's.
     endings = queue.SimpleQueue()
@@ -48,7 +52,7 @@ def run(source, max_steps, megabytes):
         try:
             limit_memory(megabytes)
             steps_taken = count_steps(max_steps, lambda: endings.put(Outcome.out_of_steps))
-            endings.put(outcome_of(execute(code, source), source, steps_taken, drew_unseeded))
+            endings.put(outcome_of(execute(code, source), source, steps_taken, drew_unseeded, seeds))
         except MemoryError:
             endings.put(Outcome.out_of_memory)
         except BaseException:
@@ -105,14 +109,37 @@ def count_steps(max_steps, report_overrun):
     return lambda: steps
 
 
-def watch_random():
+class Seeds:
+    """Counts the seeds that each of the script's calls has given, even through a library."""
+
+    def __init__(self):
+        self.counts = Counter()
+        self.positions = {}
+
+    def note(self):
+        frame = sys._getframe()
+        while frame and frame.f_code.co_filename != FILE_NAME:
+            frame = frame.f_back
+
+        # A loop may give many seeds, and in a long script it's slow to hash code or find a position in it.
+        call = frame and (id(frame.f_code), frame.f_lasti)
+        if call and call not in self.positions:
+            self.positions[call] = position_in(frame.f_code, frame.f_lasti)
+        self.counts[call] += 1
+
+    def seedings(self, tree):
+        counts = list(self.counts.items())  # The script's other threads may still be running.
+        return [Seeding(call and statement_at(tree, *self.positions[call]), count) for call, count in counts]
+
+
+def watch_random(note_seed):
     """Returns a function that says whether a number has been drawn from a generator that had no seed."""
     chance_states = set()  # The states that generators got for want of a seed.
     unseeded = {}  # By its id, each generator that was put in one of those, and which one.
     was_drawn_from = False
 
     def state_of(generator):
-        return hash(random.Random.getstate(generator))
+        return hash(plain_getstate(generator))
 
     def has_moved(generator, state):
         return state_of(generator) != state
@@ -132,17 +159,27 @@ def watch_random():
         if a is None:
             chance_states.add(state_of(generator))
             after_reset(generator)
+        else:
+            note_seed()
+
+    def getstate(generator):
+        state = plain_getstate(generator)
+        if id(generator) in unseeded:
+            chance_states.add(hash(state))
+        return state
 
     # Copying or unpickling a generator makes one with no seed, and then calls this.
     def setstate(generator, state):
         before_reset(generator)
         plain_setstate(generator, state)
         after_reset(generator)
+        if id(generator) not in unseeded:
+            note_seed()
 
-    plain_seed, plain_setstate = random.Random.seed, random.Random.setstate
-    random.Random.seed, random.Random.setstate = seed, setstate
+    plain_seed, plain_getstate, plain_setstate = random.Random.seed, random.Random.getstate, random.Random.setstate
+    random.Random.seed, random.Random.getstate, random.Random.setstate = seed, getstate, setstate
     shared = random.random.__self__
-    random.seed, random.setstate = shared.seed, shared.setstate
+    random.seed, random.getstate, random.setstate = shared.seed, shared.getstate, shared.setstate
     random.seed()
     return lambda: was_drawn_from or any(has_moved(*entry) for entry in unseeded.values())
 
@@ -211,7 +248,7 @@ def discount_depth(depth):
     sys.setrecursionlimit = set_limit
 
 
-def outcome_of(raised, source, steps_taken, drew_unseeded):
+def outcome_of(raised, source, steps_taken, drew_unseeded, seeds):
     if raised is None:
         return Outcome.finished
     for error in with_causes(raised):
@@ -231,6 +268,7 @@ def outcome_of(raised, source, steps_taken, drew_unseeded):
         place=failing_place(tree, raised),
         steps=steps_taken(),
         drew_unseeded=drew_unseeded(),
+        seedings=seeds.seedings(tree),
         may_see_set_order=may_see_set_order(tree),
     ))
 
@@ -303,13 +341,26 @@ def failing_place(tree, error):
     """Returns the statement that was running in the innermost of the script's own frames."""
     # An error can be put in a group without being raised, and then only the group has a position.
     line, column = next(filter(None, map(innermost_position, reversed(unpack(error)))))
-    statements = [node for node in ast.walk(tree) if isinstance(node, ast.stmt)]
-    on_line = [node for node in statements if start_of(node)[0] <= line <= node.end_lineno]
+    return statement_at(tree, line, column)
+
+
+def statement_at(tree, line, column):
+    on_line = statements_by_line(tree)[line]
 
     # Inside an f-string of several lines, Python 3.11 gets the column wrong.
     around = [node for node in on_line if start_of(node) <= (line, column) < end_of(node)] or on_line
     innermost = max(around, key=start_of)
     return Place(innermost.lineno, innermost.col_offset)
+
+
+@functools.cache
+def statements_by_line(tree):
+    by_line = defaultdict(list)
+    for node in ast.walk(tree):
+        if isinstance(node, ast.stmt):
+            for line in range(start_of(node)[0], node.end_lineno + 1):
+                by_line[line].append(node)
+    return by_line
 
 
 def traceback_of(error):
@@ -323,12 +374,17 @@ def innermost_position(error):
     entries = [entry for entry in traceback_of(error) if entry.tb_frame.f_code.co_filename == FILE_NAME]
     for entry in reversed(entries):
         code = entry.tb_frame.f_code
-        line, _, column, _ = list(code.co_positions())[entry.tb_lasti // 2]
+        line, column = position_in(code, entry.tb_lasti)
 
         # The step counter can meet the recursion limit in a call that hasn't begun. That's the caller's error.
         if line and code.co_code[entry.tb_lasti] != opcode.opmap["RESUME"]:
-            return line, column or 0
+            return line, column
     return None
+
+
+def position_in(code, offset):
+    line, _, column, _ = next(itertools.islice(code.co_positions(), offset // 2, None))
+    return line, column or 0
 
 
 def start_of(statement):

@@ -11,6 +11,12 @@ pub type Megabytes = Int where 100 <= it <= 1 << 40
 // limited too, since one step such as `10 ** 10 ** 10` can take any amount of them.
 pub data Limits { steps: Steps, time: Duration, megabytes: Megabytes }
 
+// A call that gave random generators a seed, or a state that came from one.
+pub data Seeding {
+  place: Place?,  // its statement, unless a thread made it without running any of the script
+  seeds: Size,    // how many it gave in the whole run
+}
+
 // An error that the script didn't catch. Of a group of errors, it's the first.
 pub data Crash {
   kind: Text,           // the error's class, such as "KeyError" or "statistics.StatisticsError"
@@ -19,6 +25,7 @@ pub data Crash {
   place: Place,  // the statement that raised it, in the source that was run
   steps: Size,
   drew_unseeded: Bool,  // It drew random numbers with no seed, so another run may go differently.
+  seedings: List<Seeding> = [],
   may_see_set_order: Bool = false,  // That order changes from run to run.
 }
 

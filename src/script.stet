@@ -23,6 +23,17 @@ pub fn Script.source(self) -> [u8] {
   }
 }
 
+// Returns the original's place for the statement that's at this one, unless a cut made it up.
+pub fn Script.origin_of(self, place: Place?) -> Place? {
+  claim if self is :original(_) or place is none { result == place }
+  claim if self is :cut(version) and place is some(at) { result == version.origins.get(at) }
+
+  match self {
+    :original(_) => place
+    :cut(version) => version.origins.get(try place)
+  }
+}
+
 pub fn Script.size(self) -> Size { size_of(@source()) }
 
 // White space doesn't count, since every cut lays the script out afresh.

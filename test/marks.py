@@ -26,6 +26,7 @@ stet = sys.modules["stet"] = types.SimpleNamespace(
     Outcome=None,
     Place=namedtuple("Place", "line column"),
     Script=types.SimpleNamespace(original=namedtuple("original", "source"), cut=namedtuple("cut", "version")),
+    Seeding=None,
     Version=namedtuple("Version", "source origins"),
 )
 
