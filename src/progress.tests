@@ -274,3 +274,19 @@ test "a seed is followed as cuts move it" {
   expect progress.offer(version(with_run_id("random.seed(1)"), [1, 2, 5, 6]), "") == :accepted
   expect progress.offer(version(with_run_id("random.seed()"), [1, 2, 5, 6]), "") == :by_chance
 }
+
+test "a run's id doesn't let a cut leave the seed in place, and draw past it" {
+  (seeded, cut) = each(
+    ("rng = random\nrng = random.Random(1)", "rng = random\nrandom.Random(1)"),
+    ("mine = random.Random(1)\nrng = mine or random", "mine = random.Random(1)\nrng = random"),
+    (
+      "rng = random.Random(1)\nrng = rng or random.Random()",
+      "rng = random.Random(1)\nrng = random.Random()",
+    ),
+    ("rng = random\nrng.seed(1)\n0 and rng.seed()", "rng = random\nrng.seed(1)\nrng.seed()"),
+  )
+  draw = each("rng.random()", "rng.randrange(2), rng.seed(2)")
+  original = with_run_id("{seeded}\n{draw}")
+  expect verdict_between(original, original) == :accepted
+  expect verdict_between(original, with_run_id("{cut}\n{draw}")) == :by_chance
+}
