@@ -1,7 +1,10 @@
 # Notes
 
 ## Open questions about the spec
-None.
+- **Should each draw be followed to its seed?** A cut can leave a seed in place and hand its draws to
+  another generator, as from `rng or random` to `random`. That's refused, unless the version already draws
+  without a seed after its first one. Then only the three runs stand in its way, and the result gets the
+  warning. Following every draw would close that gap, but would slow down scripts that draw a lot.
 
 ## Rules that must always hold
 1. Every accepted version raises the same kind of error as my script, from the same statement of it.
@@ -40,6 +43,7 @@ None.
   was cut from did, and the cut took no seed away. The record then warns of that.
 - A cut takes a seed away if any statement of the original gives fewer seeds after it than before, used or
   not. Restoring or copying a seeded generator's state counts as giving one. A seed's value may shrink.
+- A cut also takes a seed away if it leaves an unseeded draw after the run's first seed, where there was none.
 - The script reads an empty standard input, and what it prints is discarded. It can't set a trace function.
 - The first accepted cut loses the comments and the layout, and turns the text into UTF-8. If no cut
   works, `smallest.py` is a copy of the original.

@@ -139,9 +139,10 @@ spec fn reproduces(progress: Progress, candidate: Version, outcome: Outcome) -> 
     }
 }
 
-// Whether each statement gave as many seeds in this run of the candidate as in the best version.
+// Whether each statement gave as many seeds in this run of the candidate as in the best version,
+// and unseeded draws only came after a seed if they did so there.
 spec fn keeps_seeds(progress: Progress, candidate: Version, crash: Crash) -> Bool {
-  every origin: Place? {
+  (progress.best_crash.drew_past_seed or not crash.drew_past_seed) and every origin: Place? {
     seeds_from(origin, :cut(candidate), crash)
       >= seeds_from(origin, progress.best, progress.best_crash)
   }
@@ -173,6 +174,9 @@ fn seeds_from(origin: Place?, script: Script, crash: Crash) -> Int {
 fn Progress.has_lost_seed(self, candidate: Version, crash: Crash) -> Bool {
   if not crash.drew_unseeded { return false }
   if not @best_crash.drew_unseeded { return true }
+
+  // A cut can leave a seed where it is, and hand its draws to another generator.
+  if crash.drew_past_seed and not @best_crash.drew_past_seed { return true }
 
   cut = Script.cut(candidate)
   @best_crash.seedings.any(seeding => {

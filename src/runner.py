@@ -42,8 +42,7 @@ def run(source, max_steps, megabytes):
     except (SyntaxError, ValueError, RecursionError, MemoryError) as error:
         return Outcome.invalid(describe(error).replace(FILE_NAME + ", ", ""))
 
-    seeds = Seeds()
-    drew_unseeded = watch_random(seeds.note)
+    use_of_random = watch_random()
 
     # The first ending counts: the script's own, or the step counter's.
     endings = queue.SimpleQueue()
@@ -52,7 +51,7 @@ def run(source, max_steps, megabytes):
         try:
             limit_memory(megabytes)
             steps_taken = count_steps(max_steps, lambda: endings.put(Outcome.out_of_steps))
-            endings.put(outcome_of(execute(code, source), source, steps_taken, drew_unseeded, seeds))
+            endings.put(outcome_of(execute(code, source), source, steps_taken, use_of_random))
         except MemoryError:
             endings.put(Outcome.out_of_memory)
         except BaseException:
@@ -132,17 +131,30 @@ class Seeds:
         return [Seeding(call and statement_at(tree, *self.positions[call]), count) for call, count in counts]
 
 
-def watch_random(note_seed):
-    """Returns a function that says whether a number has been drawn from a generator that had no seed."""
+def watch_random():
+    """Returns a function that gives a Crash's fields for the seeds so far, and the draws that had none."""
+    seeds = Seeds()
     chance_states = set()  # The states that generators got for want of a seed.
     unseeded = {}  # By its id, each generator that was put in one of those, and which one.
-    was_drawn_from = False
+    was_drawn_from = drew_before_seed = False
+    resetting = threading.RLock()
 
     def state_of(generator):
         return hash(plain_getstate(generator))
 
     def has_moved(generator, state):
         return state_of(generator) != state
+
+    def has_drawn():
+        return was_drawn_from or any(has_moved(*entry) for entry in list(unseeded.values()))
+
+    def note_seed():
+        nonlocal was_drawn_from, drew_before_seed
+        if not seeds.counts:  # The watch starts again at the first seed.
+            drew_before_seed, was_drawn_from = has_drawn(), False
+            for generator, _ in list(unseeded.values()):
+                unseeded[id(generator)] = generator, state_of(generator)
+        seeds.note()
 
     def before_reset(generator):
         nonlocal was_drawn_from
@@ -154,13 +166,14 @@ def watch_random(note_seed):
             unseeded[id(generator)] = generator, state
 
     def seed(generator, a=None, version=2):
-        before_reset(generator)
-        plain_seed(generator, a, version)
-        if a is None:
-            chance_states.add(state_of(generator))
-            after_reset(generator)
-        else:
-            note_seed()
+        with resetting:
+            before_reset(generator)
+            plain_seed(generator, a, version)
+            if a is None:
+                chance_states.add(state_of(generator))
+                after_reset(generator)
+            else:
+                note_seed()
 
     def getstate(generator):
         state = plain_getstate(generator)
@@ -170,18 +183,23 @@ def watch_random(note_seed):
 
     # Copying or unpickling a generator makes one with no seed, and then calls this.
     def setstate(generator, state):
-        before_reset(generator)
-        plain_setstate(generator, state)
-        after_reset(generator)
-        if id(generator) not in unseeded:
-            note_seed()
+        with resetting:
+            before_reset(generator)
+            plain_setstate(generator, state)
+            after_reset(generator)
+            if id(generator) not in unseeded:
+                note_seed()
 
     plain_seed, plain_getstate, plain_setstate = random.Random.seed, random.Random.getstate, random.Random.setstate
     random.Random.seed, random.Random.getstate, random.Random.setstate = seed, getstate, setstate
     shared = random.random.__self__
     random.seed, random.getstate, random.setstate = shared.seed, shared.getstate, shared.setstate
     random.seed()
-    return lambda: was_drawn_from or any(has_moved(*entry) for entry in unseeded.values())
+    return lambda tree: dict(
+        drew_unseeded=drew_before_seed or has_drawn(),
+        drew_past_seed=bool(seeds.counts) and has_drawn(),
+        seedings=seeds.seedings(tree),
+    )
 
 
 def may_see_set_order(tree):
@@ -248,7 +266,7 @@ def discount_depth(depth):
     sys.setrecursionlimit = set_limit
 
 
-def outcome_of(raised, source, steps_taken, drew_unseeded, seeds):
+def outcome_of(raised, source, steps_taken, use_of_random):
     if raised is None:
         return Outcome.finished
     for error in with_causes(raised):
@@ -267,9 +285,8 @@ def outcome_of(raised, source, steps_taken, drew_unseeded, seeds):
         message=describe(error),
         place=failing_place(tree, raised),
         steps=steps_taken(),
-        drew_unseeded=drew_unseeded(),
-        seedings=seeds.seedings(tree),
         may_see_set_order=may_see_set_order(tree),
+        **use_of_random(tree),
     ))
 
 

@@ -25,6 +25,7 @@ pub data Crash {
   place: Place,  // the statement that raised it, in the source that was run
   steps: Size,
   drew_unseeded: Bool,  // It drew random numbers with no seed, so another run may go differently.
+  drew_past_seed: Bool = false,  // It did so even after it had given its first seed.
   seedings: List<Seeding> = [],
   may_see_set_order: Bool = false,  // That order changes from run to run.
 }

@@ -229,3 +229,23 @@ test "a refusal by the sandbox isn't a crash when it comes as another error" {
   )
   expect outcome_of(source) is :not_self_contained(_)
 }
+
+test "seeds are counted though several threads give them at once" {
+  crash = crash_of("""
+    import random, sys, threading
+    sys.setswitchinterval(1e-6)
+    generators = [random.Random() for _ in range(800)]
+    ready = threading.Barrier(8)
+    def work(first):
+      ready.wait()
+      for generator in generators[first::8]:
+        generator.seed(1)
+        generator.random()
+    threads = [threading.Thread(target=work, args=[n]) for n in range(8)]
+    for thread in threads: thread.start()
+    for thread in threads: thread.join()
+    1 / 0
+    """)
+  expect crash.seedings == [Seeding { place: Place { line: 8, column: 4 }, seeds: 800 }]
+  expect not crash.drew_unseeded
+}
