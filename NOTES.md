@@ -40,7 +40,7 @@
 - A candidate has to fail three times in a row, or 20 if it makes a set and doesn't just sort, count or
   search it on the spot.
 - A version may draw from `random` without a seed, even through a library, only if the version that it
-  was cut from did, and the cut took no seed away. The record then warns of that.
+  was cut from did, and the cut took no seed away.
 - A cut takes a seed away if any statement of the original gives fewer seeds after it than before, used or
   not. Restoring or copying a seeded generator's state counts as giving one. A seed's value may shrink.
 - A cut also takes a seed away if it leaves an unseeded draw after the run's first seed, where there was none.

@@ -34,6 +34,12 @@ but not your files, your packages, your environment variables or the network. A 
 want of those is refused. If a candidate kills its Python, a report of a panic is printed, and the
 search goes on.
 
+A version may draw from `random` without a seed only if the version that it was cut from did, and the
+cut took no seed away. So your seeds can only go once no unseeded draw is left. If the result still has
+one, the record and standard error say so, and the exit code is as usual:
+
+    smallest: the result draws random numbers with no seed, so it may not fail every time
+
 | Option | Limits each run to | Default |
 |-|-|-|
 | `--steps N` | N executed lines of the script | 20000000 |
@@ -55,6 +61,9 @@ dies, it writes the best so far and exits with 2.
   brackets that Python adds, as in `a, b = (1, 2)`.
 - A version has to fail three times in a row, or 20 if it can see a set's order. That can't rule out
   luck, as when a failure happens nine times in ten, or a library made the set.
+- If the script draws without a seed after giving its first one, a cut may hand a seeded draw to an
+  unseeded generator. The result then gets the warning above. Draws from the system, as by `uuid` or
+  `secrets`, aren't noticed.
 - The two files are saved in turn, at the end. They may not match after a kill, a failed save or two
   runs into one folder, and a kill or a failed save loses the search.
 

@@ -100,6 +100,10 @@ fn run(path: Path, folder: Path, limits: Limits) {
   original.save_other(script_path(folder), progress.best.source())
   original.save_other(record_path(folder), record.write(progress, history))
   Console.print(record.summary(progress, history))
+  if progress.best_crash.drew_unseeded {
+    io.print_error("smallest: the result {record.no_seed_warning}")
+  }
+
   if signal is some(received) { Signals.exit_with_signal(received) }
   if history.ending is :cutter_failed { fail NoAnswer {} }
 }

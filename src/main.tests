@@ -100,6 +100,18 @@ test "a seed can go once no draw is left without one" with scenarios {
   )
 }
 
+const warning =
+  "smallest: the result draws random numbers with no seed, so it may not fail every time\n"
+
+test "a result that draws without a seed comes with a warning, even if it's uncut" with scenarios {
+  smallest = "import random\nrandom.randbytes(1).mean\n"
+  (source, summary) = each(
+    ("import random\nn = 5\nrandom.randbytes(1).mean\n", "line 3: size 39 to 36 in 1 cut"),
+    (smallest, "line 2: size 36 to 36 in 0 cuts"),
+  )
+  expect_shrunk(source, "AttributeError from {summary}", smallest, stderr: warning)
+}
+
 // What the user may do to her script while the search is running.
 type Meddling = rename | link | edit_and_link
 type Meddler { meddling: Meddling, output: Path }

@@ -7,6 +7,8 @@ import ./runner { Crash }
 import ./script { size_of }
 import ./search { Attempt, History }
 
+pub const no_seed_warning = "draws random numbers with no seed, so it may not fail every time"
+
 // Says in one line what was achieved.
 pub fn summary(progress: Progress, history: History) -> Text {
   crash = progress.original_crash
@@ -44,11 +46,7 @@ fn name_of(crash: Crash) -> Text {
 fn describe(crash: Crash) -> Text {
   name = name_of(crash)
   error = if crash.message.is_empty() { name } else { "{name}: {crash.message}" }
-  warning = if crash.drew_unseeded {
-    "\n  It draws random numbers with no seed, so it may not fail every time."
-  } else {
-    ""
-  }
+  warning = if crash.drew_unseeded { "\n  It {no_seed_warning}." } else { "" }
 
   "line {crash.place.line} with {printf.replace_control_chars(error)}{warning}"
 }
