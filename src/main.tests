@@ -112,6 +112,20 @@ test "a result that draws without a seed comes with a warning, even if it's uncu
   expect_shrunk(source, "AttributeError from {summary}", smallest, stderr: warning)
 }
 
+test "a message that starts with data isn't traded for another" with scenarios {
+  site = "import enum\nclass Site(enum.Enum):\n    OSLO = 'oslo'\n"
+  expect_shrunk(
+    "{site}names = ['oslo', 'bodo']\nx = names.index('bodo'), Site('bodo')\n",
+    "ValueError from line 5: size 97 to 47 in 7 cuts",
+    "import enum\n\nclass Site(enum.Enum):\n    OSLO = ''\nSite('b')\n",
+  )
+}
+
+test "a message that starts with data keeps its words" with scenarios {
+  raise = "raise ValueError('3 wells are dry')\n"
+  expect_shrunk("n = 5\n{raise}", "ValueError from line 2: size 34 to 31 in 1 cut", raise)
+}
+
 // What the user may do to her script while the search is running.
 type Meddling = rename | link | edit_and_link
 type Meddler { meddling: Meddling, output: Path }
