@@ -290,3 +290,40 @@ test "a run's id doesn't let a cut leave the seed in place, and draw past it" {
   expect verdict_between(original, original) == :accepted
   expect verdict_between(original, with_run_id("{cut}\n{draw}")) == :by_chance
 }
+
+fn verdict_between_messages(mine: Str, other: Str) -> Verdict {
+  verdict_between("raise ValueError('''{mine}''')", "raise ValueError('''{other}''')")
+}
+
+test "after leading data, the last words have to match, whatever mark they follow" {
+  mark = each(`09'"()[]{}<>:-`.char_list())
+  expect verdict_between_messages("12 wells{mark} tørre", "3{mark} tørre") == :accepted
+  expect verdict_between_messages("12 wells{mark} tørre", "3{mark} større") == :other_error
+}
+
+test "a message that starts with data only passes for one that does too, or is empty" {
+  (mine, other, verdict) = each(
+    ("3 dry", "wells: dry", Verdict.other_error),
+    ("3 dry", " dry", :other_error),
+    ("3 dry", "", :other_error),
+    ("3 dry", "3", :other_error),
+    ("3 are dry", "3 dry", :other_error),
+    ("3 dry in [1]", "4 wet in 2", :accepted),
+    ("3 dry in [1]", "", :accepted),
+    ("wells: 3 dry", "wells: 3 wet", :accepted),
+    (") 3 dry", ") 3 wet", :accepted),
+  )
+  expect verdict_between_messages(mine, other) == verdict
+  expect verdict_between_messages(other, mine) == verdict
+}
+
+test "Python's own messages that start with data are told apart, but their data may change" {
+  (mine, alike, other) = each(
+    ("[].index('bodo')", "[].index(())", "http.HTTPStatus('bodo')"),
+    ("[].index(len)", "[].index(1)", "collections.deque().index(len)"),
+    ("os.close(999)", "os.close(99)", "os.lseek(1, 0, 99)"),
+  )
+  start = "import collections, http, os\n"
+  expect verdict_between("{start}{mine}", "{start}{alike}") == :accepted
+  expect verdict_between("{start}{mine}", "{start}{other}") == :other_error
+}
