@@ -19,6 +19,9 @@
 ## Other rules
 - The same kind of error means its class and its wording. The wording is the message as far as its first
   digit, quote, opening bracket, colon or dash.
+- If the message starts with one of those or is empty, a version's has to as well, and their endings have to
+  match. The ending is all that follows the last digit, quote, opening or closing bracket, colon or dash.
+  The brackets are `()`, `[]`, `{}` and `<>`.
 - Cutting code causes NameErrors, UnboundLocalErrors, AttributeErrors and TypeErrors of its own, so for
   those the whole message has to match.
 - The failing statement is the innermost one of the script that was running. An error from inside a

@@ -56,7 +56,9 @@ dies, it writes the best so far and exits with 2.
   inside `except ImportError:` is refused.
 - A script that fails at its own `raise` may shrink to that alone, without the test in front of it.
 - The same kind of error means its class and its wording, which is the message as far as its first
-  digit, quote, bracket, colon or dash. The rest counts as data, and may change.
+  digit, quote, bracket, colon or dash. The rest counts as data, and may change. A message that starts
+  with data goes by what follows the last of those. That may be nothing, as it usually is for a
+  KeyError, and **such messages aren't told apart.**
 - A short script with many bare tuples may come back uncut, since the first cut has to pay for the
   brackets that Python adds, as in `a, b = (1, 2)`.
 - A version has to fail three times in a row, or 20 if it can see a set's order. That can't rule out

@@ -15,7 +15,7 @@ pub type Progress {
 }
   // The best version raised the same kind of error as the original, from the same statement.
   claim @best_crash.kind == @original_crash.kind and @best_crash.group == @original_crash.group
-  claim wording(@best_crash) == wording(@original_crash)
+  claim reads_alike(@original_crash, @best_crash)
   claim if @best is :cut(version) {
     version.origins.get(@best_crash.place) == @original_crash.place
   }
@@ -95,6 +95,7 @@ pub table Verdict | heading: Str {
 }
 
 const starts_data = ascii_set(`0123456789-:'"([{<`)
+const ends_data = ascii_set(`0123456789-:'"([{<)]}>`)
 
 // Returns the part of a message that a cut mustn't change. One statement can raise one class of
 // error for several reasons, and a partner shouldn't be sent after the wrong one. The data that a
@@ -126,13 +127,36 @@ spec fn is_data(byte: u8) -> Bool {
   byte is '0'..='9' | '\'' | '"' | '(' | '[' | '{' | '<' | ':' | '-'
 }
 
+spec fn is_data_or_closes(byte: u8) -> Bool { is_data(byte) or byte is ')' | ']' | '}' | '>' }
+
+// Returns all that follows the message's last piece of data.
+fn ending(message: [u8]) -> [u8] {
+  claim message.ends_with(result) and every byte in result { not is_data_or_closes(byte) }
+  claim result.size == message.size or is_data_or_closes(message[message.size - result.size - 1])
+
+  last = message.find_last_where(byte => ends_data.has(byte)) else return message
+  message[last + 1..]
+}
+
+spec fn reads_alike(original: Crash, crash: Crash) -> Bool {
+  wording(crash) == wording(original)
+    and if wording(original).is_empty() { ending(crash.message) == ending(original.message) }
+}
+
+// A message that starts with data has its words at the other end.
+fn is_same_message(original: Crash, crash: Crash) -> Bool {
+  if wording(crash) != wording(original) { return false }
+
+  not wording(original).is_empty() or ending(crash.message) == ending(original.message)
+}
+
 // Whether a run of the candidate counts as failing like the original, and not just by chance.
 spec fn reproduces(progress: Progress, candidate: Version, outcome: Outcome) -> Bool {
   original = progress.original_crash
   outcome is :crashed(crash)
     and crash.kind == original.kind
     and crash.group == original.group
-    and wording(crash) == wording(original)
+    and reads_alike(original, crash)
     and candidate.origins.get(crash.place) == original.place
     and if crash.drew_unseeded {
       progress.best_crash.drew_unseeded and keeps_seeds(progress, candidate, crash)
@@ -152,7 +176,7 @@ fn is_same_failure(original: Crash, candidate: Version, crash: Crash) -> Bool {
   crash.kind == original.kind
     and crash.group == original.group
     and candidate.origins.get(crash.place) == original.place
-    and wording(crash) == wording(original)
+    and is_same_message(original, crash)
 }
 
 // A cut can leave the failure to luck, most often by taking the `sorted` from around a set of
