@@ -126,6 +126,23 @@ test "a message that starts with data keeps its words" with scenarios {
   expect_shrunk("n = 5\n{raise}", "ValueError from line 2: size 34 to 31 in 1 cut", raise)
 }
 
+test "the script's own TypeError is shrunk, though it quotes the time" with scenarios {
+  expect_shrunk(
+    "import time\nlimit = 3\nraise TypeError(f'bad grid at \{time.time()}')\n",
+    "TypeError from line 3: size 58 to 27 in 3 cuts",
+    "raise TypeError('bad grid at ')\n",
+  )
+}
+
+test "the script's own TypeError is shrunk, though it quotes a set" with scenarios {
+  start = "seen = \{'oslo', 'bergen', 'tromso', 'bodo'}\nsecret = 42\ntotal = secret * 2\n"
+  expect_shrunk(
+    "{start}raise TypeError(f'expected a list, got \{seen}')\n",
+    "TypeError from line 4: size 103 to 35 in 6 cuts",
+    "raise TypeError('expected a list, got ')\n",
+  )
+}
+
 // What the user may do to her script while the search is running.
 type Meddling = rename | link | edit_and_link
 type Meddler { meddling: Meddling, output: Path }
