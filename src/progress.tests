@@ -327,3 +327,63 @@ test "Python's own messages that start with data are told apart, but their data 
   expect verdict_between("{start}{mine}", "{start}{alike}") == :accepted
   expect verdict_between("{start}{mine}", "{start}{other}") == :other_error
 }
+
+test "an error from the script's own raise goes by its wording, whatever its class" {
+  kind = each("NameError", "UnboundLocalError", "AttributeError", "TypeError", "ValueError")
+  (mine, alike, other) = each(
+    ("'bad grid 12'", "'bad grid 1'", "'bad well 12'"),
+    ("'12 bad grids'", "'1 bad grids'", "'12 bad wells'"),
+  )
+  expect verdict_between("raise {kind}({mine})", "raise {kind}({alike})") == :accepted
+  expect verdict_between("raise {kind}({mine})", "raise {kind}({other})") == :other_error
+}
+
+// Offers the script with other text for DATA, which mustn't move the statement that fails.
+fn verdict_on_data(script: Str, mine: Str, other: Str) -> Verdict {
+  var progress = Progress.start("{script.replace("DATA", mine)}\n# {other}", limits)
+  place = progress.original_crash.place
+  source = script.replace("DATA", other).into_bytes()
+  progress.offer(Version { source, origins: Map.of_pairs([(place, place)]) }, "a cut")
+}
+
+test "an error is the script's own however it's raised or delivered" {
+  start = "error = TypeError('bad grid DATA')\ndef task(): raise error\n"
+  throw = each(deliveries + ["raise error from None", "raise ExceptionGroup('rows', [error])"])
+  expect verdict_on_data("{start}{throw}", "12", "1") == :accepted
+}
+
+test "any other error of a class that cuts cause needs its whole message, even at a raise" {
+  (script, mine, other) = each(
+    ("raise TypeError('bad grid: ' + DATA)", "3", "[]"),
+    ("raise NameError(DATA)", "typo", "dropped"),
+    ("raise AttributeError(DATA.typo)", "''", "[]"),
+    ("raise TypeError from len(DATA)", "3", "None"),
+    ("def f(): raise UnboundLocalError(DATA); DATA = 1\nf()", "a", "b"),
+    ("class E(Exception):\n def __init__(self, DATA): pass\nraise E", "a", "b"),
+    ("class E(Exception):\n def __new__(cls, *, DATA): pass\nraise KeyError from E", "a", "b"),
+    ("class E(Exception):\n def __init__(self): return DATA\nraise E", "3", "[]"),
+    ("class E(Exception):\n def __new__(cls): return DATA\nraise E", "3", "[]"),
+    ("raise DATA", "UnicodeDecodeError", "UnicodeTranslateError"),
+    ("try: len(DATA)\nexcept TypeError: raise", "3", "None"),
+    ("try: len(DATA)\nexcept TypeError as e: raise e", "3", "None"),
+    ("try: len(DATA)\nexcept TypeError as e: raise ExceptionGroup('', [e])", "3", "None"),
+    ("import statistics\nraise TypeError(statistics.mean([DATA]))", "''", "None"),
+    ("exec('raise TypeError(DATA)')", "12", "1"),
+  )
+  expect verdict_on_data(script, mine, mine) == :accepted
+  expect verdict_on_data(script, mine, other) == :other_error
+}
+
+test "one of Python's errors doesn't pass for the script's own by its wording, nor the reverse" {
+  (own, pythons) = each(
+    ("raise TypeError('object of type ' + str(3))", "raise TypeError(len(3))"),
+    ("raise AttributeError", "raise AttributeError(''.typo)"),
+    ("raise TypeError('exceptions must derive from BaseException: 3')", "raise 3"),
+    (
+      "raise TypeError('exception causes must derive from BaseException: 3')",
+      "raise OSError from 3",
+    ),
+  )
+  expect verdict_between(own, pythons) == :other_error
+  expect verdict_between(pythons, own) == :other_error
+}
