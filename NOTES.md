@@ -23,7 +23,11 @@
   match. The ending is all that follows the last digit, quote, opening or closing bracket, colon or dash.
   The brackets are `()`, `[]`, `{}` and `<>`.
 - Cutting code causes NameErrors, UnboundLocalErrors, AttributeErrors and TypeErrors of its own, so for
-  those the whole message has to match.
+  those the whole message has to match, unless the script's own `raise` threw both the original's error
+  and the version's.
+- An error isn't the script's own if it arises while working out what to raise, as in `raise 3` or from a
+  class that needs arguments, or if the script only raises it again. One that the script makes and raises
+  in a group is.
 - The failing statement is the innermost one of the script that was running. An error from inside a
   library, a lambda or a comprehension belongs to the statement that holds the call or the expression.
 - A group of errors goes by its first one: its class, message and statement. It has to stay in the same

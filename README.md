@@ -59,6 +59,8 @@ dies, it writes the best so far and exits with 2.
   digit, quote, bracket, colon or dash. The rest counts as data, and may change. A message that starts
   with data goes by what follows the last of those. That may be nothing, as it usually is for a
   KeyError, and **such messages aren't told apart.**
+- A NameError, UnboundLocalError, AttributeError or TypeError has to keep its whole message, unless your
+  own `raise` throws it. If that message changes from run to run, the script comes back uncut.
 - A short script with many bare tuples may come back uncut, since the first cut has to pay for the
   brackets that Python adds, as in `a, b = (1, 2)`.
 - A version has to fail three times in a row, or 20 if it can see a set's order. That can't rule out

@@ -97,37 +97,13 @@ pub table Verdict | heading: Str {
 const starts_data = ascii_set(`0123456789-:'"([{<`)
 const ends_data = ascii_set(`0123456789-:'"([{<)]}>`)
 
-// Returns the part of a message that a cut mustn't change. One statement can raise one class of
-// error for several reasons, and a partner shouldn't be sent after the wrong one. The data that a
-// message quotes may shrink, except in the errors that cutting code causes by itself, where it's
-// the names and types that tell one from another.
-fn wording(crash: Crash) -> Str {
-  claim is_wording_of(crash, result)
+// Returns all that comes before the message's first piece of data.
+fn opening(message: [u8]) -> [u8] {
+  claim message.starts_with(result) and every byte in result { not is_data(byte) }
+  claim result.size == message.size or is_data(message[result.size])
 
-  if ["NameError", "UnboundLocalError", "AttributeError", "TypeError"].has(crash.kind) {
-    return crash.message
-  }
-
-  crash.message[..crash.message.find_in(starts_data) else crash.message.size]
+  message[..message.find_in(starts_data) else message.size]
 }
-
-// The rule in NOTES.md, stated apart from `wording` so that one slip can't change both.
-spec fn is_wording_of(crash: Crash, part: [u8]) -> Bool {
-  message = crash.message.bytes
-  if crash.kind is "NameError" | "UnboundLocalError" | "AttributeError" | "TypeError" {
-    return part == message
-  }
-
-  message.starts_with(part)
-    and (every byte in part { not is_data(byte) })
-    and (part.size == message.size or is_data(message[part.size]))
-}
-
-spec fn is_data(byte: u8) -> Bool {
-  byte is '0'..='9' | '\'' | '"' | '(' | '[' | '{' | '<' | ':' | '-'
-}
-
-spec fn is_data_or_closes(byte: u8) -> Bool { is_data(byte) or byte is ')' | ']' | '}' | '>' }
 
 // Returns all that follows the message's last piece of data.
 fn ending(message: [u8]) -> [u8] {
@@ -138,17 +114,44 @@ fn ending(message: [u8]) -> [u8] {
   message[last + 1..]
 }
 
-spec fn reads_alike(original: Crash, crash: Crash) -> Bool {
-  wording(crash) == wording(original)
-    and if wording(original).is_empty() { ending(crash.message) == ending(original.message) }
-}
-
-// A message that starts with data has its words at the other end.
+// One statement can raise one class of error for several reasons, and a partner shouldn't be sent
+// after the wrong one. So a message's words have to stay, though the data that it quotes may
+// shrink.
 fn is_same_message(original: Crash, crash: Crash) -> Bool {
-  if wording(crash) != wording(original) { return false }
+  if could_be_from_cut(original) or could_be_from_cut(crash) {
+    return crash.message == original.message
+  }
 
-  not wording(original).is_empty() or ending(crash.message) == ending(original.message)
+  words = opening(original.message)
+  if opening(crash.message) != words { return false }
+
+  not words.is_empty() or ending(crash.message) == ending(original.message)
 }
+
+// Cutting code causes these errors by itself, and it's their names and types that tell them apart.
+fn could_be_from_cut(crash: Crash) -> Bool {
+  ["NameError", "UnboundLocalError", "AttributeError", "TypeError"].has(crash.kind)
+    and not crash.is_own_raise
+}
+
+// The rule in NOTES.md, stated apart from `is_same_message` so that one slip can't change both.
+spec fn reads_alike(original: Crash, crash: Crash) -> Bool {
+  if original.kind is "NameError" | "UnboundLocalError" | "AttributeError" | "TypeError"
+      and not (original.is_own_raise and crash.is_own_raise) {
+    return crash.message == original.message
+  }
+
+  opening(crash.message) == opening(original.message)
+    and if opening(original.message).is_empty() {
+      ending(crash.message) == ending(original.message)
+    }
+}
+
+spec fn is_data(byte: u8) -> Bool {
+  byte is '0'..='9' | '\'' | '"' | '(' | '[' | '{' | '<' | ':' | '-'
+}
+
+spec fn is_data_or_closes(byte: u8) -> Bool { is_data(byte) or byte is ')' | ']' | '}' | '>' }
 
 // Whether a run of the candidate counts as failing like the original, and not just by chance.
 spec fn reproduces(progress: Progress, candidate: Version, outcome: Outcome) -> Bool {

@@ -34,6 +34,14 @@ SANDBOX_MESSAGES = {
     "sqlite3.OperationalError": ["unable to open database file"],
 }
 
+# What a `raise` itself says if it can't make an error of what it's given, such as a class that needs arguments.
+FAILED_RAISE = re.compile(
+    r"exception(s| causes) must derive from BaseException$"
+    r"|calling .* should have returned an instance of BaseException"
+    r"|\S+\(\) (missing \d+ required (positional|keyword-only) argument|takes 0 positional|should return None)"
+    r"|\S+ takes exactly \d+ arguments \(0 given\)$"
+)
+
 
 def run(source, max_steps, megabytes):
     silence_output()
@@ -283,6 +291,7 @@ def outcome_of(raised, source, steps_taken, use_of_random):
         kind=kind_of(error),
         group=None if error is raised else kind_of(raised),
         message=describe(error),
+        is_own_raise=is_own_raise(raised),
         place=failing_place(tree, raised),
         steps=steps_taken(),
         may_see_set_order=may_see_set_order(tree),
@@ -293,6 +302,20 @@ def outcome_of(raised, source, steps_taken, use_of_random):
 def unpack(error):
     """Returns the error, and if it's a group its first member, and so on down to one that isn't a group."""
     return [error, *unpack(error.exceptions[0])] if isinstance(error, BaseExceptionGroup) else [error]
+
+
+def is_own_raise(raised):
+    """Whether the error began at one of the script's `raise` statements, as what that meant to throw."""
+    errors = unpack(raised)
+
+    # Raising an error again leaves the far end of its traceback as it was. One with none goes by its group.
+    *_, start = (entry for error in errors for entry in traceback_of(error))
+    code = start.tb_frame.f_code
+    return (
+        code.co_filename == FILE_NAME
+        and code.co_code[start.tb_lasti] == opcode.opmap["RAISE_VARARGS"]
+        and not FAILED_RAISE.match(describe(errors[-1]))
+    )
 
 
 def with_causes(error):

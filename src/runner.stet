@@ -22,7 +22,8 @@ pub data Crash {
   kind: Text,           // the error's class, such as "KeyError" or "statistics.StatisticsError"
   group: Text? = none,  // the class of the group that it came in, such as "ExceptionGroup"
   message: Text,
-  place: Place,  // the statement that raised it, in the source that was run
+  is_own_raise: Bool = false,  // The script threw it on purpose, by a `raise` or an `assert`.
+  place: Place,                // the statement that raised it, in the source that was run
   steps: Size,
   drew_unseeded: Bool,  // It drew random numbers with no seed, so another run may go differently.
   drew_past_seed: Bool = false,  // It did so even after it had given its first seed.
