@@ -76,7 +76,11 @@ These hold whatever cuts are proposed, given what the Python side reports.
 - A version is accepted exactly when it's strictly smaller, and each of its runs fails like the
   original: with the same class and wording of error, from the same original statement, and with no
   lost seed. It gets three runs, or 20 if it can see the order of a set. Finding the statement, and
-  following it through the cuts by a mark, are only tested. So is noticing seeds and sets.
+  following it through the cuts by a mark, are only tested. So is noticing sets, and telling your own
+  `raise` from Python's errors.
+- Once a version has no unseeded draw, no later version has one. If an accepted version has one, each
+  statement gave at least as many seeds as before the cut. Both go by each version's first run. Noticing
+  the seeds and the draws is only tested.
 - Each run gets at least as many steps as the original took, and the same memory. That it gets enough
   time is only tested.
 - A version is never accepted if one of its runs ran out of steps. Counting them is only tested.
@@ -98,5 +102,5 @@ These hold whatever cuts are proposed, given what the Python side reports.
 - That the search goes on after a candidate kills or hangs Python, in `test/hostile.sh`, and that its
   result is saved if the Python that makes the cuts dies.
 - That the search favors what works, that it ends with no cut left, and that Ctrl-C keeps its result.
-- Reading the arguments, the two files' names, and the record's layout and other lines.
+- Reading the arguments, the two files' names, the warning, and the record's layout and other lines.
 - `slow/large.sh` shrinks a script of 3,600 lines and one with 100,000 numbers, in about a minute each.
