@@ -1,6 +1,6 @@
 // The smallest failing version so far. Cuts are proposed elsewhere, and only this module accepts
 // them.
-import ./runner { Crash, Limits, Outcome }
+import ./runner { Crash, Limits, Outcome, Seeding }
 import ./script { Place, Script, Version, size_of }
 
 pub data Cut { description: Text, size_before: Size, size_after: Size }
@@ -170,9 +170,13 @@ spec fn reproduces(progress: Progress, candidate: Version, outcome: Outcome) -> 
 // and unseeded draws only came after a seed if they did so there.
 spec fn keeps_seeds(progress: Progress, candidate: Version, crash: Crash) -> Bool {
   (progress.best_crash.drew_past_seed or not crash.drew_past_seed) and every origin: Place? {
-    seeds_from(origin, :cut(candidate), crash)
-      >= seeds_from(origin, progress.best, progress.best_crash)
+    seeds_from(origin, :cut(candidate), crash.seedings)
+      >= seeds_from(origin, progress.best, progress.best_crash.seedings)
   }
+}
+
+spec fn seeds_from(origin: Place?, script: Script, seedings: [Seeding]) -> Int {
+  seedings.sum(call => if script.origin_of(call.place) == origin { call.seeds } else { 0 })
 }
 
 fn is_same_failure(original: Crash, candidate: Version, crash: Crash) -> Bool {
@@ -188,12 +192,22 @@ fn repeats_after(crash: Crash) -> Size {
   if crash.may_see_set_order { 19 } else { 2 }
 }
 
-// Returns how many seeds this statement of the original gave, in a run of the script.
-fn seeds_from(origin: Place?, script: Script, crash: Crash) -> Int {
-  claim result
-    == crash.seedings.filter(call => script.origin_of(call.place) == origin).sum(call => call.seeds)
+// Returns how many seeds each statement of the original gave, in a run of the script.
+fn count_seeds(script: Script, seedings: [Seeding]) -> Map<Place?, Int> {
+  claim every origin: Place? {
+    (result.get(origin) else 0) == seeds_from(origin, script, seedings)
+  }
 
-  crash.seedings.sum(call => if script.origin_of(call.place) == origin { call.seeds } else { 0 })
+  var counts = Map<Place?, Int>()
+  for index, call in seedings {
+    invariant every origin: Place? {
+      (counts.get(origin) else 0) == seeds_from(origin, script, seedings[..index])
+    }
+
+    counts.get_or_insert(script.origin_of(call.place), 0) += call.seeds
+  }
+
+  counts
 }
 
 // Whether the candidate may owe a draw with no seed to its cut. Each statement's seeds are counted
@@ -205,11 +219,8 @@ fn Progress.has_lost_seed(self, candidate: Version, crash: Crash) -> Bool {
   // A cut can leave a seed where it is, and hand its draws to another generator.
   if crash.drew_past_seed and not @best_crash.drew_past_seed { return true }
 
-  cut = Script.cut(candidate)
-  @best_crash.seedings.any(seeding => {
-    origin = @best.origin_of(seeding.place)
-    seeds_from(origin, cut, crash) < seeds_from(origin, @best, @best_crash)
-  })
+  left = count_seeds(:cut(candidate), crash.seedings)
+  count_seeds(@best, @best_crash.seedings).any((origin, given) => (left.get(origin) else 0) < given)
 }
 
 fn Progress.fails_again(self, candidate: Version, repeats: Size) -> Bool {

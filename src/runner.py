@@ -2,7 +2,6 @@
 import ast
 import errno
 import functools
-import itertools
 import linecache
 import opcode
 import operator
@@ -120,23 +119,27 @@ class Seeds:
     """Counts the seeds that each of the script's calls has given, even through a library."""
 
     def __init__(self):
-        self.counts = Counter()
-        self.positions = {}
+        self.counts = Counter()  # By the call's position, or None.
+        self.positions = {}  # By the id of each piece of code, which is slow to hash or to list if it's long.
 
     def note(self):
-        frame = sys._getframe()
-        while frame and frame.f_code.co_filename != FILE_NAME:
-            frame = frame.f_back
+        self.counts[self.calling_position()] += 1
 
-        # A loop may give many seeds, and in a long script it's slow to hash code or find a position in it.
-        call = frame and (id(frame.f_code), frame.f_lasti)
-        if call and call not in self.positions:
-            self.positions[call] = position_in(frame.f_code, frame.f_lasti)
-        self.counts[call] += 1
+    def calling_position(self):
+        frame = sys._getframe()
+        while frame.f_code.co_filename != FILE_NAME:
+            if not (frame := frame.f_back):
+                return None
+
+        code = frame.f_code
+        if id(code) not in self.positions:
+            self.positions[id(code)] = list(code.co_positions())
+        line, _, column, _ = self.positions[id(code)][frame.f_lasti // 2]
+        return line and (line, column or 0)
 
     def seedings(self, tree):
         counts = list(self.counts.items())  # The script's other threads may still be running.
-        return [Seeding(call and statement_at(tree, *self.positions[call]), count) for call, count in counts]
+        return [Seeding(position and statement_at(tree, *position), count) for position, count in counts]
 
 
 def watch_random():
@@ -414,17 +417,12 @@ def innermost_position(error):
     entries = [entry for entry in traceback_of(error) if entry.tb_frame.f_code.co_filename == FILE_NAME]
     for entry in reversed(entries):
         code = entry.tb_frame.f_code
-        line, column = position_in(code, entry.tb_lasti)
+        line, _, column, _ = list(code.co_positions())[entry.tb_lasti // 2]
 
         # The step counter can meet the recursion limit in a call that hasn't begun. That's the caller's error.
         if line and code.co_code[entry.tb_lasti] != opcode.opmap["RESUME"]:
-            return line, column
+            return line, column or 0
     return None
-
-
-def position_in(code, offset):
-    line, _, column, _ = next(itertools.islice(code.co_positions(), offset // 2, None))
-    return line, column or 0
 
 
 def start_of(statement):
