@@ -1,10 +1,7 @@
 # Notes
 
 ## Open questions about the spec
-- **Should each draw be followed to its seed?** A cut can leave a seed in place and hand its draws to
-  another generator, as from `rng or random` to `random`. That's refused, unless the version already draws
-  without a seed after its first one. Then only the three runs stand in its way, and the result gets the
-  warning. Following every draw would close that gap, but would slow down scripts that draw a lot.
+None.
 
 ## Rules that must always hold
 1. Every accepted version raises the same kind of error as my script, from the same statement of it.
@@ -15,6 +12,10 @@
 6. The script that I get is the smallest that was found, and the record lists every cut that led to it.
 7. No cut takes a seed away and leaves a version that draws without one.
 8. Once a version has no unseeded draw, no later version has one.
+9. Every accepted version has each kept statement as I wrote it, inside the same statements, and runs it if
+   my script did.
+10. With `--exact`, every accepted version fails with my whole message and my held values.
+11. Neither `--keep` nor `--exact` lets a version through that the other rules would refuse.
 
 ## Other rules
 - The same kind of error means its class and its wording. The wording is the message as far as its first
@@ -51,9 +52,30 @@
 - A cut takes a seed away if any statement of the original gives fewer seeds after it than before, used or
   not. Restoring or copying a seeded generator's state counts as giving one. A seed's value may shrink.
 - A cut also takes a seed away if it leaves an unseeded draw after the run's first seed, where there was none.
+  Draws aren't followed to their seeds.
 - The script reads an empty standard input, and what it prints is discarded. It can't set a trace function.
 - The first accepted cut loses the comments and the layout, and turns the text into UTF-8. If no cut
   works, `smallest.py` is a copy of the original.
 - FOLDER is made if it's missing, and an earlier `smallest.py` and `cuts.txt` in it are replaced. If
   either is the script itself, under any name, the command is refused. If it only becomes the script
   during the search, the command stops when it comes to save that file, with exit code 2.
+- A kept statement stays in the same branch of the statement around it. An `else` or a `finally` isn't one
+  of a statement's own parts, so it goes with the last statement in it.
+- A comment or a blank line inside a statement counts as one of its lines. A range may go past the script's
+  end. A list with a space in it is malformed. Lines are checked once the script compiles, before it's run.
+- A statement has run once Python has reached it, even if it then fails or has nothing to do, like `global`
+  or a docstring. Whether it ran in my script goes by the first run. A version has to run it in every run.
+- `--exact` doesn't keep a statement just for sharing a line with the failing one.
+- A statement reads the variables in its own parts, and not those of the statements inside it. `x += 1` reads
+  `x`. The names of functions, modules and builtins are variables too. A class's body counts as part of the
+  function or the top level that it's in.
+- All the variables of a running comprehension are held, and those that a running lambda reads. If one hides
+  another that the statement reads, both are held. A variable of a function that has returned has no value,
+  unless the failing lambda or generator still has it.
+- `Decimal`, `Fraction`, `complex`, `bytearray` and `frozenset` go by type and contents too, and so do
+  subclasses, such as a `Counter` or a named tuple. `0.0` isn't `-0.0`, nor `Decimal('1.0')` `Decimal('1')`.
+  Whether two equal parts of a value are one object doesn't count.
+- With `--exact`, an address is ` at 0x` and six or more hex digits. A group's message is still its first error's.
+- With `--exact`, a script whose first run has no failure is refused as usual. If a later run has none, its
+  failure changes from run to run.
+- With either option, the record counts the versions that only the options refused under "cause lost".
