@@ -1,2 +1,3 @@
 # files: src/cuts src/decoding.py src/spelling.py
+# files: src/kept_statements.py src/statement_probes.py
 # Only the standard library is used.

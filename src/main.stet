@@ -36,6 +36,7 @@ fn explain(outcome: Outcome, limits: Limits) -> Text {
     :finished => "the script ends without an error"
     :invalid(reason) => "the script doesn't compile: {reason}"
     :not_self_contained(reason) => "the script isn't self-contained: {reason}"
+    :no_statement(span) => "--keep {span} meets no statement of the script"
     :out_of_steps => "the script takes more than {limits.steps.with_noun("step")} (see --steps)"
     :out_of_time => "the script takes more than {limits.time} (see --time)"
     :out_of_memory => "the script needs more than {limits.megabytes} MB (see --megabytes)"

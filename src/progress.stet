@@ -34,15 +34,15 @@ pub data NoCrash { outcome: Outcome }
 
 pub fn Progress.start(source: [u8], limits: Limits) -> Progress {
   // Every script that crashes is taken on, within the limits that were asked for.
-  claim before runner.run(ran, given) { ran == source and given == limits }
+  claim before runner.run(ran, given, _) { ran == source and given == limits }
   claim if fails {
-    any runner.run(_, _) returned outcome { outcome is not :crashed(_) }
+    any runner.run(_, _, _) returned outcome { outcome is not :crashed(_) }
   }
 
   claim if succeeds {
     result.original == source
       and result.cuts.is_empty()
-      and any runner.run(ran, _) returned outcome {
+      and any runner.run(ran, _, _) returned outcome {
         ran == source and outcome == :crashed(result.original_crash)
       }
   }
@@ -224,7 +224,8 @@ fn Progress.has_lost_seed(self, candidate: Version, crash: Crash) -> Bool {
 }
 
 fn Progress.fails_again(self, candidate: Version, repeats: Size) -> Bool {
-  claim result == every runner.run(_, _) returned outcome { reproduces(self, candidate, outcome) }
+  claim result
+    == every runner.run(_, _, _) returned outcome { reproduces(self, candidate, outcome) }
   claim if result { runner.run.calls.size == repeats }
 
   for _ in 0..repeats {
@@ -251,7 +252,7 @@ pub fn Progress.offer(edit self, candidate: Version, description: Str) -> Verdic
 
   // An accepted version was seen to crash, and never ran out of steps.
   claim if result is :accepted {
-    (any runner.run(ran, _) returned outcome {
+    (any runner.run(ran, _, _) returned outcome {
       ran == candidate.source and outcome == :crashed(@best_crash)
     })
       and runner.run never returned :out_of_steps
@@ -268,14 +269,14 @@ pub fn Progress.offer(edit self, candidate: Version, description: Str) -> Verdic
 
   // It takes several runs in a row that fail like the original, and nothing but a run that doesn't
   // can keep a smaller version out.
-  claim before runner.run(ran, limits) { ran == candidate.source and limits == old @limits }
+  claim before runner.run(ran, limits, _) { ran == candidate.source and limits == old @limits }
   claim if result is :accepted {
     runner.run.calls.size == (if @best_crash.may_see_set_order { 20 } else { 3 })
   }
 
   claim (result is :accepted)
     == (size_of(candidate.source) < (old @best).size()
-      and every runner.run(_, _) returned outcome { reproduces(old self, candidate, outcome) })
+      and every runner.run(_, _, _) returned outcome { reproduces(old self, candidate, outcome) })
 
   size_before = @best.size()
   size_after = size_of(candidate.source)
@@ -284,7 +285,7 @@ pub fn Progress.offer(edit self, candidate: Version, description: Str) -> Verdic
   crash = match runner.run(candidate.source, @limits) {
     :crashed(crash) => crash
     :finished => return :no_error
-    :invalid(_) | :not_self_contained(_) | :broke_python => return :other_error
+    :invalid(_) | :not_self_contained(_) | :no_statement(_) | :broke_python => return :other_error
     :out_of_steps | :out_of_time | :out_of_memory => return :over_limit
   }
 

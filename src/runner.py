@@ -17,6 +17,8 @@ import types
 from collections import Counter, defaultdict
 
 from decoding import lines_of
+from kept_statements import Outline
+from statement_probes import with_probes
 from stet import Crash, Outcome, Place, Seeding
 
 FILE_NAME = "<script>"
@@ -42,13 +44,19 @@ FAILED_RAISE = re.compile(
 )
 
 
-def run(source, max_steps, megabytes):
+def run(source, max_steps, megabytes, watch):
     silence_output()
     try:
         code = compile(source, FILE_NAME, "exec", dont_inherit=True)
     except (SyntaxError, ValueError, RecursionError, MemoryError) as error:
         return Outcome.invalid(describe(error).replace(FILE_NAME + ", ", ""))
 
+    outline = Outline(source) if watch.lines else None
+    for span in watch.lines:
+        if not outline.covering(span):
+            return Outcome.no_statement(span)
+
+    code, cause = watch_cause(code, outline, watch)
     use_of_random = watch_random()
 
     # The first ending counts: the script's own, or the step counter's.
@@ -58,7 +66,7 @@ def run(source, max_steps, megabytes):
         try:
             limit_memory(megabytes)
             steps_taken = count_steps(max_steps, lambda: endings.put(Outcome.out_of_steps))
-            endings.put(outcome_of(execute(code, source), source, steps_taken, use_of_random))
+            endings.put(outcome_of(execute(code, source), source, steps_taken, use_of_random, cause))
         except MemoryError:
             endings.put(Outcome.out_of_memory)
         except BaseException:
@@ -113,6 +121,13 @@ def count_steps(max_steps, report_overrun):
     plain_settrace = sys.settrace
     sys.settrace = lambda function: None if function is sys.gettrace() else plain_settrace(function)
     return lambda: steps
+
+
+def watch_cause(code, outline, watch):
+    """Returns the code to run, and a function that gives a Crash's fields for what's watched."""
+    kept = {statement for span in watch.lines for statement in outline.covering(span)}
+    code, reached = with_probes(code, outline, kept) if kept else (code, {})
+    return code, lambda: dict(kept=outline.report(kept, reached) if kept else [])
 
 
 class Seeds:
@@ -277,7 +292,7 @@ def discount_depth(depth):
     sys.setrecursionlimit = set_limit
 
 
-def outcome_of(raised, source, steps_taken, use_of_random):
+def outcome_of(raised, source, steps_taken, use_of_random, cause):
     if raised is None:
         return Outcome.finished
     for error in with_causes(raised):
@@ -299,6 +314,7 @@ def outcome_of(raised, source, steps_taken, use_of_random):
         steps=steps_taken(),
         may_see_set_order=may_see_set_order(tree),
         **use_of_random(tree),
+        **cause(),
     ))
 
 

@@ -1,5 +1,6 @@
 // Runs a script in a Python process of its own. runner.py answers the port.
 import tasks
+import ./lines { Span }
 import ./script { Place }
 
 pub type Steps = Int where it >= 1
@@ -17,6 +18,21 @@ pub data Seeding {
   seeds: Size,    // how many it gave in the whole run
 }
 
+// What a run has to report, besides its error.
+pub data Watch {
+  lines: List<Span> = [],  // each statement that covers one of these
+}
+
+// A statement that a run was asked about.
+pub data Statement {
+  place: Place,
+  parent: Place?,    // the statement around it
+  branch: Text,      // which of the parent's blocks it's in
+  form: Text,        // its own parts, without their layout or spelling, or the statements inside it
+  lines: List<Int>,  // where those parts are
+  ran: Bool,
+}
+
 // An error that the script didn't catch. Of a group of errors, it's the first.
 pub data Crash {
   kind: Text,           // the error's class, such as "KeyError" or "statistics.StatisticsError"
@@ -29,6 +45,7 @@ pub data Crash {
   drew_past_seed: Bool = false,  // It did so even after it had given its first seed.
   seedings: List<Seeding> = [],
   may_see_set_order: Bool = false,  // That order changes from run to run.
+  kept: List<Statement> = [],       // those that were watched, in the order of the source
 }
 
 pub type Outcome =
@@ -36,23 +53,24 @@ pub type Outcome =
   | finished
   | invalid(reason: Text)             // Python can't compile it.
   | not_self_contained(reason: Text)  // It needs a file, the network or an installed package.
+  | no_statement(Span)                // These lines were to be watched, so it wasn't run.
   | out_of_steps
   | out_of_time
   | out_of_memory
   | broke_python
 
 pub port Runner {
-  run(source: [u8], max_steps: Steps, megabytes: Megabytes) within forever -> Outcome
+  run(source: [u8], max_steps: Steps, megabytes: Megabytes, watch: Watch) within forever -> Outcome
 }
 
-pub fn run(source: [u8], limits: Limits) -> Outcome {
+pub fn run(source: [u8], limits: Limits, watch: Watch = Watch {}) -> Outcome {
   // A crash is only reported if Python saw it in this source, within the step limit.
   claim if result is :crashed(crash) {
     crash.steps <= limits.steps and Runner.run(source: source) returned :ok(:crashed(crash))
   }
 
   // Nor is such a crash reported as anything else, unless the call broke.
-  claim every Runner.run(_, _, _) returned reported {
+  claim every Runner.run(_, _, _, _) returned reported {
     if reported is :ok(:crashed(crash)) and crash.steps <= limits.steps {
       result == :crashed(crash) or result is :broke_python
     }
@@ -60,13 +78,13 @@ pub fn run(source: [u8], limits: Limits) -> Outcome {
 
   // Python is asked just once, so a run that was out of steps has no second chance to crash.
   claim Runner.run.calls.size <= 1
-  claim before Runner.run(_, steps, megabytes) {
-    steps == limits.steps and megabytes == limits.megabytes
+  claim before Runner.run(_, steps, megabytes, watched) {
+    steps == limits.steps and megabytes == limits.megabytes and watched == watch
   }
 
   // If Python's process dies, the call panics.
   answer = tasks.isolated(() => {
-    tasks.limit_waits(limits.time, () => Runner.run(source, limits.steps, limits.megabytes))
+    tasks.limit_waits(limits.time, () => Runner.run(source, limits.steps, limits.megabytes, watch))
   }) catch _ {
     return :broke_python
   }

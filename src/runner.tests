@@ -249,3 +249,99 @@ test "seeds are counted though several threads give them at once" {
   expect crash.seedings == [Seeding { place: Place { line: 8, column: 4 }, seeds: 800 }]
   expect not crash.drew_unseeded
 }
+
+fn watching(source: Str, first: Int, last: Int) -> Outcome {
+  run(source, limits, Watch { lines: [Span { first, last }] })
+}
+
+fn kept_at(source: Str, line: Int) -> List<Statement> {
+  :crashed(crash) = watching("{source}\n1 / 0", line, line) else panic("it didn't crash")
+  crash.kept
+}
+
+test "a line is covered by each statement on it, and by those around them" {
+  source = """
+    if 1:
+      @(
+        id)
+      def f():
+        # a comment
+        a; b
+    elif 2:
+      c = [
+        1]
+    """
+  (line, starts) = each(
+    (1, "[1]"),
+    (2, "[1, 4]"),
+    (5, "[1, 4]"),
+    (6, "[1, 4, 6, 6]"),
+    (7, "[1, 7]"),
+    (9, "[1, 7, 8]"),
+  )
+  expect "{kept_at(source, line).map(kept => kept.place.line)}" == starts
+}
+
+test "a range has to meet a statement, but may go past the end" {
+  source = "x = 1\n\n# the wells\n1 / 0\n"
+  (first, last) = each((2, 2), (2, 3), (5, Int.max_value()))
+  expect watching(source, first, last) == :no_statement(Span { first, last })
+  expect watching(source, 2, Int.max_value()) is :crashed(crash) and crash.kept.size == 1
+}
+
+test "a statement has run once it's reached, even if it shares a line or has nothing to do" {
+  body = each("pass", "return", "'doc'", "global x", "x: int", "x = 1; y = 2")
+  (call, ran) = each(("f()", true), ("f", false))
+  expect kept_at("def f(): {body}\n{call}", 1).last()?.ran == ran
+  expect kept_at("[][0]; x = 1", 1).map(kept => kept.ran) == [true, false]
+}
+
+test "statements are seen to run though several threads reach them at once" {
+  source = """
+    import sys, threading
+    sys.setswitchinterval(1e-6)
+    ready = threading.Barrier(3)
+    def work(n):
+      ready.wait()
+      if n == 0: pass
+      elif n == 1: pass
+      else: pass
+    threads = [threading.Thread(target=work, args=[n]) for n in range(3)]
+    for thread in threads: thread.start()
+    for thread in threads: thread.join()
+    1 / 0
+    """
+  expect watching(source, 6, 8) is :crashed(crash) and crash.kept.count(kept => kept.ran) == 6
+}
+
+fn form_of(statement: Str) -> Text { kept_at(statement, 1)[0].form }
+
+test "a statement's form has all of its own parts" {
+  (one, other) = each(
+    ("x = 1", "x = 1.0"),
+    ("x = 1", "x = True"),
+    ("x = [[1], 2]", "x = [[1, 2]]"),
+    ("x = lambda: 1", "x = lambda: 2"),
+    ("x = 1 if 2 else 3", "x = 1 if 2 else 4"),
+    ("x[1:]", "x[:1]"),
+    ("import os, re", "import os"),
+    ("def f(a: int): pass", "def f(a): pass"),
+    ("@id\nclass A: pass", "class A: pass"),
+    ("try: a\nexcept A: b\nexcept B: c", "try: a\nexcept A: b"),
+    ("match 1:\n case 1 if 2: a", "match 1:\n case 1: a"),
+  )
+  expect form_of(one) != form_of(other)
+}
+
+test "a statement's form leaves out its spelling, and the statements inside it" {
+  (one, other) = each(
+    ("x = (0x10,  # wells\n u'a' 'b')", "x = 16, 'ab'"),
+    ("for x in []:\n a; b\nelse: c", "for x in []: pass"),
+    ("try: 1\nexcept A: b\nfinally: 2", "try: pass\nexcept A: pass"),
+  )
+  expect form_of(one) == form_of(other)
+}
+
+test "a statement can be watched however deep or long it is" {
+  expect kept_at(each("1{" + 1".repeat(2500)}", "0x{"f".repeat(4000)}"), 1)[0].ran
+}

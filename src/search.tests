@@ -1,5 +1,5 @@
 import ./cutter { Candidate, Kind, Position, just_after }
-import ./runner { Crash, Limits, Megabytes, Runner, Steps }
+import ./runner { Crash, Limits, Megabytes, Runner, Steps, Watch }
 import ./script { Place, Script, Version }
 
 const limits = Limits { steps: 100_000, time: 60s, megabytes: 500 }
@@ -86,7 +86,13 @@ const top = Place { line: 1, column: 0 }
 shared type AlwaysCrashes {}
 
 AlwaysCrashes is Runner {
-  fn run(self, _source: [u8], _max_steps: Steps, _megabytes: Megabytes) -> Runner.run {
+  fn run(
+    self,
+    _source: [u8],
+    _max_steps: Steps,
+    _megabytes: Megabytes,
+    _watch: Watch,
+  ) -> Runner.run {
     :ok(:crashed(Crash {
       kind: "KeyError",
       message: "",

@@ -7,28 +7,12 @@ calls the Python directly, so it has time to make every risky call fail, and to 
 To try more scripts of each form, pass their number.
 """
 import ast
-import enum
 import random
 import sys
-import types
-from collections import namedtuple
 from itertools import product
-from pathlib import Path
 
 sys.dont_write_bytecode = True
-sys.path.insert(0, str(Path(__file__).resolve().parent.parent / "src"))
-
-# In the built program, the compiler writes this module.
-stet = sys.modules["stet"] = types.SimpleNamespace(
-    Candidate=namedtuple("Candidate", "version description position"),
-    Crash=None,
-    Kind=enum.Enum("Kind", "comments drop unwrap shorten simplify inline"),
-    Outcome=None,
-    Place=namedtuple("Place", "line column"),
-    Script=types.SimpleNamespace(original=namedtuple("original", "source"), cut=namedtuple("cut", "version")),
-    Seeding=None,
-    Version=namedtuple("Version", "source origins"),
-)
+from fake_stet import stet
 
 import cutter
 import runner

@@ -1,0 +1,20 @@
+"""Lets a test import the program's Python. In the built program, the compiler writes the module `stet`."""
+import enum
+import sys
+import types
+from collections import namedtuple
+from pathlib import Path
+
+sys.path.insert(0, str(Path(__file__).resolve().parent.parent / "src"))
+
+stet = sys.modules["stet"] = types.SimpleNamespace(
+    Candidate=namedtuple("Candidate", "version description position"),
+    Crash=None,
+    Kind=enum.Enum("Kind", "comments drop unwrap shorten simplify inline"),
+    Outcome=None,
+    Place=namedtuple("Place", "line column"),
+    Script=types.SimpleNamespace(original=namedtuple("original", "source"), cut=namedtuple("cut", "version")),
+    Seeding=None,
+    Statement=namedtuple("Statement", "place parent branch form lines ran"),
+    Version=namedtuple("Version", "source origins"),
+)
