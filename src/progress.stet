@@ -1,6 +1,7 @@
 // The smallest failing version so far. Cuts are proposed elsewhere, and only this module accepts
 // them.
-import ./runner { Crash, Limits, Outcome, Seeding }
+import ./cause
+import ./runner { Crash, Limits, Outcome, Seeding, Watch }
 import ./script { Place, Script, Version, size_of }
 
 pub data Cut { description: Text, size_before: Size, size_after: Size }
@@ -12,6 +13,7 @@ pub type Progress {
   pub readonly best_crash: Crash,
   pub readonly cuts: List<Cut>,
   pub readonly limits: Limits,  // for each candidate's run
+  pub readonly watch: Watch,    // what the user asked to keep
 }
   // The best version raised the same kind of error as the original, from the same statement.
   claim @best_crash.kind == @original_crash.kind and @best_crash.group == @original_crash.group
@@ -32,7 +34,7 @@ pub type Progress {
 // The original didn't crash, so there's nothing to look for.
 pub data NoCrash { outcome: Outcome }
 
-pub fn Progress.start(source: [u8], limits: Limits) -> Progress {
+pub fn Progress.start(source: [u8], limits: Limits, watch: Watch = Watch {}) -> Progress {
   // Every script that crashes is taken on, within the limits that were asked for.
   claim before runner.run(ran, given, _) { ran == source and given == limits }
   claim if fails {
@@ -55,7 +57,7 @@ pub fn Progress.start(source: [u8], limits: Limits) -> Progress {
   }
 
   started = Clock.monotonic()
-  outcome = runner.run(source, limits)
+  outcome = runner.run(source, limits, watch)
   :crashed(crash) = outcome else fail NoCrash { outcome }
 
   Progress {
@@ -65,6 +67,7 @@ pub fn Progress.start(source: [u8], limits: Limits) -> Progress {
     best_crash: crash,
     cuts: [],
     limits: candidate_limits(limits, crash.steps, Clock.monotonic() - started),
+    watch,
   }
 }
 
@@ -92,6 +95,7 @@ pub table Verdict | heading: Str {
   other_error     | "other error"
   over_limit      | "over a limit"
   by_chance       | "by chance"
+  cause_lost      | "cause lost"
 }
 
 const starts_data = ascii_set(`0123456789-:'"([{<`)
@@ -223,16 +227,18 @@ fn Progress.has_lost_seed(self, candidate: Version, crash: Crash) -> Bool {
   count_seeds(@best, @best_crash.seedings).any((origin, given) => (left.get(origin) else 0) < given)
 }
 
-fn Progress.fails_again(self, candidate: Version, repeats: Size) -> Bool {
+fn Progress.fails_again(self, candidate: Version, watch: Watch, repeats: Size) -> Bool {
   claim result
     == every runner.run(_, _, _) returned outcome { reproduces(self, candidate, outcome) }
   claim if result { runner.run.calls.size == repeats }
 
   for _ in 0..repeats {
-    :crashed(crash) = runner.run(candidate.source, @limits) else return false
+    :crashed(crash) = runner.run(candidate.source, @limits, watch) else return false
     if not is_same_failure(@original_crash, candidate, crash) or @has_lost_seed(candidate, crash) {
       return false
     }
+
+    if not cause.is_kept(@original_crash, candidate, crash) { return false }
   }
 
   true
@@ -282,7 +288,8 @@ pub fn Progress.offer(edit self, candidate: Version, description: Str) -> Verdic
   size_after = size_of(candidate.source)
   if size_after >= size_before { return :not_smaller }
 
-  crash = match runner.run(candidate.source, @limits) {
+  watch = cause.watch_for(@original_crash, candidate)
+  crash = match runner.run(candidate.source, @limits, watch) {
     :crashed(crash) => crash
     :finished => return :no_error
     :invalid(_) | :not_self_contained(_) | :no_statement(_) | :broke_python => return :other_error
@@ -291,7 +298,8 @@ pub fn Progress.offer(edit self, candidate: Version, description: Str) -> Verdic
 
   if not is_same_failure(@original_crash, candidate, crash) { return :other_error }
   if @has_lost_seed(candidate, crash) { return :by_chance }
-  if not @fails_again(candidate, repeats_after(crash)) { return :by_chance }
+  if not cause.is_kept(@original_crash, candidate, crash) { return :cause_lost }
+  if not @fails_again(candidate, watch, repeats_after(crash)) { return :by_chance }
 
   @best = :cut(candidate)
   @best_crash = crash

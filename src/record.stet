@@ -3,7 +3,7 @@ import printf
 import unicode
 import ./cutter { Kind }
 import ./progress { Cut, Progress, Verdict }
-import ./runner { Crash }
+import ./runner { Crash, Watch }
 import ./script { size_of }
 import ./search { Attempt, History }
 
@@ -35,7 +35,7 @@ pub fn write(progress: Progress, history: History) -> Text {
     Sizes are in bytes, without white space. The lines below are the original's.
 
     {cuts_table(progress.cuts)}
-    {attempts_table(history.attempts)}
+    {attempts_table(history.attempts, progress.watch)}
     """
 }
 
@@ -72,14 +72,15 @@ fn cut_rows(cuts: [Cut]) -> List<List<Text>> {
   rows
 }
 
-fn attempts_table(attempts: [Attempt]) -> Text {
+fn attempts_table(attempts: [Attempt], watch: Watch) -> Text {
+  verdicts = Verdict.all.filter(verdict => verdict is not :cause_lost or watch != Watch {})
   var heading: List<Text> = ["tried"]
-  for verdict in Verdict.all { heading.push(verdict.heading) }
+  for verdict in verdicts { heading.push(verdict.heading) }
 
   var rows: List<List<Text>> = [heading]
   for kind in Kind.all {
     var row: List<Text> = [kind.name]
-    for verdict in Verdict.all {
+    for verdict in verdicts {
       row.push("{attempts.count(attempt => attempt == Attempt { kind, verdict })}")
     }
 
