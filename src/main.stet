@@ -5,10 +5,11 @@ import cli
 import io
 import sockets
 import system
+import ./lines { LineList }
 import ./original { Original, WouldReplaceOriginal }
-import ./progress { Progress }
+import ./progress { NoCrash, Progress }
 import ./record
-import ./runner { Limits, Outcome }
+import ./runner { Limits, Outcome, Watch }
 import ./search
 
 // Nothing is removed, renamed or edited in place, and nothing is saved without a check.
@@ -20,14 +21,15 @@ claim never uses Original.save_other except [run]
 data Options {
   script: cli.File,
   folder: cli.File,
+  keep: List<LineList>,                // keep the statements on these lines, as in 3,5-6
   steps: runner.Steps = 20_000_000,    // how many lines one run may execute
   time: Duration = 30s,                // how long one run may take
   megabytes: runner.Megabytes = 2000,  // how much memory one run may use
 }
 
-Options is cli.Cli { script as "SCRIPT", folder as "FOLDER" }
-
-type NothingToShrink { reason: Text }
+Options is cli.Cli {
+  script as "SCRIPT", folder as "FOLDER", keep as "--keep LINES"
+}
 
 // Says why a script that ended this way can't be shrunk.
 fn explain(outcome: Outcome, limits: Limits) -> Text {
@@ -47,7 +49,7 @@ fn explain(outcome: Outcome, limits: Limits) -> Text {
 fn script_path(folder: Path) -> Path { "{folder}/smallest.py" }
 fn record_path(folder: Path) -> Path { "{folder}/cuts.txt" }
 
-fn run(path: Path, folder: Path, limits: Limits) {
+fn run(path: Path, folder: Path, limits: Limits, watch: Watch) {
   // It's the user's script that each save spares.
   claim before Original.save_other(spared, _, _) { spared.path == path }
 
@@ -89,10 +91,7 @@ fn run(path: Path, folder: Path, limits: Limits) {
   original.protect(script_path(folder))
   original.protect(record_path(folder))
 
-  var progress = Progress.start(source, limits) catch e {
-    fail NothingToShrink { reason: explain(e.outcome, limits) }
-  }
-
+  var progress = Progress.start(source, limits, watch)
   io.make_folders(folder)
 
   // A long search can be stopped without losing what it has found.
@@ -118,9 +117,13 @@ fn main() -> u8 {
 
   options = cli.read<Options>("smallest") catch e { return cli.report(e) }
   limits = Limits { steps: options.steps, time: options.time, megabytes: options.megabytes }
-  run(options.script.path(), options.folder.path(), limits) catch e {
+  watch = Watch { lines: options.keep.flat_map(list => list.spans) }
+  run(options.script.path(), options.folder.path(), limits, watch) catch e {
     return match e {
-      NothingToShrink(refusal) => report(1, refusal.reason)
+      NoCrash(refusal) => {
+        exit_code: u8 = if refusal.outcome is :no_statement(_) { 2 } else { 1 }
+        report(exit_code, explain(refusal.outcome, limits))
+      }
       WouldReplaceOriginal(_) => report(2, "the output would replace the script itself")
       io.Error(error) => report(2, "{error}")
       NoAnswer(_) => report(2, "Python gave no answer, so the best version so far was saved")

@@ -143,6 +143,51 @@ test "the script's own TypeError is shrunk, though it quotes a set" with scenari
   )
 }
 
+// The options have to let these two imports go, and nothing else.
+fn expect_cause_kept(options: Str, source: Str, summary: Str, stderr: Str = "") {
+  with_script(source, () => {
+    expect run_command("in.py out {options}") == CommandResult { stdout: "{summary}\n", stderr }
+    smallest = read_file("out/smallest.py") else panic("nothing was written")
+    expect smallest.words().list()
+      == source.replace("import os", "").replace("import re", "").words().list()
+  })
+}
+
+test "a kept statement keeps the call that runs it" with scenarios {
+  expect_cause_kept(
+    "--keep 3",
+    "def weight(n):\n    import os\n    return 1 // n\nweight(3)\n1 / 0\n",
+    "ZeroDivisionError from line 5: size 43 to 35 in 1 cut",
+  )
+}
+
+test "a kept draw with no seed keeps the seeds" with scenarios {
+  expect_cause_kept(
+    "--keep 3",
+    "import os\nimport random\ntag = random.random()\nrandom.seed(1)\n1 / 0\n",
+    "ZeroDivisionError from line 5: size 56 to 48 in 1 cut",
+    stderr: warning,
+  )
+}
+
+test "a line that meets no statement is a wrong argument, even if the script doesn't fail"
+    with scenarios {
+  with_script("depth = 250\n# the wells\n1 / {each(0, 1)}\n", () => {
+    expect run_command("in.py out --keep 1,2")
+      == refusal(2, "--keep 2 meets no statement of the script")
+    expect read_file("out/smallest.py") is none
+  })
+}
+
+test "a malformed list is a wrong argument" with scenarios {
+  list = each("", "0", "0-1", "2-1", "1,", ",1", "1-", "-1", "1-2-3", "+1", "1-+2", "1.0", "a")
+  with_script("x = 1\n1 / 0\n", () => {
+    answer = run_command("in.py out --keep={list}")
+    expect answer.exit_code == 2 and answer.stdout == "" and answer.stderr.contains("--keep")
+    expect read_file("out/smallest.py") is none
+  })
+}
+
 // What the user may do to her script while the search is running.
 type Meddling = rename | link | edit_and_link
 type Meddler { meddling: Meddling, output: Path }
@@ -176,7 +221,7 @@ test "a script that becomes an output during the search isn't replaced"
   output: Path = "./{each("smallest.py", "cuts.txt")}"
   io.save("in.py", mine)
   with Cutter = Meddler { meddling: each(Meddling.all), output }, Signals = sockets.FakeSignals {} {
-    expect run("in.py", ".", limits) fails WouldReplaceOriginal {}
+    expect run("in.py", ".", limits, Watch {}) fails WouldReplaceOriginal {}
   }
 
   expect io.read_text(output) == mine
@@ -209,7 +254,7 @@ test "what the search has found is saved if the cutter dies"
   sim.allow_panics(1)
   io.save("in.py", mine)
   with Cutter = DyingCutter { death }, Signals = sockets.FakeSignals {} {
-    expect run("in.py", ".", limits) fails NoAnswer {}
+    expect run("in.py", ".", limits, Watch {}) fails NoAnswer {}
   }
 
   expect io.read_text("smallest.py") == "1 / 0\n"

@@ -2,6 +2,7 @@
 import printf
 import unicode
 import ./cutter { Kind }
+import ./lines { LineList }
 import ./progress { Cut, Progress, Verdict }
 import ./runner { Crash, Watch }
 import ./script { size_of }
@@ -31,7 +32,7 @@ pub fn write(progress: Progress, history: History) -> Text {
 
     The original fails at {describe(progress.original_crash)}
     smallest.py fails at {describe(progress.best_crash)}
-
+    {describe_cause(progress)}
     Sizes are in bytes, without white space. The lines below are the original's.
 
     {cuts_table(progress.cuts)}
@@ -49,6 +50,14 @@ fn describe(crash: Crash) -> Text {
   warning = if crash.drew_unseeded { "\n  It {no_seed_warning}." } else { "" }
 
   "line {crash.place.line} with {printf.replace_control_chars(error)}{warning}"
+}
+
+// Returns whole lines, or nothing if no option asked for the cause.
+fn describe_cause(progress: Progress) -> Text {
+  if progress.watch == Watch {} { return "" }
+
+  kept = LineList.of(progress.original_crash.kept.flat_map(statement => statement.lines))
+  "Lines of the original that were kept: {kept}\n"
 }
 
 fn cuts_table(cuts: [Cut]) -> Text {

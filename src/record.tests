@@ -61,3 +61,11 @@ test "the record warns of a failure that may be down to chance" {
   progress = Progress.start("import random\n1 / int(random.random())", limits)
   expect write(progress, History { attempts: [] }).contains("no seed")
 }
+
+test "the record lists the lines of the kept statements' own parts" {
+  source = "@id\ndef f(\n  a):\n  b\n  try:\n    c\n    d(\n    )\n  except E:\n    e\n1 / 0"
+  progress = Progress.start(source, limits, Watch { lines: LineList.of([7]).spans })
+  record = write(progress, History { attempts: [Attempt { kind: :inline, verdict: :cause_lost }] })
+  expect record.contains("zero\nLines of the original that were kept: 1-3,5,7-9\n\nSizes")
+  expect record.contains("by chance  cause lost\n") and record.ends_with(" 1\n")
+}
