@@ -22,10 +22,10 @@ sys.setrecursionlimit(30_000)
 warnings.simplefilter("ignore")
 
 
-def next_cut(script, kind, start):
+def next_cut(script, kind, start, kept=()):
     start = tuple(start)
     while True:
-        tree = parse(script)
+        tree = parse(script, set(kept))
         position, apply = next(((at, cut) for at, cut in CUTS[kind](tree) if at >= start), (None, None))
         if position is None:
             return None
@@ -37,7 +37,7 @@ def next_cut(script, kind, start):
             start = (*position, 0)
 
 
-def parse(script):
+def parse(script, kept=()):
     match script:
         case Script.original(source):
             origin_of = lambda place: place
@@ -47,6 +47,7 @@ def parse(script):
     tree.source = source
     for statement in statements(tree):
         statement.origin = origin_of(place_of(statement))
+        statement.is_kept = statement.origin in kept
     return tree
 
 

@@ -1,10 +1,10 @@
 import ./runner { Limits }
 import ./script { Place, size_of }
 
-fn candidates(kind: Kind, script: Script) -> List<Candidate> {
+fn candidates(kind: Kind, script: Script, kept: [Place] = []) -> List<Candidate> {
   var found = List<Candidate>(), start: Position = []
   loop {
-    :ok(next) = Cutter.next_cut(script, kind, start) else panic("no answer")
+    :ok(next) = Cutter.next_cut(script, kind, start, kept) else panic("no answer")
     candidate = next else return found
     start = just_after(candidate.position)
     found.push(candidate)
@@ -205,4 +205,12 @@ test "a literal that no cut has touched keeps its value, and gets no larger" {
 
   both = concat([written, "first = é\n", source, "\nassert first == é"])
   expect runner.run(both, Limits { steps: 100, time: 60s, megabytes: 500 }) == :finished
+}
+
+test "no cut is proposed that would change a kept statement" {
+  source = "n = 1\ndef f(): pass\nif n: f([m for m in (10, 'ab')], f())"
+  kept = [Place { line: 3, column: 0 }, Place { line: 3, column: 6 }]
+  for cut in candidates(each(Kind.all), original(source), kept) {
+    expect cut.version.source.ends_with("if n:\n    f([m for m in (10, 'ab')], f())\n")
+  }
 }

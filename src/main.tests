@@ -196,7 +196,13 @@ const limits = Limits { steps: 100, time: 60s, megabytes: 500 }
 const mine = "pass\n1 / 0\n"
 
 Meddler is Cutter {
-  fn next_cut(self, _script: Script, kind: Kind, _start: Position) -> Cutter.next_cut {
+  fn next_cut(
+    self,
+    _script: Script,
+    kind: Kind,
+    _start: Position,
+    _kept: [Place],
+  ) -> Cutter.next_cut {
     // With no cuts to try, each kind is asked just once.
     if kind is :comments {
       meddle(@meddling, @output) catch e { panic("{e}") }
@@ -233,7 +239,13 @@ type Death = panics | garbles | hangs
 shared type DyingCutter { death: Death }
 
 DyingCutter is Cutter {
-  fn next_cut(self, script: Script, _kind: Kind, _start: Position) -> Cutter.next_cut {
+  fn next_cut(
+    self,
+    script: Script,
+    _kind: Kind,
+    _start: Position,
+    _kept: [Place],
+  ) -> Cutter.next_cut {
     if script is :cut(_) {
       return match @death {
         :panics => panic("the library's process ended")

@@ -3,15 +3,15 @@ import tasks
 import ./cutter { Cutter, Kind, Position }
 import ./progress { Progress, Verdict }
 import ./schedule { Schedule }
-import ./script { Script, size_of }
+import ./script { Place, Script, size_of }
 
 pub data Attempt { kind: Kind, verdict: Verdict }
 pub type Ending = no_cut_left | interrupted | cutter_failed
 pub data History { attempts: List<Attempt>, ending: Ending = :no_cut_left }
 
 // If Python's process dies, the call panics.
-fn ask_cutter(script: Script, kind: Kind, start: Position) -> Cutter.next_cut {
-  tasks.isolated(() => Cutter.next_cut(script, kind, start)) catch _ { :malformed }
+fn ask_cutter(script: Script, kind: Kind, start: Position, kept: [Place]) -> Cutter.next_cut {
+  tasks.isolated(() => Cutter.next_cut(script, kind, start, kept)) catch _ { :malformed }
 }
 
 // However this ends, `progress` has the best version so far.
@@ -29,10 +29,11 @@ pub fn shrink(edit progress: Progress) -> History {
   claim progress.cuts.size
     == (old progress.cuts).size + Progress.offer.calls.count(call => call.result == :accepted)
 
+  kept = progress.original_crash.kept.map(statement => statement.place)
   var schedule = Schedule.new(progress.best.size()), attempts = List<Attempt>()
   while schedule.next() is some(index) {
     lane = schedule.lanes[index]
-    answer = ask_cutter(progress.best, lane.kind, lane.start)
+    answer = ask_cutter(progress.best, lane.kind, lane.start, kept)
     if tasks.is_canceled() { return History { attempts, ending: :interrupted } }
 
     :ok(next) = answer else return History { attempts, ending: :cutter_failed }

@@ -1,17 +1,19 @@
 import ./cutter { Candidate, Kind, Position, just_after }
+import ./lines { LineList }
 import ./runner { Crash, Limits, Megabytes, Runner, Steps, Watch }
 import ./script { Place, Script, Version }
 
 const limits = Limits { steps: 100_000, time: 60s, megabytes: 500 }
 
-// Returns the smallest script, once it has made sure that no single cut works on that.
-fn shrunk(source: Str) -> Text {
-  var progress = Progress.start(source, limits)
+// Returns the smallest script, once it has made sure that no single cut works on that. That
+// includes the cuts of kept statements, which the search passes over.
+fn shrunk(source: Str, watch: Watch = Watch {}) -> Text {
+  var progress = Progress.start(source, limits, watch)
   _ = shrink(edit progress)
 
   for kind in Kind.all {
     var start: Position = []
-    while Cutter.next_cut(progress.best, kind, start) is :ok(some(candidate)) {
+    while Cutter.next_cut(progress.best, kind, start, []) is :ok(some(candidate)) {
       expect progress.offer(candidate.version, candidate.description) != :accepted
       start = just_after(candidate.position)
     }
@@ -60,7 +62,7 @@ test "a version that runs out of steps doesn't count, though its handler raises 
       1 / 0
     """
   var progress = Progress.start(source, limits)
-  :ok(some(endless)) = Cutter.next_cut(progress.best, :shorten, []) else panic("there's no cut")
+  :ok(some(endless)) = Cutter.next_cut(progress.best, :shorten, [], []) else panic("there's no cut")
   expect endless.description == "line 1: changed `100` to `0`"
   expect progress.offer(endless.version, "") == :over_limit
 }
@@ -107,7 +109,13 @@ AlwaysCrashes is Runner {
 type OneKindWorks { working: Kind }
 
 OneKindWorks is Cutter {
-  fn next_cut(self, script: Script, kind: Kind, start: Position) -> Cutter.next_cut {
+  fn next_cut(
+    self,
+    script: Script,
+    kind: Kind,
+    start: Position,
+    _kept: [Place],
+  ) -> Cutter.next_cut {
     positions: List<Position> = List.filled_by(100, n => [n])
     position = positions.first_where(cut => cut >= start) else return :ok(none)
     saved = if kind == @working { 50 } else { 0 }
@@ -138,4 +146,28 @@ test "a script is shrunk though ast writes its literals longer, or can't write t
   literal = each("1e15", "f\"\{'\u{202f}'.join('12')}\"")
   source = "a = {literal}\nb = {literal}\nprint(a)\n1 / (a != b)"
   expect not shrunk(source).contains("print")
+}
+
+test "what's inside and beside a kept statement is still cut" {
+  source = """
+    limit = 100
+    wells = [12, 35]
+    for well in wells:
+      print(well)
+      try:
+        depth = well * 1000  # in millimetres
+      except OSError:
+        print('lost')
+    1 / 0
+    """
+  expect shrunk(source, Watch { lines: LineList.of([6]).spans }) == """
+    wells = [0]
+    for well in wells:
+        try:
+            depth = well * 1000
+        except OSError:
+            pass
+    1 / 0
+
+    """
 }

@@ -7,7 +7,8 @@ from .tree import blocks, chunks, describe, quote, statements
 def cuts(tree):
     for index, block in enumerate(blocks(tree)):
         for position, run in chunks(len(block)):
-            yield (index, *position), partial(drop, block, run)
+            if not any(statement.is_kept for statement in block[run]):
+                yield (index, *position), partial(drop, block, run)
 
 
 def drop(block, run):

@@ -15,9 +15,13 @@ def cuts(tree):
         if isinstance(site.node, ast.Name) and isinstance(site.node.ctx, ast.Load):
             uses[site.node.id].append(site)
 
+    kept_names = {name for name, named in uses.items() if any(use.statement.is_kept for use in named)}
+
     # Names are matched with no regard to scope. If that changes what happens, the run will show it.
     for index, site in enumerate(found):
         match site.node:
+            case ast.FunctionDef(name) | ast.Assign([ast.Name(name)]) if site.node.is_kept or name in kept_names:
+                pass
             case ast.FunctionDef(name) if can_inline(site.node, uses[name]):
                 calls = [site_of[use.parent] for use in uses[name]]
                 yield (index,), partial(inline_helper, site, calls, site_of)

@@ -3,11 +3,11 @@ import ast
 import math
 from functools import partial
 
-from .tree import chunks, describe, quote, sites
+from .tree import chunks, describe, open_sites, quote
 
 
 def cuts(tree):
-    found = list(sites(tree))
+    found = list(open_sites(tree))
 
     # Collections go first, since what's dropped from them needn't be shortened.
     for stage, cuts_at in enumerate([collection_cuts, string_cuts, number_cuts, argument_cuts]):

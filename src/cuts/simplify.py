@@ -2,7 +2,7 @@
 import ast
 from functools import partial
 
-from .tree import describe, quote, sites, with_origin
+from .tree import describe, open_sites, quote, with_origin
 
 # The lists that can lose an item, and the fewest items that each may be left with.
 LISTS = {
@@ -30,7 +30,7 @@ OPTIONAL_PARTS = {
 
 
 def cuts(tree):
-    for index, site in enumerate(sites(tree)):
+    for index, site in enumerate(open_sites(tree)):
         for stage, cuts_at in enumerate([replacements, omissions]):
             for choice, cut in enumerate(cuts_at(site)):
                 yield (index, stage, choice), cut

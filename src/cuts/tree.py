@@ -33,6 +33,11 @@ def sites(root):
                     pending.append(Site(child, site.node, field, child if isinstance(child, ast.stmt) else site.statement))
 
 
+def open_sites(tree):
+    """Yields the sites that aren't part of a kept statement."""
+    return (site for site in sites(tree) if not site.statement.is_kept)
+
+
 def blocks(node):
     """Yields each list of statements at or below the node, outer ones first."""
     for field in BLOCK_FIELDS:

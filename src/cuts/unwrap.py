@@ -2,7 +2,7 @@
 import ast
 from functools import partial
 
-from .tree import BLOCK_FIELDS, blocks, describe, quote, sites, with_origin
+from .tree import BLOCK_FIELDS, blocks, describe, open_sites, quote, with_origin
 
 # The items that a loop may be run for: its first and its last.
 PASSES = (0, -1)
@@ -14,7 +14,7 @@ def cuts(tree):
             for choice, contents in enumerate(contents_of(statement)):
                 yield (0, index, at, choice), partial(unwrap, block, at, contents)
 
-    for index, site in enumerate(sites(tree)):
+    for index, site in enumerate(open_sites(tree)):
         if isinstance(site.node, (ast.ListComp, ast.GeneratorExp, ast.SetComp, ast.DictComp)):
             for choice, item in enumerate(PASSES):
                 yield (1, index, choice), partial(unwrap_comprehension, tree, site, item)
@@ -28,6 +28,8 @@ def unwrap(block, at, contents):
 
 def contents_of(statement):
     """Yields each list of statements that could stand in for this one."""
+    if statement.is_kept:
+        return
     for field in BLOCK_FIELDS:
         if getattr(statement, field, None):
             yield getattr(statement, field)
