@@ -37,6 +37,13 @@ class Outline:
         lines = range(span.first, min(span.last, len(self.text)) + 1)
         return {statement for line in lines for statement in self.on_line[line]}
 
+    def path_from(self, place):
+        """Returns the statement at this place and those around it, from the inside out."""
+        path = [statement for statement in self.on_line[place.line] if position_of(statement) == (place.line, place.column)]
+        while parent := self.holder_of[path[-1]][0]:
+            path.append(parent)
+        return path
+
     def report(self, statements, reached):
         return [self.describe(statement, reached) for statement in sorted(statements, key=position_of)]
 

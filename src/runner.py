@@ -17,7 +17,8 @@ import types
 from collections import Counter, defaultdict
 
 from decoding import lines_of
-from kept_statements import Outline
+from held_variables import held_variables, scopes_of
+from kept_statements import Outline, position_of
 from statement_probes import with_probes
 from stet import Crash, Outcome, Place, Seeding
 
@@ -51,7 +52,7 @@ def run(source, max_steps, megabytes, watch):
     except (SyntaxError, ValueError, RecursionError, MemoryError) as error:
         return Outcome.invalid(describe(error).replace(FILE_NAME + ", ", ""))
 
-    outline = Outline(source) if watch.lines else None
+    outline = Outline(source) if watch.lines or watch.exact else None
     for span in watch.lines:
         if not outline.covering(span):
             return Outcome.no_statement(span)
@@ -65,8 +66,8 @@ def run(source, max_steps, megabytes, watch):
     def run_to_end():
         try:
             limit_memory(megabytes)
-            steps_taken = count_steps(max_steps, lambda: endings.put(Outcome.out_of_steps))
-            endings.put(outcome_of(execute(code, source), source, steps_taken, use_of_random, cause))
+            end_count = count_steps(max_steps, lambda: endings.put(Outcome.out_of_steps))
+            endings.put(outcome_of(execute(code, source), source, end_count, use_of_random, cause))
         except MemoryError:
             endings.put(Outcome.out_of_memory)
         except BaseException:
@@ -88,12 +89,12 @@ def limit_memory(megabytes):
 
 
 def count_steps(max_steps, report_overrun):
-    """Counts each line of the script that runs from now on. Returns a function that gives the count.
+    """Counts each line of the script that runs from now on. Returns a function that ends the count, and gives it.
 
     A thread that goes past the limit is put to sleep for good. An exception wouldn't do, since the
     script could catch it, and then carry on or raise the very error that is being looked for.
     """
-    steps = 0
+    steps, is_counting = 0, True
 
     def on_call(frame, _event, _argument):
         return on_event if frame.f_code.co_filename == FILE_NAME else None
@@ -110,7 +111,7 @@ def count_steps(max_steps, report_overrun):
     # Python itself turns tracing off when a RecursionError strikes in a trace function. This stops
     # that too, so a script that catches the error is still counted.
     def keep_counting(event, _arguments):
-        if event == "sys.settrace" and sys.gettrace() is on_call:
+        if event == "sys.settrace" and is_counting and sys.gettrace() is on_call:
             raise RuntimeError(NO_TRACING)
 
     sys.addaudithook(keep_counting)
@@ -120,14 +121,34 @@ def count_steps(max_steps, report_overrun):
     # `doctest` puts back the trace function that it found, which does no harm.
     plain_settrace = sys.settrace
     sys.settrace = lambda function: None if function is sys.gettrace() else plain_settrace(function)
-    return lambda: steps
+
+    # Reading large values takes several times as long while there's a trace function.
+    def end_count():
+        nonlocal is_counting
+        is_counting = False
+        plain_settrace(None)
+        return steps
+
+    return end_count
 
 
 def watch_cause(code, outline, watch):
     """Returns the code to run, and a function that gives a Crash's fields for what's watched."""
     kept = {statement for span in watch.lines for statement in outline.covering(span)}
     code, reached = with_probes(code, outline, kept) if kept else (code, {})
-    return code, lambda: dict(kept=outline.report(kept, reached) if kept else [])
+
+    def cause(raised, place):
+        if not watch.exact:
+            return dict(kept=outline.report(kept, reached) if kept else [])
+
+        failing, *around = outline.path_from(place)
+        return dict(
+            # These have no probes, but the failure shows that they ran.
+            kept=outline.report({*kept, failing, *around}, {*reached, *map(position_of, [failing, *around])}),
+            held=held_variables(failing, around, scopes_of(frames_to_failure(raised), code)),
+        )
+
+    return code, cause
 
 
 class Seeds:
@@ -292,7 +313,7 @@ def discount_depth(depth):
     sys.setrecursionlimit = set_limit
 
 
-def outcome_of(raised, source, steps_taken, use_of_random, cause):
+def outcome_of(raised, source, end_count, use_of_random, cause):
     if raised is None:
         return Outcome.finished
     for error in with_causes(raised):
@@ -305,16 +326,17 @@ def outcome_of(raised, source, steps_taken, use_of_random, cause):
 
     error = unpack(raised)[-1]
     tree = ast.parse(source)
+    place = failing_place(tree, raised)
     return Outcome.crashed(Crash(
         kind=kind_of(error),
         group=None if error is raised else kind_of(raised),
         message=describe(error),
         is_own_raise=is_own_raise(raised),
-        place=failing_place(tree, raised),
-        steps=steps_taken(),
+        place=place,
+        steps=end_count(),
         may_see_set_order=may_see_set_order(tree),
         **use_of_random(tree),
-        **cause(),
+        **cause(raised, place),
     ))
 
 
@@ -398,9 +420,17 @@ def printable(text):
 
 def failing_place(tree, error):
     """Returns the statement that was running in the innermost of the script's own frames."""
+    return statement_at(tree, *position_in(failing_entry(error)))
+
+
+def failing_entry(error):
     # An error can be put in a group without being raised, and then only the group has a position.
-    line, column = next(filter(None, map(innermost_position, reversed(unpack(error)))))
-    return statement_at(tree, line, column)
+    return next(filter(None, map(innermost_entry, reversed(unpack(error)))))
+
+
+def frames_to_failure(raised):
+    entries = [entry for error in unpack(raised) for entry in traceback_of(error)]
+    return [entry.tb_frame for entry in entries[:entries.index(failing_entry(raised)) + 1]]
 
 
 def statement_at(tree, line, column):
@@ -429,16 +459,20 @@ def traceback_of(error):
         entry = entry.tb_next
 
 
-def innermost_position(error):
+def innermost_entry(error):
     entries = [entry for entry in traceback_of(error) if entry.tb_frame.f_code.co_filename == FILE_NAME]
     for entry in reversed(entries):
-        code = entry.tb_frame.f_code
-        line, _, column, _ = list(code.co_positions())[entry.tb_lasti // 2]
+        line, _ = position_in(entry)
 
         # The step counter can meet the recursion limit in a call that hasn't begun. That's the caller's error.
-        if line and code.co_code[entry.tb_lasti] != opcode.opmap["RESUME"]:
-            return line, column or 0
+        if line and entry.tb_frame.f_code.co_code[entry.tb_lasti] != opcode.opmap["RESUME"]:
+            return entry
     return None
+
+
+def position_in(entry):
+    line, _, column, _ = list(entry.tb_frame.f_code.co_positions())[entry.tb_lasti // 2]
+    return line, column or 0
 
 
 def start_of(statement):

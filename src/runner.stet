@@ -21,6 +21,7 @@ pub data Seeding {
 // What a run has to report, besides its error.
 pub data Watch {
   lines: List<Span> = [],  // each statement that covers one of these
+  exact: Bool = false,     // the failing statement, those around it, and the held variables
 }
 
 // A statement that a run was asked about.
@@ -31,6 +32,12 @@ pub data Statement {
   form: Text,        // its own parts, without their layout or spelling, or the statements inside it
   lines: List<Int>,  // where those parts are
   ran: Bool,
+}
+
+// A variable that the failure depends on, as it was once the script had stopped.
+pub data Variable {
+  name: Text,
+  digest: Text?,  // of its value, if it had one
 }
 
 // An error that the script didn't catch. Of a group of errors, it's the first.
@@ -46,6 +53,7 @@ pub data Crash {
   seedings: List<Seeding> = [],
   may_see_set_order: Bool = false,  // That order changes from run to run.
   kept: List<Statement> = [],       // those that were watched, in the order of the source
+  held: List<Variable> = [],        // by name, and an inner one before an outer one that it hides
 }
 
 pub type Outcome =

@@ -345,3 +345,71 @@ test "a statement's form leaves out its spelling, and the statements inside it" 
 test "a statement can be watched however deep or long it is" {
   expect kept_at(each("1{" + 1".repeat(2500)}", "0x{"f".repeat(4000)}"), 1)[0].ran
 }
+
+fn exact_crash_of(source: Str) -> Crash {
+  :crashed(crash) = run(source, limits, Watch { exact: true }) else panic("it didn't crash")
+  crash
+}
+
+test "an exact run reports the failing statement and those around it, but not its neighbors" {
+  kept = exact_crash_of("def f():\n  if 1:\n    a = 1; 1 / 0\nf()").kept
+  expect kept.map(found => (found.place.line, found.place.column)) == [(1, 0), (2, 2), (3, 11)]
+  expect kept.all(found => found.ran)
+}
+
+// Makes the variables of a list such as "a=1 b", in which b has no value.
+fn variables(list: Str) -> List<Variable> {
+  list.words().map(item => {
+    (name, value) = item.cut('=')
+    literal = value else return Variable { name, digest: none }
+    Variable { name, digest: exact_crash_of("x = {literal}\nx, 1 / 0").held[0].digest }
+  })
+}
+
+test "the variables of the failing statement are held, and those of the tests around it" {
+  (source, held) = each(
+    ("a = 1\nb = 2\nb = a / 0 + c", "a=1 c"),
+    ("a = 1\na /= 0", "a=1"),
+    ("a = None\ndel a[0]", "a=None"),
+    ("len(1)", "len=abs"),
+    ("a = b = 1\nfor x in a: b", "a=1"),
+    ("a, b, c = 0, 1, 2\nif a: c\nelif b:\n  while c: 1 / 0", "a=0 b=1"),
+    ("a = b = 1\nif a:\n  def f(c):\n    if c: 1 / 0\nif b: f(3)", "c=3"),
+    ("a, b = 1, 0\nif a:\n  def f(c=1 / b): d", "a=1 b=0"),
+    ("a = [1]\ntry: a / b\nfinally: a.append(2); b = 3", "a=[1,2] b=3"),
+    ("try: 1 / 0\nexcept Exception as e: e / 0", "e"),
+  )
+  expect exact_crash_of(source).held == variables(held)
+}
+
+test "a held variable is the one that the failing statement sees" {
+  (source, held) = each(
+    ("a = 1\ndef f(a): a / 0\nf(2)", "a=2"),
+    ("a = 1\ndef f(): a; a = 2\nf()", "a"),
+    ("a = 1\ndef f(): a / 0\ndef g(a): f()\ng(2)", "a=1"),
+    ("def f(n): 1 / n; f(n - 1)\nf(2)", "n=0"),
+    ("def f(a):\n  def g(): a / 0\n  return g\nf(2)()", "a=2"),
+    ("a = 1\ndef f(a):\n  def g(): global a; a / 0\n  g()\nf(2)", "a=1"),
+    ("def f(a): yield 1 / a\nlist(f(0))", "a=0"),
+    ("def f(a, b):\n  if a:\n    class C: c = 3; b / c / 0\nf(1, 2)", "a=1 b=2 c=3"),
+    ("a = 0\nclass C: a = 1; [1 / a for i in [2]]", "a=0 i=2"),
+    ("class C:\n  def f(__a): 1 / __a\nC.f(0)", "_C__a=0"),
+    ("def f(a): 1 / a\ntry: f(0)\nexcept* Exception: raise", "a=0"),
+    ("def f(a):\n  try: 1 / a\n  except Exception as e: return e\nraise f(0)", "a=0"),
+  )
+  expect exact_crash_of(source).held == variables(held)
+}
+
+test "the variables of a comprehension or a lambda are held only if it was running" {
+  (source, held) = each(
+    ("def f(a, n): [n / x for x in a]\nf([1, 0], 2)", "a=[1,0] n=2 x=0"),
+    ("[[1 / x for x in row] for row in [[1], [0]]]", "row=[0] x=0"),
+    ("x = [0]\n[1 / x for k, x in [(2, *x)]]", "k=2 x=0 x=[0]"),
+    ("x = 5\n[x for x in [1]], lambda x: x, 1 / 0", ""),
+    ("y = 5\n[y for x in [1] for y in x]", "x=1 y"),
+    ("f = lambda a, b: 1 / a\nf(0, 1)", "a=0"),
+    ("def f(a):\n  g = (1 / x for x in a)\n  sum(g)\nf([0])", "a=[0] x=0"),
+    ("a = 5\ndef f(a, n): return (n / x for x in a)\nsum(f([0], 2))", "a n=2 x=0"),
+  )
+  expect exact_crash_of(source).held == variables(held)
+}

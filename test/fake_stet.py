@@ -16,5 +16,6 @@ stet = sys.modules["stet"] = types.SimpleNamespace(
     Script=types.SimpleNamespace(original=namedtuple("original", "source"), cut=namedtuple("cut", "version")),
     Seeding=None,
     Statement=namedtuple("Statement", "place parent branch form lines ran"),
+    Variable=None,
     Version=namedtuple("Version", "source origins"),
 )
