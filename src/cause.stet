@@ -4,16 +4,20 @@ import ./runner { Crash, Statement, Watch }
 import ./script { Version }
 
 // Returns what a run of the candidate has to report, for `is_kept` to judge it.
-pub fn watch_for(original: Crash, candidate: Version) -> Watch {
+pub fn watch_for(asked: Watch, original: Crash, candidate: Version) -> Watch {
   kept = Set.of(original.kept.map(statement => statement.place))
   lines = candidate.origins.filter_map((place, origin) => {
     if kept.has(origin) { Span { first: place.line, last: place.line } } else { none }
   })
 
-  Watch { lines }
+  Watch { lines, exact: asked.exact }
 }
 
-pub fn is_kept(original: Crash, candidate: Version, crash: Crash) -> Bool {
+pub fn is_kept(asked: Watch, original: Crash, candidate: Version, crash: Crash) -> Bool {
+  if asked.exact and (crash.message != original.message or crash.held != original.held) {
+    return false
+  }
+
   // No cut reorders statements, so the two lists pair up.
   if crash.kept.size != original.kept.size { return false }
 

@@ -1,8 +1,9 @@
-import ./progress { Progress, Verdict }
-import ./runner { Limits, Runner }
+import ./progress { Progress, UnsteadyCrash, Verdict }
+import ./runner { Limits, Outcome, Runner }
 import ./script { Place }
 
 const limits = Limits { steps: 1_000_000, time: 60s, megabytes: 500 }
+const exact = Watch { exact: true }
 
 fn keeping(line: Int) -> Watch { Watch { lines: [Span { first: line, last: line }] } }
 
@@ -90,7 +91,56 @@ test "a version that keeps the cause still has to meet the old rules" {
     ("pass", "[0 for _ in range(10 ** 5)]", :over_limit),
     ("random.Random(1).random()", "random.Random().random()", :by_chance),
   )
-  watch = keeping(1)
+  watch = each(keeping(1), exact)
   expect verdict_between(watch, "import random\n{original}\n1 / 0", "import random\n{cut}\n1 / 0")
     == verdict
+}
+
+test "--exact refuses the cuts that keep an error and lose its cause" {
+  (original, cut) = each(
+    ("float('12,2')", "float('')"),
+    ("print(1 / 0)", "1 / 0"),
+    ("cells = iter(['12,2'])\nfloat(*cells)", "cells = iter([''])\nfloat(*cells)"),
+    ("a = iter(['bad at 0x1f'])\nint(*a)", "a = iter(['bad at 0x1'])\nint(*a)"),
+    ("import math\ndet = -0.25\nmath.sqrt(det)", "import math\ndet = -1\nmath.sqrt(det)"),
+    ("a = [1]\nfor i in 0, 1:\n  a[i]", "a = []\nfor i in 0, 1:\n  a[i]"),
+    ("m = 2940.0\nif m:\n  raise OSError", "m = 2940\nif m:\n  raise OSError"),
+    ("m = 2940.0\nif m:\n  raise OSError", "m = 2940.0\n\nraise OSError"),
+    ("a = iter([7])\n[x / 0 for x in a]", "a = iter([1])\n[x / 0 for x in a]"),
+    ("a = None\n1 / 0 + a", "\n1 / 0 + a"),
+    ("a = None\ndel a\n1 / 0 + a", "a = None\n\n1 / 0 + a"),
+  )
+  expect verdict_between(exact, original, original) == :accepted
+  expect verdict_between(exact, original, cut) == :cause_lost
+  expect verdict_between(Watch {}, original, cut) == :accepted
+}
+
+test "--exact lets other variables change, and how a held value is reached" {
+  (original, cut) = each(
+    ("a = 20 + 1\nb = 30\na / 0", "a = 21\n\na / 0"),
+    ("a = range(50)\nraise OSError(object(), a[0])", "a = range(5)\nraise OSError(object(), a[0])"),
+    ("a = [[]]\na[0].append(a)\na / 0", "a = []\na.append(a)\na / 0"),
+  )
+  expect verdict_between(exact, original, cut) == :accepted
+}
+
+test "--exact first runs the script as often as a version, and any of those runs may differ" {
+  (source, runs) = each(("a = 1\na / 0", 3), ("a = set()\na / 0", 20))
+  crash = Progress.start(source, limits, exact).original_crash
+  expect Runner.run.calls.size == runs
+
+  others: List<Outcome> = [
+    :finished,
+    :out_of_steps,
+    :crashed(Crash { ..crash, kind: "OSError" }),
+    :crashed(Crash { ..crash, group: "ExceptionGroup" }),
+    :crashed(Crash { ..crash, place: Place { line: 1, column: 0 } }),
+    :crashed(Crash { ..crash, message: "{crash.message}: 1" }),
+    :crashed(Crash { ..crash, held: [] }),
+  ]
+  for other in others {
+    for _ in 1..runs { Runner.run.answer_next(:ok(:crashed(crash))) }
+    Runner.run.answer_next(:ok(other))
+    expect Progress.start(source, limits, exact) fails UnsteadyCrash {}
+  }
 }

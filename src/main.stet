@@ -7,7 +7,7 @@ import sockets
 import system
 import ./lines { LineList }
 import ./original { Original, WouldReplaceOriginal }
-import ./progress { NoCrash, Progress }
+import ./progress { NoCrash, Progress, UnsteadyCrash }
 import ./record
 import ./runner { Limits, Outcome, Watch }
 import ./search
@@ -21,9 +21,10 @@ claim never uses Original.save_other except [run]
 data Options {
   script: cli.File,
   folder: cli.File,
-  keep: List<LineList>,                // keep the statements on these lines, as in 3,5-6
-  steps: runner.Steps = 20_000_000,    // how many lines one run may execute
-  time: Duration = 30s,                // how long one run may take
+  keep: List<LineList>,  // keep the statements on these lines, as in 3,5-6
+  exact: Bool,  // keep the failing statement, its whole message and its values
+  steps: runner.Steps = 20_000_000,  // how many lines one run may execute
+  time: Duration = 30s,  // how long one run may take
   megabytes: runner.Megabytes = 2000,  // how much memory one run may use
 }
 
@@ -117,13 +118,14 @@ fn main() -> u8 {
 
   options = cli.read<Options>("smallest") catch e { return cli.report(e) }
   limits = Limits { steps: options.steps, time: options.time, megabytes: options.megabytes }
-  watch = Watch { lines: options.keep.flat_map(list => list.spans) }
+  watch = Watch { lines: options.keep.flat_map(list => list.spans), exact: options.exact }
   run(options.script.path(), options.folder.path(), limits, watch) catch e {
     return match e {
       NoCrash(refusal) => {
         exit_code: u8 = if refusal.outcome is :no_statement(_) { 2 } else { 1 }
         report(exit_code, explain(refusal.outcome, limits))
       }
+      UnsteadyCrash(_) => report(1, "the failure changes from run to run, so --exact can't hold it")
       WouldReplaceOriginal(_) => report(2, "the output would replace the script itself")
       io.Error(error) => report(2, "{error}")
       NoAnswer(_) => report(2, "Python gave no answer, so the best version so far was saved")

@@ -188,6 +188,48 @@ test "a malformed list is a wrong argument" with scenarios {
   })
 }
 
+test "--exact keeps a bad cell" with scenarios {
+  expect_cause_kept(
+    "--exact",
+    "import os\nline = '11.8;12,2'\nprint([float(cell) for cell in line.split(';')])\n",
+    "ValueError from line 3: size 68 to 60 in 1 cut",
+  )
+}
+
+test "--exact keeps the test in front of a raise" with scenarios {
+  check = "if abs(total - expected) > 0.5:\n    import os\n    raise ValueError('mass is not conserved')\n"
+  expect_cause_kept(
+    "--exact",
+    "total = 2940.0\nexpected = 3000.0\n{check}",
+    "ValueError from line 5: size 98 to 90 in 1 cut",
+  )
+}
+
+test "--exact holds not-a-number, a set and an iterator" with scenarios {
+  start = "import os\ngap = float('nan')\nsites = \{'a', 'b'}\ncells = iter(['12,2'])\n"
+  expect_cause_kept(
+    "--exact",
+    "{start}print(gap, len(sites), float(next(cells)))\n",
+    "ValueError from line 5: size 99 to 91 in 1 cut",
+  )
+}
+
+test "--exact refuses a script whose values change" with scenarios {
+  with_script("import time\nstarted = time.time_ns()\nstarted / 0\n", () => {
+    expect run_command("in.py out --exact")
+      == refusal(1, "the failure changes from run to run, so --exact can't hold it")
+    expect read_file("out/smallest.py") is none
+  })
+}
+
+test "lists of lines add up, and go together with --exact" with scenarios {
+  expect_cause_kept(
+    "--keep 3,5-6 --keep 7 --exact",
+    "import os\nrates = [0.12,\n         0.08]\nimport re\ndepth = 250\nwidth = 40\nyears = 100\n12 / 0\n",
+    "ZeroDivisionError from line 8: size 63 to 47 in 2 cuts",
+  )
+}
+
 // What the user may do to her script while the search is running.
 type Meddling = rename | link | edit_and_link
 type Meddler { meddling: Meddling, output: Path }

@@ -34,6 +34,9 @@ pub type Progress {
 // The original didn't crash, so there's nothing to look for.
 pub data NoCrash { outcome: Outcome }
 
+// The original doesn't crash in just one way, so no version could be held to it exactly.
+pub data UnsteadyCrash {}
+
 pub fn Progress.start(source: [u8], limits: Limits, watch: Watch = Watch {}) -> Progress {
   // Every script that crashes is taken on, within the limits that were asked for.
   claim before runner.run(ran, given, _) { ran == source and given == limits }
@@ -59,6 +62,8 @@ pub fn Progress.start(source: [u8], limits: Limits, watch: Watch = Watch {}) -> 
   started = Clock.monotonic()
   outcome = runner.run(source, limits, watch)
   :crashed(crash) = outcome else fail NoCrash { outcome }
+  time = Clock.monotonic() - started
+  if watch.exact and not is_steady(source, limits, watch, crash) { fail UnsteadyCrash {} }
 
   Progress {
     original: copy source,
@@ -66,9 +71,22 @@ pub fn Progress.start(source: [u8], limits: Limits, watch: Watch = Watch {}) -> 
     best: :original(copy source),
     best_crash: crash,
     cuts: [],
-    limits: candidate_limits(limits, crash.steps, Clock.monotonic() - started),
+    limits: candidate_limits(limits, crash.steps, time),
     watch,
   }
+}
+
+fn is_steady(source: [u8], limits: Limits, watch: Watch, first: Crash) -> Bool {
+  for _ in 0..repeats_after(first) {
+    :crashed(crash) = runner.run(source, limits, watch) else return false
+    is_same_error =
+      crash.kind == first.kind and crash.group == first.group and crash.place == first.place
+    if not is_same_error or crash.message != first.message or crash.held != first.held {
+      return false
+    }
+  }
+
+  true
 }
 
 // Many cuts make a loop endless. A candidate has less to do than the original, so there's no need
@@ -238,7 +256,7 @@ fn Progress.fails_again(self, candidate: Version, watch: Watch, repeats: Size) -
       return false
     }
 
-    if not cause.is_kept(@original_crash, candidate, crash) { return false }
+    if not cause.is_kept(@watch, @original_crash, candidate, crash) { return false }
   }
 
   true
@@ -288,7 +306,7 @@ pub fn Progress.offer(edit self, candidate: Version, description: Str) -> Verdic
   size_after = size_of(candidate.source)
   if size_after >= size_before { return :not_smaller }
 
-  watch = cause.watch_for(@original_crash, candidate)
+  watch = cause.watch_for(@watch, @original_crash, candidate)
   crash = match runner.run(candidate.source, @limits, watch) {
     :crashed(crash) => crash
     :finished => return :no_error
@@ -298,7 +316,7 @@ pub fn Progress.offer(edit self, candidate: Version, description: Str) -> Verdic
 
   if not is_same_failure(@original_crash, candidate, crash) { return :other_error }
   if @has_lost_seed(candidate, crash) { return :by_chance }
-  if not cause.is_kept(@original_crash, candidate, crash) { return :cause_lost }
+  if not cause.is_kept(@watch, @original_crash, candidate, crash) { return :cause_lost }
   if not @fails_again(candidate, watch, repeats_after(crash)) { return :by_chance }
 
   @best = :cut(candidate)

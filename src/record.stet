@@ -57,7 +57,16 @@ fn describe_cause(progress: Progress) -> Text {
   if progress.watch == Watch {} { return "" }
 
   kept = LineList.of(progress.original_crash.kept.flat_map(statement => statement.lines))
-  "Lines of the original that were kept: {kept}\n"
+  var text = "Lines of the original that were kept: {kept}\n"
+  if progress.watch.exact {
+    var names = progress.original_crash.held.map(variable => variable.name)
+    names.dedup()
+    text.add(
+      "Variables that were held: {if names.is_empty() { "(none)" } else { names.join(", ") }}\n"
+    )
+  }
+
+  text
 }
 
 fn cuts_table(cuts: [Cut]) -> Text {

@@ -69,3 +69,10 @@ test "the record lists the lines of the kept statements' own parts" {
   expect record.contains("zero\nLines of the original that were kept: 1-3,5,7-9\n\nSizes")
   expect record.contains("by chance  cause lost\n") and record.ends_with(" 1\n")
 }
+
+test "the record names the held variables" {
+  (source, held) = each(("1 / 0", "(none)"), ("[abs(1 / x) for x in x]", "abs, x"))
+  progress = Progress.start("x = [0]\n{source}", limits, Watch { exact: true })
+  expect write(progress, History { attempts: [] })
+    .contains("kept: 2\nVariables that were held: {held}\n\n")
+}

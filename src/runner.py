@@ -44,6 +44,9 @@ FAILED_RAISE = re.compile(
     r"|\S+ takes exactly \d+ arguments \(0 given\)$"
 )
 
+ADDRESS = " at 0x[0-9a-f]+"
+LONG_ADDRESS = " at 0x[0-9a-f]{6,}"  # --exact holds a shorter number, which is the script's data.
+
 
 def run(source, max_steps, megabytes, watch):
     silence_output()
@@ -67,7 +70,7 @@ def run(source, max_steps, megabytes, watch):
         try:
             limit_memory(megabytes)
             end_count = count_steps(max_steps, lambda: endings.put(Outcome.out_of_steps))
-            endings.put(outcome_of(execute(code, source), source, end_count, use_of_random, cause))
+            endings.put(outcome_of(execute(code, source), source, end_count, use_of_random, cause, watch.exact))
         except MemoryError:
             endings.put(Outcome.out_of_memory)
         except BaseException:
@@ -313,7 +316,7 @@ def discount_depth(depth):
     sys.setrecursionlimit = set_limit
 
 
-def outcome_of(raised, source, end_count, use_of_random, cause):
+def outcome_of(raised, source, end_count, use_of_random, cause, is_exact):
     if raised is None:
         return Outcome.finished
     for error in with_causes(raised):
@@ -330,7 +333,7 @@ def outcome_of(raised, source, end_count, use_of_random, cause):
     return Outcome.crashed(Crash(
         kind=kind_of(error),
         group=None if error is raised else kind_of(raised),
-        message=describe(error),
+        message=describe(error, LONG_ADDRESS if is_exact else ADDRESS),
         is_own_raise=is_own_raise(raised),
         place=place,
         steps=end_count(),
@@ -401,7 +404,7 @@ def kind_of(error):
     return printable(f"{kind.__module__}.{kind.__name__}")
 
 
-def describe(error):
+def describe(error, address=ADDRESS):
     """Returns the error's message without objects' addresses, which differ from run to run."""
     try:
         message = str(error)
@@ -411,7 +414,7 @@ def describe(error):
     # `decimal` gives its reasons as a list of classes, which would be taken for data that a cut may change.
     if type(error).__module__ == "decimal":
         message = ", ".join(re.findall(r"<class 'decimal\.(\w+)'>", message)) or message
-    return printable(re.sub(r" at 0x[0-9a-f]+", "", message))
+    return printable(re.sub(address, "", message))
 
 
 def printable(text):
