@@ -17,9 +17,6 @@ import types
 from collections import Counter, defaultdict
 
 from decoding import lines_of
-from held_variables import held_variables, scopes_of
-from kept_statements import Outline, position_of
-from statement_probes import with_probes
 from stet import Crash, Outcome, Place, Seeding
 
 FILE_NAME = "<script>"
@@ -55,12 +52,11 @@ def run(source, max_steps, megabytes, watch):
     except (SyntaxError, ValueError, RecursionError, MemoryError) as error:
         return Outcome.invalid(describe(error).replace(FILE_NAME + ", ", ""))
 
-    outline = Outline(source) if watch.lines or watch.exact else None
-    for span in watch.lines:
-        if not outline.covering(span):
-            return Outcome.no_statement(span)
+    try:
+        code, cause = watch_cause(code, source, watch)
+    except NoStatement as error:
+        return Outcome.no_statement(*error.args)
 
-    code, cause = watch_cause(code, outline, watch)
     use_of_random = watch_random()
 
     # The first ending counts: the script's own, or the step counter's.
@@ -135,14 +131,30 @@ def count_steps(max_steps, report_overrun):
     return end_count
 
 
-def watch_cause(code, outline, watch):
+class NoStatement(Exception):
+    """Has the span of lines that meets none."""
+
+
+def watch_cause(code, source, watch):
     """Returns the code to run, and a function that gives a Crash's fields for what's watched."""
-    kept = {statement for span in watch.lines for statement in outline.covering(span)}
+    if not (watch.lines or watch.exact):
+        return code, lambda _raised, _place: {}
+
+    # Each run pays for its imports, so the others are spared these.
+    from held_variables import held_variables, scopes_of
+    from kept_statements import Outline, position_of
+    from statement_probes import with_probes
+
+    outline, kept = Outline(source), set()
+    for span in watch.lines:
+        if not (statements := outline.covering(span)):
+            raise NoStatement(span)
+        kept |= statements
     code, reached = with_probes(code, outline, kept) if kept else (code, {})
 
     def cause(raised, place):
         if not watch.exact:
-            return dict(kept=outline.report(kept, reached) if kept else [])
+            return dict(kept=outline.report(kept, reached))
 
         failing, *around = outline.path_from(place)
         return dict(
