@@ -5,6 +5,8 @@ import ./script { Version }
 
 // Returns what a run of the candidate has to report, for `is_kept` to judge it.
 pub fn watch_for(asked: Watch, original: Crash, candidate: Version) -> Watch {
+  claim result.exact == asked.exact
+
   kept = Set.of(original.kept.map(statement => statement.place))
   lines = candidate.origins.filter_map((place, origin) => {
     if kept.has(origin) { Span { first: place.line, last: place.line } } else { none }
@@ -13,7 +15,29 @@ pub fn watch_for(asked: Watch, original: Crash, candidate: Version) -> Watch {
   Watch { lines, exact: asked.exact }
 }
 
+// The ticket's rules, stated apart from `is_kept` so that one slip can't change both.
+pub spec fn holds(asked: Watch, original: Crash, candidate: Version, crash: Crash) -> Bool {
+  if asked.lines.is_empty() and not asked.exact { return true }
+
+  crash.kept.size == original.kept.size
+    and (every index, mine in original.kept { stands_for(mine, candidate, crash.kept[index]) })
+    and if asked.exact {
+      crash.message == original.message and crash.held == original.held
+    }
+}
+
+spec fn stands_for(mine: Statement, candidate: Version, found: Statement) -> Bool {
+  candidate.origins.get(found.place) == mine.place
+    and (found.form, found.branch) == (mine.form, mine.branch)
+    and (found.parent is none) == (mine.parent is none)
+    and (if found.parent is some(parent) { candidate.origins.get(parent) == mine.parent })
+    and if mine.ran { found.ran }
+}
+
 pub fn is_kept(asked: Watch, original: Crash, candidate: Version, crash: Crash) -> Bool {
+  claim result == holds(asked, original, candidate, crash)
+
+  if asked == Watch {} { return true }
   if asked.exact and (crash.message != original.message or crash.held != original.held) {
     return false
   }

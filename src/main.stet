@@ -58,7 +58,7 @@ fn run(path: Path, folder: Path, limits: Limits, watch: Watch) {
   claim search.shrink.calls.size <= 1
   claim before search.shrink(progress) {
     any Original.read(opened) returned source {
-      opened.path == path and progress.original == source
+      opened.path == path and progress.original == source and progress.watch == watch
     }
   }
 

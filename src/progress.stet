@@ -21,6 +21,12 @@ pub type Progress {
   claim if @best is :cut(version) {
     version.origins.get(@best_crash.place) == @original_crash.place
   }
+  // It has each kept statement as it was written, and ran it if the original did.
+  claim if @best is :cut(version) { cause.holds(@watch, @original_crash, version, @best_crash) }
+  // With --exact, a partner sees the user's own message and values, however many cuts were made.
+  claim if @watch.exact {
+    @best_crash.message == @original_crash.message and @best_crash.held == @original_crash.held
+  }
   // Only the original itself goes by its own line numbers.
   claim if @best is :original(source) { source == @original and @best_crash == @original_crash }
   claim (@best is :original(_)) == @cuts.is_empty()
@@ -38,14 +44,32 @@ pub data NoCrash { outcome: Outcome }
 pub data UnsteadyCrash {}
 
 pub fn Progress.start(source: [u8], limits: Limits, watch: Watch = Watch {}) -> Progress {
-  // Every script that crashes is taken on, within the limits that were asked for.
-  claim before runner.run(ran, given, _) { ran == source and given == limits }
+  // Every script that crashes is taken on, within the limits that were asked for, unless --exact
+  // finds that two of its runs differ.
+  claim before runner.run(ran, given, watched) {
+    ran == source and given == limits and watched == watch
+  }
+
   claim if fails {
-    any runner.run(_, _, _) returned outcome { outcome is not :crashed(_) }
+    any runner.run(_, _, _) returned outcome {
+      if outcome is :crashed(first) {
+        watch.exact and any runner.run(_, _, _) returned other { not is_repeat_of(first, other) }
+      }
+    }
+  }
+
+  // With --exact it gets as many runs as a version would, and they all agree.
+  claim if not watch.exact { runner.run.calls.size == 1 }
+  claim if succeeds and watch.exact {
+    runner.run.calls.size == (if result.original_crash.may_see_set_order { 20 } else { 3 })
+      and every runner.run(_, _, _) returned outcome {
+        is_repeat_of(result.original_crash, outcome)
+      }
   }
 
   claim if succeeds {
     result.original == source
+      and result.watch == watch
       and result.cuts.is_empty()
       and any runner.run(ran, _, _) returned outcome {
         ran == source and outcome == :crashed(result.original_crash)
@@ -76,7 +100,16 @@ pub fn Progress.start(source: [u8], limits: Limits, watch: Watch = Watch {}) -> 
   }
 }
 
+spec fn is_repeat_of(first: Crash, outcome: Outcome) -> Bool {
+  outcome is :crashed(crash)
+    and (crash.kind, crash.group, crash.place) == (first.kind, first.group, first.place)
+    and (crash.message, crash.held) == (first.message, first.held)
+}
+
 fn is_steady(source: [u8], limits: Limits, watch: Watch, first: Crash) -> Bool {
+  claim result == every runner.run(_, _, _) returned outcome { is_repeat_of(first, outcome) }
+  claim if result { runner.run.calls.size == repeats_after(first) }
+
   for _ in 0..repeats_after(first) {
     :crashed(crash) = runner.run(source, limits, watch) else return false
     is_same_error =
@@ -188,6 +221,13 @@ spec fn reproduces(progress: Progress, candidate: Version, outcome: Outcome) -> 
     }
 }
 
+// The options only ever add to what a run has to do.
+spec fn passes(progress: Progress, candidate: Version, outcome: Outcome) -> Bool {
+  reproduces(progress, candidate, outcome)
+    and outcome is :crashed(crash)
+    and cause.holds(progress.watch, progress.original_crash, candidate, crash)
+}
+
 // Whether each statement gave as many seeds in this run of the candidate as in the best version,
 // and unseeded draws only came after a seed if they did so there.
 spec fn keeps_seeds(progress: Progress, candidate: Version, crash: Crash) -> Bool {
@@ -246,8 +286,7 @@ fn Progress.has_lost_seed(self, candidate: Version, crash: Crash) -> Bool {
 }
 
 fn Progress.fails_again(self, candidate: Version, watch: Watch, repeats: Size) -> Bool {
-  claim result
-    == every runner.run(_, _, _) returned outcome { reproduces(self, candidate, outcome) }
+  claim result == every runner.run(_, _, _) returned outcome { passes(self, candidate, outcome) }
   claim if result { runner.run.calls.size == repeats }
 
   for _ in 0..repeats {
@@ -265,6 +304,7 @@ fn Progress.fails_again(self, candidate: Version, watch: Watch, repeats: Size) -
 // Runs the candidate, and makes it the best version if it's smaller and fails as the original does.
 pub fn Progress.offer(edit self, candidate: Version, description: Str) -> Verdict {
   claim identical(@original, old @original) and @original_crash == old @original_crash
+  claim @watch == old @watch
   claim if result is not :accepted { identical(self, old self) }
   claim if result is :accepted {
     identical(@best, :cut(candidate))
@@ -291,16 +331,26 @@ pub fn Progress.offer(edit self, candidate: Version, description: Str) -> Verdic
     keeps_seeds(old self, candidate, @best_crash)
   }
 
+  // Code that the user suspects never goes missing, and never becomes dead code.
+  claim if result is :accepted and not @watch.lines.is_empty() {
+    every mine in @original_crash.kept {
+      any found in @best_crash.kept { found.form == mine.form and (found.ran or not mine.ran) }
+    }
+  }
+
   // It takes several runs in a row that fail like the original, and nothing but a run that doesn't
   // can keep a smaller version out.
-  claim before runner.run(ran, limits, _) { ran == candidate.source and limits == old @limits }
+  claim before runner.run(ran, limits, watched) {
+    ran == candidate.source and limits == old @limits and watched.exact == (old @watch).exact
+  }
+
   claim if result is :accepted {
     runner.run.calls.size == (if @best_crash.may_see_set_order { 20 } else { 3 })
   }
 
   claim (result is :accepted)
     == (size_of(candidate.source) < (old @best).size()
-      and every runner.run(_, _, _) returned outcome { reproduces(old self, candidate, outcome) })
+      and every runner.run(_, _, _) returned outcome { passes(old self, candidate, outcome) })
 
   size_before = @best.size()
   size_after = size_of(candidate.source)
