@@ -1,5 +1,5 @@
 #!/bin/sh
-# Shrinks a script of 3,600 lines, and one with 100,000 numbers. Each takes about a minute.
+# Shrinks a script of 3,600 lines, and one with 100,000 numbers. Each search takes up to a minute or two.
 # Run it in an empty folder, with the built program's path in PROGRAM.
 set -eu
 
@@ -21,3 +21,10 @@ END
 test "$(cat long/smallest.py)" = 'sum([]) / (len([0, 0, 0]) - 3)'
 "$PROGRAM" wide.py wide | grep '^TypeError from line 2:'
 test "$(cat wide/smallest.py)" = 'sum([None])'
+
+"$PROGRAM" long.py long --exact | grep '^ZeroDivisionError from line 2090:'
+grep -qF 'stage417([417, 418, 419])' long/smallest.py
+"$PROGRAM" long.py long --keep 1-3500 | grep '^ZeroDivisionError from line 2090:'
+test "$(grep -c . long/smallest.py)" = 3500
+"$PROGRAM" wide.py wide --exact --keep 1 | grep '^TypeError from line 2:'
+cmp wide.py wide/smallest.py

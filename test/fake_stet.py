@@ -16,6 +16,6 @@ stet = sys.modules["stet"] = types.SimpleNamespace(
     Script=types.SimpleNamespace(original=namedtuple("original", "source"), cut=namedtuple("cut", "version")),
     Seeding=None,
     Statement=namedtuple("Statement", "place parent branch form lines ran"),
-    Variable=None,
+    Variable=namedtuple("Variable", "name digest"),
     Version=namedtuple("Version", "source origins"),
 )

@@ -1,6 +1,7 @@
 #!/usr/bin/env python3
 """Checks the two things that "from the same statement" takes on trust from the Python side:
 that the right statement is blamed for an error, and that a cut carries each statement's mark along.
+It also checks that --exact holds the variable that the failing call was given.
 
 generated.py only sees the one failure of each script, and the cuts that the search accepts. This
 calls the Python directly, so it has time to make every risky call fail, and to try any cut.
@@ -9,6 +10,7 @@ To try more scripts of each form, pass their number.
 import ast
 import random
 import sys
+import types
 from itertools import product
 
 sys.dont_write_bytecode = True
@@ -17,6 +19,7 @@ from fake_stet import stet
 import cutter
 import runner
 from generator import FORMS, Generator
+from value_digest import digest
 
 RISKY = [f"trap.risky{number}" for number in range(1000)]
 CUTS_IN_A_ROW = 25
@@ -48,7 +51,8 @@ class Trap:
     def __getattr__(self, name):
         def call(_number):
             if name == self.armed:
-                raise Sprung
+                caller = sys._getframe(1)
+                raise Sprung(eval("x", caller.f_globals, caller.f_locals))  # Each call's argument reads it.
             return 1
 
         return call
@@ -57,12 +61,15 @@ class Trap:
 def check_blame(source):
     """Makes each risky function fail in turn. Returns those that the script reached."""
     code, reached = compile(source, runner.FILE_NAME, "exec"), []
+    _, cause = runner.watch_cause(code, source, types.SimpleNamespace(lines=[], exact=True))
     for name, place in holders(source):
         try:
             exec(code, {"trap": Trap(name)})
         except Sprung as error:
             blamed = runner.failing_place(ast.parse(source), error)
             assert blamed == place, f"{name} is at {place}, but {blamed} was blamed\n{source.decode()}"
+            held = cause(error, blamed)["held"]
+            assert ("x", digest(*error.args)) in held, f"{name} saw x = {error}, but {held} was held\n{source.decode()}"
             reached.append(name)
     return reached
 
