@@ -46,15 +46,80 @@ one, the record and standard error say so, and the exit code is as usual:
 | `--time TIME` | this long | 30s |
 | `--megabytes N` | this much memory | 2000 |
 
-It exits with 0 once both files are written, with 1 if the script has no failure to shrink, and with
-2 for a wrong argument or a file that can't be read or written. If the Python that makes the cuts
-dies, it writes the best so far and exits with 2.
+It exits with 0 once both files are written, with 1 if the script has no failure to shrink or `--exact`
+can't hold it, and with 2 for a wrong argument or a file that can't be read or written. If the Python
+that makes the cuts dies, it writes the best so far and exits with 2.
+
+## Keeping the cause
+A result may keep your error and lose its cause, as when a bad cell, `'12,2'`, becomes `float('')`. Two
+options prevent that, alone or together. The record says which lines were kept and which variables were held.
+
+**Use `--keep LINES` when you suspect some code,** as in `--keep 3,5-6`. Several lists add up. Each statement
+that covers one of those lines stays as you wrote it, and so do the loops, tests and definitions around it,
+though the other statements in those may go. If it ran in your script, it still runs. Its data may shrink.
+A line or range that meets no statement is a wrong argument.
+
+**Use `--exact` when you have no suspect.** It keeps the failing statement in that way, and the whole message,
+but for objects' addresses. It also holds the variables that the statement reads, and those in the test of
+each `if` around it in the same function. They have to end up with the values that they had in your script.
+
+    tmp/main examples/rainfall.py tmp/shrunk --exact
+
+That takes a minute and a half, and prints
+
+    ZeroDivisionError from line 51: size 1,541 to 565 in 101 cuts
+
+The result is longer, but it has your formula, and the very reading that's alone in its group, 62.5:
+
+    import csv
+    import io
+    import math
+    from collections import defaultdict
+    from dataclasses import dataclass
+
+    @dataclass
+    class Reading:
+        station: str
+        year: int
+        season: str
+        millimetres: float
+
+    def deviation(values):
+        centre = sum(values)
+        return math.sqrt(sum(((value - centre) ** 2 for value in values)) / (len(values) - 1))
+    readings = []
+    for row in csv.DictReader(io.StringIO(''',,,millimetres
+    ,,,4
+    ,,,62.5
+    ''')):
+        amount = float(row['millimetres'])
+        readings.append(Reading('', 0, '', amount))
+    groups = defaultdict(list)
+    reading = readings[1]
+    groups[reading.station].append(reading.millimetres)
+    for key, amounts in groups.items():
+        deviation(amounts)
+
+Add `--keep 40`, and it also shows a reading of -999 being skipped.
+
+With `--exact`, your script is first run three times, or 20 if it can see a set's order. If its failure,
+message or held values differ, nothing is written:
+
+    smallest: the failure changes from run to run, so --exact can't hold it
 
 ## Limits that you may meet
 - A script that carries on without what the sandbox lacks, as after a `glob` that finds nothing, isn't
   refused. It may fail in another way here, so **check that the error that's printed is yours.** A crash
   inside `except ImportError:` is refused.
-- A script that fails at its own `raise` may shrink to that alone, without the test in front of it.
+- A script that fails at its own `raise` may shrink to that alone, without the test in front of it,
+  unless you use `--keep` or `--exact`.
+- `--exact` compares numbers, truth values, text, bytes, lists, tuples, sets and dictionaries by their type
+  and contents. **Any other object goes by the name of its class alone,** so what's in a dataclass, a `deque`
+  or an iterator may still change. Use `--keep` on the lines that fill it.
+- Reading the held values counts toward each run's `--time` and `--megabytes`. It takes about a second for
+  a million items, and several times that if they're lists or dictionaries themselves, or more if they form a cycle.
+- `--exact` still tries to shorten the data that's written in your script, item by item, which can take
+  hours for thousands of items. If it all has to stay, `--keep` its lines, and it's passed over.
 - The same kind of error means its class and its wording, which is the message as far as its first
   digit, quote, bracket, colon or dash. The rest counts as data, and may change. A message that starts
   with data goes by what follows the last of those. That may be nothing, as it usually is for a
@@ -77,7 +142,13 @@ These hold whatever cuts are proposed, given what the Python side reports.
   original: with the same class and wording of error, from the same original statement, and with no
   lost seed. It gets three runs, or 20 if it can see the order of a set. Finding the statement, and
   following it through the cuts by a mark, are only tested. So is noticing sets, and telling your own
-  `raise` from Python's errors.
+  `raise` from Python's errors. `--keep` and `--exact` add the next two conditions, and take none away.
+- In each run of an accepted version, each kept statement reads as in your script, is in the same branch of
+  the same statement, and runs if it did in your script. Finding the statements for your lines, reading
+  them and noticing that they run are only tested.
+- With `--exact`, each of those runs has your whole message and your held values. The search only starts if
+  your script's own three or 20 runs agree on those, and on the error's class and statement. Finding the
+  variables, and summing up each value in a 128-bit digest, are only tested.
 - Once a version has no unseeded draw, no later version has one. If an accepted version has one, each
   statement gave at least as many seeds as before the cut. Both go by each version's first run. Noticing
   the seeds and the draws is only tested.
@@ -96,6 +167,8 @@ These hold whatever cuts are proposed, given what the Python side reports.
 - That errors are blamed on the right statement, and that cuts keep the marks. `test/marks.py` tries
   both on generated scripts, with 22 forms of statement. `test/generated.py` shrinks a script that
   fails in each form, among look-alike errors, and checks the results with plain Python.
+- That two values count as the same just when they should. `test/digests.py` compares that with a slow model,
+  on values that hold themselves. `test/probes.py` checks which statements ran against Python's own trace.
 - The rest of the Python: the cuts and their descriptions, the limits, and that a script fails here
   as it does in plain Python, which `test/plain.py` compares.
 - That a run sees nothing of an earlier one, and can't change your files. The sandbox enforces that.
@@ -103,4 +176,5 @@ These hold whatever cuts are proposed, given what the Python side reports.
   result is saved if the Python that makes the cuts dies.
 - That the search favors what works, that it ends with no cut left, and that Ctrl-C keeps its result.
 - Reading the arguments, the two files' names, the warning, and the record's layout and other lines.
-- `slow/large.sh` shrinks a script of 3,600 lines and one with 100,000 numbers, in about a minute each.
+- `slow/large.sh` shrinks a script of 3,600 lines and one with 100,000 numbers, in about a minute each,
+  with and without the options. `slow/example.sh` tries `--exact` on the example.
