@@ -16,6 +16,8 @@ None.
    my script did.
 10. With `--exact`, every accepted version fails with my whole message and my held values.
 11. Neither `--keep` nor `--exact` lets a version through that the other rules would refuse.
+12. The label and the record agree on the result's line, error and message.
+13. `--label` never changes which cuts are made.
 
 ## Other rules
 - The same kind of error means its class and its wording. The wording is the message as far as its first
@@ -55,7 +57,7 @@ None.
   Draws aren't followed to their seeds.
 - The script reads an empty standard input, and what it prints is discarded. It can't set a trace function.
 - The first accepted cut loses the comments and the layout, and turns the text into UTF-8. If no cut
-  works, `smallest.py` is a copy of the original.
+  works, `smallest.py` is a copy of the original, below any label.
 - FOLDER is made if it's missing, and an earlier `smallest.py` and `cuts.txt` in it are replaced. If
   either is the script itself, under any name, the command is refused. If it only becomes the script
   during the search, the command stops when it comes to save that file, with exit code 2.
@@ -79,3 +81,13 @@ None.
 - With `--exact`, a script whose first run has no failure is refused as usual. If a later run has none, its
   failure changes from run to run.
 - With either option, the record counts the versions that only the options refused under "cause lost".
+- The label is always the first line, even above a `#!` line or an old label, though it follows a byte-order
+  mark. It's in UTF-8, ends with a line feed, and leaves out the record's warning about seeds. As in the record,
+  a decorated definition starts at its `def` or `class`.
+- The label is left out if Python would read it or the code as other text, as when the message has
+  `encoding: foo` in it, or an uncut script's own encoding would be pushed down to line 3.
+- It's also left out unless a run of the labelled file fails as it says, runs the kept statements and has the held
+  values. That gets up to three tries, or 20 if the result draws without a seed or can see a set's order. Without
+  `--exact`, the message may differ if it also changes from run to run with no label.
+- Ctrl-C during those runs leaves the label out, and the command saves the result and ends by that signal.
+- If the label is left out, the record gives the line in the file without it.
