@@ -5,6 +5,7 @@ import cli
 import io
 import sockets
 import system
+import ./label
 import ./lines { LineList }
 import ./original { Original, WouldReplaceOriginal }
 import ./progress { NoCrash, Progress, UnsteadyCrash }
@@ -23,6 +24,7 @@ data Options {
   folder: cli.File,
   keep: List<LineList>,  // keep the statements on these lines, as in 3,5-6
   exact: Bool,  // keep the failing statement, its whole message and its values
+  label: Bool,  // start smallest.py with a comment that says how it fails
   steps: runner.Steps = 20_000_000,  // how many lines one run may execute
   time: Duration = 30s,  // how long one run may take
   megabytes: runner.Megabytes = 2000,  // how much memory one run may use
@@ -50,7 +52,7 @@ fn explain(outcome: Outcome, limits: Limits) -> Text {
 fn script_path(folder: Path) -> Path { "{folder}/smallest.py" }
 fn record_path(folder: Path) -> Path { "{folder}/cuts.txt" }
 
-fn run(path: Path, folder: Path, limits: Limits, watch: Watch) {
+fn run(path: Path, folder: Path, limits: Limits, watch: Watch, is_labelled: Bool = false) {
   // It's the user's script that each save spares.
   claim before Original.save_other(spared, _, _) { spared.path == path }
 
@@ -69,18 +71,20 @@ fn run(path: Path, folder: Path, limits: Limits, watch: Watch) {
   claim Original.save_other.calls.size <= 2
   claim before Original.save_other(_, output, contents) {
     any search.shrink(progress) returned history {
-      (output == script_path(folder) and contents == progress.best.source())
-        or (output == record_path(folder) and contents == record.write(progress, history).bytes)
+      (output == script_path(folder) and contents == label.result_file(progress, is_labelled))
+        or (output == record_path(folder)
+          and contents == record.write(progress, history, is_labelled).bytes)
     }
   }
 
   claim if succeeds {
     any search.shrink(progress) returned history {
       (any Original.save_other(_, output, contents) returned _ {
-        output == script_path(folder) and contents == progress.best.source()
+        output == script_path(folder) and contents == label.result_file(progress, is_labelled)
       })
         and (any Original.save_other(_, output, contents) returned _ {
-          output == record_path(folder) and contents == record.write(progress, history).bytes
+          output == record_path(folder)
+            and contents == record.write(progress, history, is_labelled).bytes
         })
     }
   }
@@ -98,8 +102,8 @@ fn run(path: Path, folder: Path, limits: Limits, watch: Watch) {
   // A long search can be stopped without losing what it has found.
   (history, signal) =
     sockets.until_signal([:int, :term, :hup], 10s, () => search.shrink(edit progress))
-  original.save_other(script_path(folder), progress.best.source())
-  original.save_other(record_path(folder), record.write(progress, history))
+  original.save_other(script_path(folder), label.result_file(progress, is_labelled))
+  original.save_other(record_path(folder), record.write(progress, history, is_labelled))
   Console.print(record.summary(progress, history))
   if progress.best_crash.drew_unseeded {
     io.print_error("smallest: the result {record.no_seed_warning}")
@@ -119,7 +123,7 @@ fn main() -> u8 {
   options = cli.read<Options>("smallest") catch e { return cli.report(e) }
   limits = Limits { steps: options.steps, time: options.time, megabytes: options.megabytes }
   watch = Watch { lines: options.keep.flat_map(list => list.spans), exact: options.exact }
-  run(options.script.path(), options.folder.path(), limits, watch) catch e {
+  run(options.script.path(), options.folder.path(), limits, watch, options.label) catch e {
     return match e {
       NoCrash(refusal) => {
         exit_code: u8 = if refusal.outcome is :no_statement(_) { 2 } else { 1 }

@@ -230,6 +230,69 @@ test "lists of lines add up, and go together with --exact" with scenarios {
   )
 }
 
+// Checks that a folder has this code below a label, and a record that agrees with the label.
+fn expect_labelled(folder: Str, failure: Str, code: Str) {
+  expect read_file("{folder}/smallest.py") == "# Fails at {failure}\n{code}"
+  expect read_file("{folder}/cuts.txt") is some(cuts)
+    and cuts.contains("\nsmallest.py fails at {failure}\n")
+}
+
+fn success(summary: Str) -> CommandResult { CommandResult { stdout: "{summary}\n" } }
+
+const by_zero = "ZeroDivisionError: division by zero"
+
+test "the label doesn't count toward a size, until its file is shrunk again" with scenarios {
+  with_script("import os\n1 / 0\n", () => {
+    expect run_command("in.py out --label")
+      == success("ZeroDivisionError from line 2: size 11 to 3 in 1 cut")
+    expect_labelled("out", "line 2 with {by_zero}", "1 / 0\n")
+    expect run_command("out/smallest.py again --label")
+      == success("ZeroDivisionError from line 2: size 52 to 3 in 1 cut")
+    expect_labelled("again", "line 2 with {by_zero}", "1 / 0\n")
+  })
+}
+
+test "the label has the result's own message" with scenarios {
+  with_script("float('12,2')\n", () => {
+    expect run_command("in.py out --label")
+      == success("ValueError from line 1: size 13 to 9 in 1 cut")
+    failure = "line 2 with ValueError: could not convert string to float: ''"
+    expect_labelled("out", failure, "float('')\n")
+    expect run_command("out/smallest.py again --exact")
+      == success("ValueError from line 2: size 68 to 9 in 1 cut")
+  })
+}
+
+test "--label goes together with --keep and --exact" with scenarios {
+  check = "def check(n):\n    assert n > 5\ncheck(3)\n"
+  with_script("import os\ndepth = 250\n{check}", () => {
+    expect run_command("in.py out --keep 2 --exact --label")
+      == success("AssertionError from line 4: size 46 to 38 in 1 cut")
+    expect_labelled("out", "line 5 with AssertionError", "depth = 250\n\n{check}")
+    expect run_command("out/smallest.py again --keep 2-6")
+      == success("AssertionError from line 5: size 69 to 38 in 1 cut")
+  })
+}
+
+test "a script is labelled even if no cut works" with scenarios {
+  with_script("1/0", () => {
+    expect run_command("in.py out --label")
+      == success("ZeroDivisionError from line 1: size 3 to 3 in 0 cuts")
+    expect_labelled("out", "line 2 with {by_zero}", "1/0")
+    expect run_command("out/smallest.py again")
+      == success("ZeroDivisionError from line 2: size 52 to 3 in 1 cut")
+    expect read_file("again/smallest.py") == "1 / 0\n"
+  })
+}
+
+test "--label changes nothing in the record but the result's line" with scenarios {
+  with_script("rates = [4, 0]\nfor rate in rates:\n    print(1 / rate)\n", () => {
+    expect run_command("in.py out --label") == run_command("in.py plain")
+    plain = read_file("plain/cuts.txt") else panic("nothing was written")
+    expect read_file("out/cuts.txt") == plain.replace("py fails at line 1 ", "py fails at line 2 ")
+  })
+}
+
 // What the user may do to her script while the search is running.
 type Meddling = rename | link | edit_and_link
 type Meddler { meddling: Meddling, output: Path }

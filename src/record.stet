@@ -24,14 +24,14 @@ pub fn summary(progress: Progress, history: History) -> Text {
   "{error}: {sizes} in {progress.cuts.size.with_noun("cut")}{ending}"
 }
 
-pub fn write(progress: Progress, history: History) -> Text {
+pub fn write(progress: Progress, history: History, is_labelled: Bool = false) -> Text {
   claim result.contains(cuts_table(progress.cuts))
 
   """
     {summary(progress, history)}
 
-    The original fails at {describe(progress.original_crash)}
-    smallest.py fails at {describe(progress.best_crash)}
+    The original fails at {describe(progress.original_crash, is_labelled: false)}
+    smallest.py fails at {describe(progress.best_crash, is_labelled)}
     {describe_cause(progress)}
     Sizes are in bytes, without white space. The lines below are the original's.
 
@@ -44,12 +44,18 @@ fn name_of(crash: Crash) -> Text {
   if crash.group is some(group) { "{crash.kind} in {group}" } else { crash.kind }
 }
 
-fn describe(crash: Crash) -> Text {
+// The label has these words too. It's a line of its own, so it moves the code down by one.
+pub fn describe_failure(crash: Crash, is_labelled: Bool) -> Text {
+  line = if is_labelled { crash.place.line + 1 } else { crash.place.line }
   name = name_of(crash)
   error = if crash.message.is_empty() { name } else { "{name}: {crash.message}" }
-  warning = if crash.drew_unseeded { "\n  It {no_seed_warning}." } else { "" }
 
-  "line {crash.place.line} with {printf.replace_control_chars(error)}{warning}"
+  "line {line} with {printf.replace_control_chars(error)}"
+}
+
+fn describe(crash: Crash, is_labelled: Bool) -> Text {
+  warning = if crash.drew_unseeded { "\n  It {no_seed_warning}." } else { "" }
+  "{describe_failure(crash, is_labelled)}{warning}"
 }
 
 // Returns whole lines, or nothing if no option asked for the cause.
