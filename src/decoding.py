@@ -3,7 +3,11 @@ import io
 import tokenize
 
 
-def lines_of(source):
+def encoding_of(source):
     # Python lets a comment have bytes that aren't in the script's encoding, though `tokenize` doesn't.
     encoding, _ = tokenize.detect_encoding(io.BytesIO(source.decode(errors="replace").encode()).readline)
-    return io.TextIOWrapper(io.BytesIO(source), encoding, errors="replace").readlines()
+    return encoding
+
+
+def lines_of(source):
+    return io.TextIOWrapper(io.BytesIO(source), encoding_of(source), errors="replace").readlines()

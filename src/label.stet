@@ -18,3 +18,15 @@ pub fn result_file(progress: Progress, is_labelled: Bool) -> List<u8> {
   start = if source.starts_with(byte_order_mark) { byte_order_mark.size } else { 0 }
   concat([source[..start], line_for(progress.best_crash), source[start..]])
 }
+
+// Whether the result can take its label, and still be the same script.
+pub fn fits(progress: Progress) -> Bool {
+  reads_as_written(progress, result_file(progress, is_labelled: true))
+}
+
+// Python looks for `coding: NAME` in a file's first two lines. A message may read like that, and
+// the label may push the script's own out of reach.
+fn reads_as_written(progress: Progress, labelled: [u8]) -> Bool {
+  code = runner.decode(progress.best.source()) else return false
+  runner.decode(labelled) == line_for(progress.best_crash) + code
+}

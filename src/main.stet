@@ -5,6 +5,7 @@ import cli
 import io
 import sockets
 import system
+import unix
 import ./label
 import ./lines { LineList }
 import ./original { Original, WouldReplaceOriginal }
@@ -52,7 +53,9 @@ fn explain(outcome: Outcome, limits: Limits) -> Text {
 fn script_path(folder: Path) -> Path { "{folder}/smallest.py" }
 fn record_path(folder: Path) -> Path { "{folder}/cuts.txt" }
 
-fn run(path: Path, folder: Path, limits: Limits, watch: Watch, is_labelled: Bool = false) {
+const stop_signals: List<unix.SignalKind> = [:int, :term, :hup]
+
+fn run(path: Path, folder: Path, limits: Limits, watch: Watch, wants_label: Bool = false) {
   // It's the user's script that each save spares.
   claim before Original.save_other(spared, _, _) { spared.path == path }
 
@@ -71,20 +74,22 @@ fn run(path: Path, folder: Path, limits: Limits, watch: Watch, is_labelled: Bool
   claim Original.save_other.calls.size <= 2
   claim before Original.save_other(_, output, contents) {
     any search.shrink(progress) returned history {
-      (output == script_path(folder) and contents == label.result_file(progress, is_labelled))
+      (output == script_path(folder)
+          and contents == label.result_file(progress, label.fits returned true))
         or (output == record_path(folder)
-          and contents == record.write(progress, history, is_labelled).bytes)
+          and contents == record.write(progress, history, label.fits returned true).bytes)
     }
   }
 
   claim if succeeds {
     any search.shrink(progress) returned history {
       (any Original.save_other(_, output, contents) returned _ {
-        output == script_path(folder) and contents == label.result_file(progress, is_labelled)
+        output == script_path(folder)
+          and contents == label.result_file(progress, label.fits returned true)
       })
         and (any Original.save_other(_, output, contents) returned _ {
           output == record_path(folder)
-            and contents == record.write(progress, history, is_labelled).bytes
+            and contents == record.write(progress, history, label.fits returned true).bytes
         })
     }
   }
@@ -100,8 +105,11 @@ fn run(path: Path, folder: Path, limits: Limits, watch: Watch, is_labelled: Bool
   io.make_folders(folder)
 
   // A long search can be stopped without losing what it has found.
-  (history, signal) =
-    sockets.until_signal([:int, :term, :hup], 10s, () => search.shrink(edit progress))
+  (history, signal) = sockets.until_signal(stop_signals, 10s, () => search.shrink(edit progress))
+
+  // A signal that comes while the label is being tried only costs the label.
+  (is_labelled, late_signal) =
+    sockets.until_signal(stop_signals, 10s, () => wants_label and label.fits(progress))
   original.save_other(script_path(folder), label.result_file(progress, is_labelled))
   original.save_other(record_path(folder), record.write(progress, history, is_labelled))
   Console.print(record.summary(progress, history))
@@ -109,7 +117,13 @@ fn run(path: Path, folder: Path, limits: Limits, watch: Watch, is_labelled: Bool
     io.print_error("smallest: the result {record.no_seed_warning}")
   }
 
-  if signal is some(received) { Signals.exit_with_signal(received) }
+  if wants_label and not is_labelled {
+    io.print_error(
+      "smallest: the label was left out, since the result may not fail the same way with it"
+    )
+  }
+
+  if (signal else late_signal) is some(received) { Signals.exit_with_signal(received) }
   if history.ending is :cutter_failed { fail NoAnswer {} }
 }
 

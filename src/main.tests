@@ -293,6 +293,19 @@ test "--label changes nothing in the record but the result's line" with scenario
   })
 }
 
+test "a result that its label would break is saved without it" with scenarios {
+  code = "''.encode('foo')\n"
+  with_script("import os\n{code}", () => {
+    stderr =
+      "smallest: the label was left out, since the result may not fail the same way with it\n"
+    plain = run_command("in.py plain --exact")
+    expect plain == success("LookupError from line 2: size 24 to 16 in 1 cut")
+    expect run_command("in.py out --exact --label") == CommandResult { ..plain, stderr }
+    expect read_file("out/smallest.py") == code
+    expect read_file("out/cuts.txt") == read_file("plain/cuts.txt")
+  })
+}
+
 // What the user may do to her script while the search is running.
 type Meddling = rename | link | edit_and_link
 type Meddler { meddling: Meddling, output: Path }

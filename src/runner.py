@@ -16,7 +16,7 @@ import threading
 import types
 from collections import Counter, defaultdict
 
-from decoding import lines_of
+from decoding import encoding_of, lines_of
 from stet import Crash, Outcome, Place, Seeding
 
 FILE_NAME = "<script>"
@@ -75,6 +75,13 @@ def run(source, max_steps, megabytes, watch):
 
     threading.Thread(target=run_to_end, daemon=True).start()
     return endings.get()
+
+
+def decode(source):
+    try:
+        return printable(source.decode(encoding_of(source)))
+    except (SyntaxError, ValueError, LookupError):
+        return None
 
 
 def silence_output():

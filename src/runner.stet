@@ -69,6 +69,15 @@ pub type Outcome =
 
 pub port Runner {
   run(source: [u8], max_steps: Steps, megabytes: Megabytes, watch: Watch) within forever -> Outcome
+
+  // Reads the source in the encoding that it declares, unless that's unknown or doesn't fit it.
+  decode(source: [u8]) readonly within forever -> Text?
+}
+
+pub fn decode(source: [u8]) -> Text? {
+  answer = tasks.isolated(() => Runner.decode(source)) catch _ { return none }
+  :ok(text) = answer else return none
+  text
 }
 
 pub fn run(source: [u8], limits: Limits, watch: Watch = Watch {}) -> Outcome {

@@ -88,6 +88,8 @@ const top = Place { line: 1, column: 0 }
 shared type AlwaysCrashes {}
 
 AlwaysCrashes is Runner {
+  fn decode(self, _source: [u8]) -> Runner.decode { panic("only a label needs this") }
+
   fn run(
     self,
     _source: [u8],
