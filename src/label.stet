@@ -1,7 +1,9 @@
 // The comment that --label puts above the result, to tell a partner which error to expect.
+import ./lines { LineList }
 import ./progress { Progress }
 import ./record
-import ./runner { Crash }
+import ./runner { Crash, Watch }
+import ./script { Place }
 
 const byte_order_mark: [u8; 3] = [0xef, 0xbb, 0xbf]
 
@@ -21,7 +23,8 @@ pub fn result_file(progress: Progress, is_labelled: Bool) -> List<u8> {
 
 // Whether the result can take its label, and still be the same script.
 pub fn fits(progress: Progress) -> Bool {
-  reads_as_written(progress, result_file(progress, is_labelled: true))
+  labelled = result_file(progress, is_labelled: true)
+  reads_as_written(progress, labelled) and fails_as_written(progress, labelled)
 }
 
 // Python looks for `coding: NAME` in a file's first two lines. A message may read like that, and
@@ -29,4 +32,42 @@ pub fn fits(progress: Progress) -> Bool {
 fn reads_as_written(progress: Progress, labelled: [u8]) -> Bool {
   code = runner.decode(progress.best.source()) else return false
   runner.decode(labelled) == line_for(progress.best_crash) + code
+}
+
+// A script can look at its own text and line numbers, so even a comment may change what it does.
+fn fails_as_written(progress: Progress, labelled: [u8]) -> Bool {
+  best = progress.best_crash
+  kept = LineList.of(best.kept.map(statement => below_label(statement.place).line))
+  watch = Watch { lines: kept.spans, exact: progress.watch.exact }
+
+  // The label shouldn't get the blame for bad luck.
+  tries = if best.drew_unseeded or best.may_see_set_order { 20 } else { 3 }
+  for _ in 0..tries {
+    :crashed(crash) = runner.run(labelled, progress.limits, watch) else continue
+    if not has_same_cause(best, crash) { continue }
+    if crash.message == best.message or (not watch.exact and message_varies(progress)) {
+      return true
+    }
+  }
+
+  false
+}
+
+fn below_label(place: Place) -> Place { Place { ..place, line: place.line + 1 } }
+
+fn has_same_cause(best: Crash, labelled: Crash) -> Bool {
+  reached = Set.of(labelled.kept.filter(found => found.ran).map(found => found.place))
+
+  labelled.kind == best.kind
+    and labelled.group == best.group
+    and labelled.place == below_label(best.place)
+    and labelled.held == best.held
+    and (best.drew_unseeded or not labelled.drew_unseeded)
+    and best.kept.all(mine => not mine.ran or reached.has(below_label(mine.place)))
+}
+
+// A message that quotes the time, say, differs in each run, with a label or without.
+fn message_varies(progress: Progress) -> Bool {
+  runner.run(progress.best.source(), progress.limits) is :crashed(crash)
+    and crash.message != progress.best_crash.message
 }

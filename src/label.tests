@@ -1,4 +1,4 @@
-import ./runner { Limits, Runner, Watch }
+import ./runner { Limits, Runner }
 
 const limits = Limits { steps: 1000, time: 60s, megabytes: 500 }
 
@@ -13,6 +13,10 @@ test "the label is one line, in the record's words" {
     ("import random; assert random.random() > 1", "AssertionError"),
   )
   expect labelled(source) == "# Fails at line 2 with {error}\n{source}".bytes
+}
+
+test "the label gives the line where the failing statement starts" {
+  expect labelled("\nx = (1,\n  1 / 0)").starts_with("# Fails at line 3 with ")
 }
 
 test "a byte-order mark stays first" {
@@ -47,4 +51,46 @@ test "a script's own encoding has to stay in reach, and suit the label" {
 test "there's no label if Python gives no answer" {
   Runner.decode.answer_next(each(:malformed, :timed_out))
   expect not fits_on("1 / 0")
+}
+
+// This is 0, until a label goes above it.
+const set_shift = "import random, sys; shift = sys._getframe().f_lineno - 1\n"
+
+test "a label mustn't change how the script fails" {
+  code = each(
+    "1 / shift",
+    "1 / shift\n1 / 0",
+    "1 / shift; 1 / 0",
+    "raise [KeyError, IndexError][shift]",
+    "raise ExceptionGroup('', [KeyError()]) if shift else KeyError",
+    "raise KeyError(shift)",
+    "while shift:\n  pass\n1 / 0",
+    "if shift: random.random()\n1 / 0",
+  )
+  expect not fits_on(set_shift + code)
+}
+
+test "a label mustn't lose a cause that the user asked to keep" {
+  (code, watch) = each(
+    ("shift / 0", Watch { exact: true }),
+    ("if not shift:\n  depth = 250\n1 / 0", Watch { lines: LineList.of([3]).spans }),
+  )
+  expect fits_on(set_shift + code) and not fits_on(set_shift + code, watch)
+}
+
+test "a label suits a kept statement that shares its line, or never ran" {
+  watch = Watch { lines: LineList.of([2]).spans, exact: each(false, true) }
+  expect fits_on("n = 0; 1 / n\nprint(n)", watch)
+}
+
+test "a message that changes in every run is still labelled" {
+  expect fits_on("import time\ngetattr(0, str(time.time_ns()))")
+}
+
+test "a result that doesn't fail every time gets several tries" {
+  (source, tries) = each(("1 / 0", 3), ("import random\nrandom.random() / 0", 20), ("\{1} / 0", 20))
+  misses = each(tries - 1, tries)
+  progress = Progress.start(source, limits)
+  for _ in 0..misses { Runner.run.answer_next(:ok(:finished)) }
+  expect fits(progress) == (misses < tries)
 }
