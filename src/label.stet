@@ -11,8 +11,24 @@ fn line_for(crash: Crash) -> Text {
   "# Fails at {record.describe_failure(crash, is_labelled: true)}\n"
 }
 
+spec fn has_label(file: [u8], failure: [u8], code: [u8]) -> Bool {
+  label = "# Fails at ".bytes + failure + "\n".bytes
+  if code.starts_with([0xef, 0xbb, 0xbf]) {
+    file == code[..3] + label + code[3..]
+  } else {
+    file == label + code
+  }
+}
+
 // Returns the contents of smallest.py.
 pub fn result_file(progress: Progress, is_labelled: Bool) -> List<u8> {
+  claim if not is_labelled { result == progress.best.source() }
+
+  // The label has the record's words, and no code is lost, changed or left above it.
+  claim if is_labelled {
+    has_label(result, record.describe_failure(progress.best_crash, true), progress.best.source())
+  }
+
   source = progress.best.source()
   if not is_labelled { return source }
 
@@ -23,6 +39,18 @@ pub fn result_file(progress: Progress, is_labelled: Bool) -> List<u8> {
 
 // Whether the result can take its label, and still be the same script.
 pub fn fits(progress: Progress) -> Bool {
+  // A partner never gets a labelled file that wasn't seen to raise that error at that line.
+  spec best = progress.best_crash
+  claim if result {
+    any runner.run(ran, _, _) returned outcome {
+      ran == result_file(progress, true)
+        and outcome is :crashed(crash)
+        and (crash.kind, crash.group) == (best.kind, best.group)
+        and crash.place.line == best.place.line + 1
+        and if progress.watch.exact { crash.message == best.message and crash.held == best.held }
+    }
+  }
+
   labelled = result_file(progress, is_labelled: true)
   reads_as_written(progress, labelled) and fails_as_written(progress, labelled)
 }

@@ -70,6 +70,11 @@ fn run(path: Path, folder: Path, limits: Limits, watch: Watch, wants_label: Bool
   // No failure of the search can come between what it has found and the saves.
   claim not search.shrink called or Original.save_other called
 
+  // A label is only tried if it's asked for, and once the cuts have been made.
+  claim before label.fits(tried) {
+    wants_label and any search.shrink(progress) returned _ { identical(progress, tried) }
+  }
+
   // Both files are saved once, with what that search ended on.
   claim Original.save_other.calls.size <= 2
   claim before Original.save_other(_, output, contents) {

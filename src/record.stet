@@ -26,12 +26,13 @@ pub fn summary(progress: Progress, history: History) -> Text {
 
 pub fn write(progress: Progress, history: History, is_labelled: Bool = false) -> Text {
   claim result.contains(cuts_table(progress.cuts))
+  claim result.contains(describe("smallest.py", progress.best_crash, is_labelled))
 
   """
     {summary(progress, history)}
 
-    The original fails at {describe(progress.original_crash, is_labelled: false)}
-    smallest.py fails at {describe(progress.best_crash, is_labelled)}
+    {describe("The original", progress.original_crash, is_labelled: false)}
+    {describe("smallest.py", progress.best_crash, is_labelled)}
     {describe_cause(progress)}
     Sizes are in bytes, without white space. The lines below are the original's.
 
@@ -46,6 +47,8 @@ fn name_of(crash: Crash) -> Text {
 
 // The label has these words too. It's a line of its own, so it moves the code down by one.
 pub fn describe_failure(crash: Crash, is_labelled: Bool) -> Text {
+  claim if is_labelled { result.starts_with("line {crash.place.line + 1} with ") }
+
   line = if is_labelled { crash.place.line + 1 } else { crash.place.line }
   name = name_of(crash)
   error = if crash.message.is_empty() { name } else { "{name}: {crash.message}" }
@@ -53,9 +56,11 @@ pub fn describe_failure(crash: Crash, is_labelled: Bool) -> Text {
   "line {line} with {printf.replace_control_chars(error)}"
 }
 
-fn describe(crash: Crash, is_labelled: Bool) -> Text {
+fn describe(name: Str, crash: Crash, is_labelled: Bool) -> Text {
+  claim result.starts_with("{name} fails at {describe_failure(crash, is_labelled)}")
+
   warning = if crash.drew_unseeded { "\n  It {no_seed_warning}." } else { "" }
-  "{describe_failure(crash, is_labelled)}{warning}"
+  "{name} fails at {describe_failure(crash, is_labelled)}{warning}"
 }
 
 // Returns whole lines, or nothing if no option asked for the cause.
