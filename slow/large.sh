@@ -28,3 +28,13 @@ grep -qF 'stage417([417, 418, 419])' long/smallest.py
 test "$(grep -c . long/smallest.py)" = 3500
 "$PROGRAM" wide.py wide --exact --keep 1 | grep '^TypeError from line 2:'
 cmp wide.py wide/smallest.py
+
+"$PROGRAM" long.py long --keep 1-3600 --label | grep '^ZeroDivisionError from line 2090:'
+head -n 1 long/smallest.py | grep -x '# Fails at line 2091 with ZeroDivisionError: division by zero'
+"$PROGRAM" wide.py wide --exact --keep 1 --label | grep '^TypeError from line 2:'
+tail -n +2 wide/smallest.py | cmp wide.py -
+
+# A label has all of a message of 20 MB.
+echo "raise ValueError('x' * 20000000)" > wordy.py
+"$PROGRAM" wordy.py wordy --exact --label | grep '^ValueError from line 1:'
+test "$(head -n 1 wordy/smallest.py | tr -cd x | wc -c)" = 20000000

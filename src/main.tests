@@ -390,3 +390,13 @@ test "what the search has found is saved if the cutter dies"
   expect io.read_text("smallest.py") == "1 / 0\n"
   expect io.read_text("cuts.txt").contains("in 1 cut, until the cutter failed\n")
 }
+
+test "a result is labelled even if the cutter dies"
+    with Fs, Disk, FileInfo, FileControl = FakeDisk.new() {
+  io.save("in.py", mine)
+  with Cutter = DyingCutter { death: :garbles }, Signals = sockets.FakeSignals {} {
+    expect run("in.py", ".", limits, Watch {}, wants_label: true) fails NoAnswer {}
+  }
+
+  expect io.read_text("smallest.py") == "# Fails at line 2 with {by_zero}\n1 / 0\n"
+}
