@@ -107,6 +107,22 @@ message or held values differ, nothing is written:
 
     smallest: the failure changes from run to run, so --exact can't hold it
 
+## Telling your partner what to expect
+**Use `--label` if you send `smallest.py` alone.** It then starts with a comment that has the result's own line,
+error and message, as the record gives them:
+
+    # Fails at line 2 with ZeroDivisionError: division by zero
+    1 / 0
+
+The label is added after the search, so it changes no cut and counts toward no size. The labelled file is run
+before it's saved, even after Ctrl-C. Another Ctrl-C skips that run, and the label with it.
+
+Even a comment can change a script. Python takes a message such as `unknown encoding: foo` for the file's own
+encoding, and a script may read its own line numbers. You then get the result without a label, the usual exit code,
+and this:
+
+    smallest: the label was left out, since the result may not fail the same way with it
+
 ## Limits that you may meet
 - A script that carries on without what the sandbox lacks, as after a `glob` that finds nothing, isn't
   refused. It may fail in another way here, so **check that the error that's printed is yours.** A crash
@@ -157,8 +173,13 @@ These hold whatever cuts are proposed, given what the Python side reports.
 - A version is never accepted if one of its runs ran out of steps. Counting them is only tested.
 - The list of cuts has one for each accepted version, and leads from the original's size to the best
   version's with no gap. The best version is at least as small as every accepted one.
-- Only two things are ever saved: the best version, and a record with a row for each of its cuts.
+- Only two things are ever saved: the best version with any label, and a record with a row for each of its cuts.
   A search that ends with exit code 0 has saved both.
+- A label is only tried once the search is over, and leaves the code below it as it was. The record has the
+  label's line, error and message. A labelled file is only saved if a run of it raised that class of error at that
+  line, and with `--exact` had that message and your held values. The other checks on it are only tested: its
+  encoding, its kept statements, its draws, and its message without `--exact`. So are the label's wording, and that
+  it isn't left out needlessly.
 - Each save is checked on the spot to be neither the file that was read, even if that has been renamed,
   nor the file that now has its name. The Stet code changes files in no other way. Another program
   could still move the script in the instant between that check and the save.
@@ -175,6 +196,8 @@ These hold whatever cuts are proposed, given what the Python side reports.
 - That the search goes on after a candidate kills or hangs Python, in `test/hostile.sh`, and that its
   result is saved if the Python that makes the cuts dies.
 - That the search favors what works, that it ends with no cut left, and that Ctrl-C keeps its result.
+- That `--label` changes no cut, size or exit code. `test/label.py` checks labels against plain Python, in several
+  encodings and after Ctrl-C.
 - Reading the arguments, the two files' names, the warning, and the record's layout and other lines.
 - `slow/large.sh` shrinks a script of 3,600 lines and one with 100,000 numbers, in about a minute each,
   with and without the options. `slow/example.sh` tries `--exact` on the example.
