@@ -153,36 +153,38 @@ and this:
   runs into one folder, and a kill or a failed save loses the search.
 
 ## What's proved
-These hold whatever cuts are proposed, given what the Python side reports.
-- A version is accepted exactly when it's strictly smaller, and each of its runs fails like the
-  original: with the same class and wording of error, from the same original statement, and with no
-  lost seed. It gets three runs, or 20 if it can see the order of a set. Finding the statement, and
-  following it through the cuts by a mark, are only tested. So is noticing sets, and telling your own
-  `raise` from Python's errors. `--keep` and `--exact` add the next two conditions, and take none away.
-- In each run of an accepted version, each kept statement reads as in your script, is in the same branch of
-  the same statement, and runs if it did in your script. Finding the statements for your lines, reading
-  them and noticing that they run are only tested.
-- With `--exact`, each of those runs has your whole message and your held values. The search only starts if
-  your script's own three or 20 runs agree on those, and on the error's class and statement. Finding the
-  variables, and summing up each value in a 128-bit digest, are only tested.
-- Once a version has no unseeded draw, no later version has one. If an accepted version has one, each
-  statement gave at least as many seeds as before the cut. Both go by each version's first run. Noticing
-  the seeds and the draws is only tested.
-- Each run gets at least as many steps as the original took, and the same memory. That it gets enough
-  time is only tested.
-- A version is never accepted if one of its runs ran out of steps. Counting them is only tested.
-- The list of cuts has one for each accepted version, and leads from the original's size to the best
-  version's with no gap. The best version is at least as small as every accepted one.
-- Only two things are ever saved: the best version with any label, and a record with a row for each of its cuts.
+These hold whatever cuts are proposed, but they're about what the sandboxed Python reports of each run. That isn't
+always what plain Python does, so a result may fail with another error or message there, or not at all, whatever its
+label says. **Run `smallest.py` once yourself before you send it.** REVIEWS.md has the known cases.
+
+- **The same failure.** A version is accepted if it's strictly smaller and fails like your script in each of three
+  runs, or 20 if it can see a set's order. That means the same class and wording of error, from the same original
+  statement, with no seed lost. Nothing else gets a version accepted, and only the next two rules can still refuse it.
+  It's only tested that Python finds the statement, follows it through the cuts, notices sets and tells your own
+  `raise` from its errors.
+- **Kept statements.** In each run of an accepted version, a kept statement reads as you wrote it, is in the same
+  branch of the same statement, and runs if it did in your script. Finding the statements for your lines, reading them
+  and noticing that they run are only tested.
+- **`--exact`.** Each run of an accepted version has your whole message and your held values. The search only starts
+  if your script's own three or 20 runs agree on those, and on the error's class and statement. Finding the variables
+  and comparing their values, which is done by a 128-bit digest, are only tested.
+- **Seeds.** Once a version has no unseeded draw, no later version has one. While there is one, no cut makes a
+  statement give fewer seeds. Both rules go by each version's first run. Noticing seeds and draws is only tested.
+- **Limits.** A version is never accepted if one of its runs ran out of steps. The search starts by allowing each run
+  the same memory as your script, and at least the steps that it took. It isn't proved that those limits stay the same
+  after a cut. Counting steps, and allowing enough time, are only tested.
+- **The cuts.** The list has one cut for each accepted version, and leads from your script's size to the result's with
+  no gap. No accepted version is smaller than the result.
+- **What's saved.** Only two things are ever saved: the result with any label, and a record with a row for each cut.
   A search that ends with exit code 0 has saved both.
-- A label is only tried once the search is over, and leaves the code below it as it was. The record has the
-  label's line, error and message. A labelled file is only saved if a run of it raised that class of error at that
-  line, and with `--exact` had that message and your held values. The other checks on it are only tested: its
-  encoding, its kept statements, its draws, and its message without `--exact`. So are the label's wording, and that
-  it isn't left out needlessly.
-- Each save is checked on the spot to be neither the file that was read, even if that has been renamed,
-  nor the file that now has its name. The Stet code changes files in no other way. Another program
-  could still move the script in the instant between that check and the save.
+- **The label.** It's added after the search, leaves the code below it as it was, and has the same line, error and
+  message as the record. The labelled file is checked each time: it's only saved if a run of it raised that class of
+  error at that line. With `--exact`, that run also had your message and held values. The checks on its encoding, kept
+  statements and draws, and on its message without `--exact`, are only tested. So are the label's wording, and that it
+  isn't left out needlessly.
+- **Your file.** Just before each save, the program checks that it isn't about to replace your script, even if you've
+  renamed it, or the file that now has its name. The Stet code changes files in no other way. Another program could
+  still move the script in the instant between that check and the save.
 
 ## What's only tested
 - That errors are blamed on the right statement, and that cuts keep the marks. `test/marks.py` tries
