@@ -68,7 +68,9 @@ pub type Outcome =
   | broke_python
 
 pub port Runner {
-  run(source: [u8], max_steps: Steps, megabytes: Megabytes, watch: Watch) within forever -> Outcome
+  // The sandbox lets a script change nothing.
+  run(source: [u8], max_steps: Steps, megabytes: Megabytes, watch: Watch) readonly within forever
+    -> Outcome
 
   // Reads the source in the encoding that it declares, unless that's unknown or doesn't fit it.
   decode(source: [u8]) readonly within forever -> Text?
