@@ -306,6 +306,20 @@ test "a result that its label would break is saved without it" with scenarios {
   })
 }
 
+test "an import that the failure needs isn't cut" with scenarios {
+  class = "class Table(collections.abc.Mapping):\n    pass\nTable()\n"
+  expect_shrunk(
+    "import collections\nimport collections.abc\n{class}",
+    "TypeError from line 5: size 85 to 68 in 1 cut",
+    "import collections.abc\n\n{class}",
+  )
+}
+
+test "a crash for want of an import is shrunk" with scenarios {
+  source = "import collections\ncollections.abc\n"
+  expect_shrunk(source, "AttributeError from line 2: size 32 to 32 in 0 cuts", source)
+}
+
 // What the user may do to her script while the search is running.
 type Meddling = rename | link | edit_and_link
 type Meddler { meddling: Meddling, output: Path }
