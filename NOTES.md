@@ -18,6 +18,7 @@ None.
 11. Neither `--keep` nor `--exact` lets a version through that the other rules would refuse.
 12. The label and the record agree on the result's line, error and message.
 13. `--label` never changes which cuts are made.
+14. No cut takes away an import that the result needs in order to fail like my script.
 
 ## Other rules
 - The same kind of error means its class and its wording. The wording is the message as far as its first
@@ -41,6 +42,8 @@ None.
   and the search goes on.
 - The sandbox has no temporary folder, user name, signal handlers or `asyncio.get_event_loop`. The
   script's `__file__` is a name in the working folder, which can't be opened.
+- A script starts with the modules that Python 3.11 has loaded if no packages are installed. It can reach
+  another, even through `sys.modules` or a package, only once it or a library has imported that.
 - A lack of memory, a missing package or a stop by the sandbox is still refused if another error is
   raised from it, while handling it or in a group with it.
 - The script can recurse as deep as in plain Python, even if it sets its own limit. Endless recursion

@@ -17,6 +17,7 @@ import types
 from collections import Counter, defaultdict
 
 from decoding import encoding_of, lines_of
+from script_modules import hide_modules
 from stet import Crash, Outcome, Place, Seeding
 
 FILE_NAME = "<script>"
@@ -274,7 +275,7 @@ def watch_random():
 def may_see_set_order(tree):
     """Whether the script makes a set, other than just to sort it, count it or look something up in it."""
     sets, harmless = set(), set()
-    for node in ast.walk(tree):
+    for node in nodes_of(tree):
         match node:
             case ast.Set() | ast.SetComp() | ast.Name("set" | "frozenset"):
                 sets.add(node)
@@ -283,6 +284,14 @@ def may_see_set_order(tree):
             case ast.Call(ast.Name("sorted" | "len"), [items], []) | ast.Compare(_, [ast.In() | ast.NotIn()], [items]):
                 harmless.add(items.func if isinstance(items, ast.Call) else items)
     return bool(sets - harmless)
+
+
+def nodes_of(tree):
+    """`ast.walk` won't do, since it imports a module each time that it's called."""
+    nodes = [tree]
+    for node in nodes:
+        nodes += ast.iter_child_nodes(node)
+    return nodes
 
 
 def is_dict_view(node):
@@ -304,6 +313,7 @@ def execute(code, source):
     site.setquit()
     site.sethelper()
     site.setcopyright()
+    hide_modules()
     discount_depth(own_depth())
     try:
         exec(code, module.__dict__)
@@ -467,7 +477,7 @@ def statement_at(tree, line, column):
 @functools.cache
 def statements_by_line(tree):
     by_line = defaultdict(list)
-    for node in ast.walk(tree):
+    for node in nodes_of(tree):
         if isinstance(node, ast.stmt):
             for line in range(start_of(node)[0], node.end_lineno + 1):
                 by_line[line].append(node)

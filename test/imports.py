@@ -18,7 +18,7 @@ raise ValueError(" ".join([*loaded] + [
 
 # These open a browser or windows, or install packages.
 NOT_FOR_COMPUTING = {"antigravity", "ensurepip", "idlelib", "tkinter", "turtle", "turtledemo"}
-STANDARD = sorted(name for name in sys.stdlib_module_names - NOT_FOR_COMPUTING if not name.startswith("_"))
+STANDARD = sorted(sys.stdlib_module_names - NOT_FOR_COMPUTING)
 
 TABLE = "class Table(collections.abc.Mapping): pass\nTable()"
 NEEDY_SCRIPTS = [
