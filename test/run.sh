@@ -47,3 +47,14 @@ done
 # The death of Python's process fails any simulated test, so it's tried here.
 printf 'import os\nos._exit(0)\n' > dies.py
 expect 1 'smallest: the script brings down Python itself' dies.py out
+
+# A file beside the script is out of reach, but one that's missing is the script's own error.
+mkdir analysis
+data="os.path.join(os.path.dirname(__file__), 'data.csv')"
+printf 'import os\nopen(%s)\n' "$data" > analysis/calc.py
+expect 0 'FileNotFoundError from line 2: size 64 to 64 in 0 cuts' analysis/calc.py out --keep 2
+printf 'import os\nwith open(%s) as f:\n    print(1 / int(f.read()))\n' "$data" > analysis/calc.py
+echo 0 > analysis/data.csv
+denied="[Errno 13] Permission denied: '$(pwd -P)/analysis/data.csv'"
+expect 1 "smallest: the script isn't self-contained: $denied" analysis/calc.py refused
+test ! -e refused
