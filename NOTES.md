@@ -19,6 +19,7 @@ None.
 12. The label and the record agree on the result's line, error and message.
 13. `--label` never changes which cuts are made.
 14. No cut takes away an import that the result needs in order to fail like my script.
+15. A script that stops at a file beside it, which plain Python can read, is refused from every folder.
 
 ## Other rules
 - The same kind of error means its class and its wording. The wording is the message as far as its first
@@ -40,8 +41,11 @@ None.
   compile, runs out of time or memory, kills Python, imports a package that isn't there or is stopped
   by the sandbox. Such an original is refused, and nothing is written. Such a candidate is refused,
   and the search goes on.
-- The sandbox has no temporary folder, user name, signal handlers or `asyncio.get_event_loop`. The
-  script's `__file__` is a name in the working folder, which can't be opened.
+- The sandbox has no temporary folder, user name, signal handlers or `asyncio.get_event_loop`.
+- Every version runs in the command's working folder, with the original's `__file__`, `sys.argv[0]` and `sys.path[0]`.
+  It can see whether a file is there, but can't open it or list a folder. So `open('data.csv')` from another folder
+  is the script's own FileNotFoundError, as in plain Python.
+- A module beside the script counts as a package that isn't there, even if it has a standard module's name.
 - A script starts with the modules that Python 3.11 has loaded if no packages are installed. It can reach
   another, even through `sys.modules` or a package, only once it or a library has imported that.
 - A lack of memory, a missing package or a stop by the sandbox is still refused if another error is

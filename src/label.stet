@@ -42,7 +42,7 @@ pub fn fits(progress: Progress) -> Bool {
   // A partner never gets a labelled file that wasn't seen to raise that error at that line.
   spec best = progress.best_crash
   claim if result {
-    any runner.run(ran, _, _) returned outcome {
+    any runner.run(ran, _, _, _) returned outcome {
       ran == result_file(progress, true)
         and outcome is :crashed(crash)
         and (crash.kind, crash.group) == (best.kind, best.group)
@@ -71,7 +71,7 @@ fn fails_as_written(progress: Progress, labelled: [u8]) -> Bool {
   // The label shouldn't get the blame for bad luck.
   tries = if best.drew_unseeded or best.may_see_set_order { 20 } else { 3 }
   for _ in 0..tries {
-    :crashed(crash) = runner.run(labelled, progress.limits, watch) else continue
+    :crashed(crash) = runner.run(labelled, progress.limits, watch, progress.path) else continue
     if not has_same_cause(best, crash) { continue }
     if crash.message == best.message or (not watch.exact and message_varies(progress)) {
       return true
@@ -96,6 +96,6 @@ fn has_same_cause(best: Crash, labelled: Crash) -> Bool {
 
 // A message that quotes the time, say, differs in each run, with a label or without.
 fn message_varies(progress: Progress) -> Bool {
-  runner.run(progress.best.source(), progress.limits) is :crashed(crash)
+  runner.run(progress.best.source(), progress.limits, path: progress.path) is :crashed(crash)
     and crash.message != progress.best_crash.message
 }

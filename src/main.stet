@@ -106,7 +106,7 @@ fn run(path: Path, folder: Path, limits: Limits, watch: Watch, wants_label: Bool
   original.protect(script_path(folder))
   original.protect(record_path(folder))
 
-  var progress = Progress.start(source, limits, watch)
+  var progress = Progress.start(source, limits, watch, system.raw_name_bytes(path.display()))
   io.make_folders(folder)
 
   // A long search can be stopped without losing what it has found.

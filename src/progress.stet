@@ -14,6 +14,7 @@ pub type Progress {
   pub readonly cuts: List<Cut>,
   pub readonly limits: Limits,  // for each candidate's run
   pub readonly watch: Watch,    // what the user asked to keep
+  pub readonly path: List<u8>,  // the original's, by which every version is run
 }
   // The best version raised the same kind of error as the original, from the same statement.
   claim @best_crash.kind == @original_crash.kind and @best_crash.group == @original_crash.group
@@ -43,17 +44,22 @@ pub data NoCrash { outcome: Outcome }
 // The original doesn't crash in just one way, so no version could be held to it exactly.
 pub data UnsteadyCrash {}
 
-pub fn Progress.start(source: [u8], limits: Limits, watch: Watch = Watch {}) -> Progress {
+pub fn Progress.start(
+  source: [u8],
+  limits: Limits,
+  watch: Watch = Watch {},
+  path: [u8] = runner.unnamed,
+) -> Progress {
   // Every script that crashes is taken on, within the limits that were asked for, unless --exact
   // finds that two of its runs differ.
-  claim before runner.run(ran, given, watched) {
-    ran == source and given == limits and watched == watch
+  claim before runner.run(ran, given, watched, named) {
+    ran == source and given == limits and watched == watch and named == path
   }
 
   claim if fails {
-    any runner.run(_, _, _) returned outcome {
+    any runner.run(_, _, _, _) returned outcome {
       if outcome is :crashed(first) {
-        watch.exact and any runner.run(_, _, _) returned other { not is_repeat_of(first, other) }
+        watch.exact and any runner.run(_, _, _, _) returned other { not is_repeat_of(first, other) }
       }
     }
   }
@@ -62,7 +68,7 @@ pub fn Progress.start(source: [u8], limits: Limits, watch: Watch = Watch {}) -> 
   claim if not watch.exact { runner.run.calls.size == 1 }
   claim if succeeds and watch.exact {
     runner.run.calls.size == (if result.original_crash.may_see_set_order { 20 } else { 3 })
-      and every runner.run(_, _, _) returned outcome {
+      and every runner.run(_, _, _, _) returned outcome {
         is_repeat_of(result.original_crash, outcome)
       }
   }
@@ -70,8 +76,9 @@ pub fn Progress.start(source: [u8], limits: Limits, watch: Watch = Watch {}) -> 
   claim if succeeds {
     result.original == source
       and result.watch == watch
+      and result.path == path
       and result.cuts.is_empty()
-      and any runner.run(ran, _, _) returned outcome {
+      and any runner.run(ran, _, _, _) returned outcome {
         ran == source and outcome == :crashed(result.original_crash)
       }
   }
@@ -84,10 +91,10 @@ pub fn Progress.start(source: [u8], limits: Limits, watch: Watch = Watch {}) -> 
   }
 
   started = Clock.monotonic()
-  outcome = runner.run(source, limits, watch)
+  outcome = runner.run(source, limits, watch, path)
   :crashed(crash) = outcome else fail NoCrash { outcome }
   time = Clock.monotonic() - started
-  if watch.exact and not is_steady(source, limits, watch, crash) { fail UnsteadyCrash {} }
+  if watch.exact and not is_steady(source, limits, watch, path, crash) { fail UnsteadyCrash {} }
 
   Progress {
     original: copy source,
@@ -97,6 +104,7 @@ pub fn Progress.start(source: [u8], limits: Limits, watch: Watch = Watch {}) -> 
     cuts: [],
     limits: candidate_limits(limits, crash.steps, time),
     watch,
+    path: copy path,
   }
 }
 
@@ -106,12 +114,12 @@ spec fn is_repeat_of(first: Crash, outcome: Outcome) -> Bool {
     and (crash.message, crash.held) == (first.message, first.held)
 }
 
-fn is_steady(source: [u8], limits: Limits, watch: Watch, first: Crash) -> Bool {
-  claim result == every runner.run(_, _, _) returned outcome { is_repeat_of(first, outcome) }
+fn is_steady(source: [u8], limits: Limits, watch: Watch, path: [u8], first: Crash) -> Bool {
+  claim result == every runner.run(_, _, _, _) returned outcome { is_repeat_of(first, outcome) }
   claim if result { runner.run.calls.size == repeats_after(first) }
 
   for _ in 0..repeats_after(first) {
-    :crashed(crash) = runner.run(source, limits, watch) else return false
+    :crashed(crash) = runner.run(source, limits, watch, path) else return false
     is_same_error =
       crash.kind == first.kind and crash.group == first.group and crash.place == first.place
     if not is_same_error or crash.message != first.message or crash.held != first.held {
@@ -286,11 +294,11 @@ fn Progress.has_lost_seed(self, candidate: Version, crash: Crash) -> Bool {
 }
 
 fn Progress.fails_again(self, candidate: Version, watch: Watch, repeats: Size) -> Bool {
-  claim result == every runner.run(_, _, _) returned outcome { passes(self, candidate, outcome) }
+  claim result == every runner.run(_, _, _, _) returned outcome { passes(self, candidate, outcome) }
   claim if result { runner.run.calls.size == repeats }
 
   for _ in 0..repeats {
-    :crashed(crash) = runner.run(candidate.source, @limits, watch) else return false
+    :crashed(crash) = runner.run(candidate.source, @limits, watch, @path) else return false
     if not is_same_failure(@original_crash, candidate, crash) or @has_lost_seed(candidate, crash) {
       return false
     }
@@ -304,7 +312,7 @@ fn Progress.fails_again(self, candidate: Version, watch: Watch, repeats: Size) -
 // Runs the candidate, and makes it the best version if it's smaller and fails as the original does.
 pub fn Progress.offer(edit self, candidate: Version, description: Str) -> Verdict {
   claim identical(@original, old @original) and @original_crash == old @original_crash
-  claim @watch == old @watch
+  claim @watch == old @watch and @path == old @path
   claim if result is not :accepted { identical(self, old self) }
   claim if result is :accepted {
     identical(@best, :cut(candidate))
@@ -316,7 +324,7 @@ pub fn Progress.offer(edit self, candidate: Version, description: Str) -> Verdic
 
   // An accepted version was seen to crash, and never ran out of steps.
   claim if result is :accepted {
-    (any runner.run(ran, _, _) returned outcome {
+    (any runner.run(ran, _, _, _) returned outcome {
       ran == candidate.source and outcome == :crashed(@best_crash)
     })
       and runner.run never returned :out_of_steps
@@ -340,8 +348,11 @@ pub fn Progress.offer(edit self, candidate: Version, description: Str) -> Verdic
 
   // It takes several runs in a row that fail like the original, and nothing but a run that doesn't
   // can keep a smaller version out.
-  claim before runner.run(ran, limits, watched) {
-    ran == candidate.source and limits == old @limits and watched.exact == (old @watch).exact
+  claim before runner.run(ran, limits, watched, named) {
+    ran == candidate.source
+      and limits == old @limits
+      and watched.exact == (old @watch).exact
+      and named == old @path
   }
 
   claim if result is :accepted {
@@ -350,14 +361,14 @@ pub fn Progress.offer(edit self, candidate: Version, description: Str) -> Verdic
 
   claim (result is :accepted)
     == (size_of(candidate.source) < (old @best).size()
-      and every runner.run(_, _, _) returned outcome { passes(old self, candidate, outcome) })
+      and every runner.run(_, _, _, _) returned outcome { passes(old self, candidate, outcome) })
 
   size_before = @best.size()
   size_after = size_of(candidate.source)
   if size_after >= size_before { return :not_smaller }
 
   watch = cause.watch_for(@watch, @original_crash, candidate)
-  crash = match runner.run(candidate.source, @limits, watch) {
+  crash = match runner.run(candidate.source, @limits, watch, @path) {
     :crashed(crash) => crash
     :finished => return :no_error
     :invalid(_) | :not_self_contained(_) | :no_statement(_) | :broke_python => return :other_error

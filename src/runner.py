@@ -17,18 +17,21 @@ import types
 from collections import Counter, defaultdict
 
 from decoding import encoding_of, lines_of
-from script_modules import hide_modules
+from script_modules import hide_modules, search_first_in
 from stet import Crash, Outcome, Place, Seeding
 
-FILE_NAME = "<script>"
-FILE_PATH = os.path.abspath(FILE_NAME)  # The script's `__file__`. There's no such file.
+# The script's own code is known by having this very object as its file's name, since the script may compile other
+# code under an equal one. `run` sets it.
+script_file = "<script>"
 
 NO_TRACING = "it sets a trace function, which would stop the step counter"
+LIBRARY_DENIED = "cannot open shared object file: Permission denied"
 
 # What's said because a script here has no files, users or trace function, and isn't on the main thread.
 SANDBOX_MESSAGES = {
-    "FileNotFoundError": ["No usable temporary directory", FILE_NAME],
+    "FileNotFoundError": ["No usable temporary directory"],
     "KeyError": ["getpwuid()"],
+    "OSError": [LIBRARY_DENIED],
     "RuntimeError": ["only works in main thread", "There is no current event loop", NO_TRACING],
     "ValueError": ["only works in main thread"],
     "sqlite3.OperationalError": ["unable to open database file"],
@@ -46,12 +49,15 @@ ADDRESS = " at 0x[0-9a-f]+"
 LONG_ADDRESS = " at 0x[0-9a-f]{6,}"  # --exact holds a shorter number, which is the script's data.
 
 
-def run(source, max_steps, megabytes, watch):
+def run(source, max_steps, megabytes, watch, path):
+    global script_file
+    script_file = full_path(path)
     silence_output()
     try:
-        code = compile(source, FILE_NAME, "exec", dont_inherit=True)
+        code = compile(source, script_file, "exec", dont_inherit=True)
     except (SyntaxError, ValueError, RecursionError, MemoryError) as error:
-        return Outcome.invalid(describe(error).replace(FILE_NAME + ", ", ""))
+        error.filename = None
+        return Outcome.invalid(describe(error))
 
     try:
         code, cause = watch_cause(code, source, watch)
@@ -67,7 +73,7 @@ def run(source, max_steps, megabytes, watch):
         try:
             limit_memory(megabytes)
             end_count = count_steps(max_steps, lambda: endings.put(Outcome.out_of_steps))
-            endings.put(outcome_of(execute(code, source), source, end_count, use_of_random, cause, watch.exact))
+            endings.put(outcome_of(execute(code, source, path), source, end_count, use_of_random, cause, watch.exact))
         except MemoryError:
             endings.put(Outcome.out_of_memory)
         except BaseException:
@@ -83,6 +89,11 @@ def decode(source):
         return printable(source.decode(encoding_of(source)))
     except (SyntaxError, ValueError, LookupError):
         return None
+
+
+def full_path(path):
+    """Python leaves any `..` and links in a script's `__file__`."""
+    return os.fsdecode(os.path.join(os.getcwdb(), path))
 
 
 def silence_output():
@@ -104,7 +115,7 @@ def count_steps(max_steps, report_overrun):
     steps, is_counting = 0, True
 
     def on_call(frame, _event, _argument):
-        return on_event if frame.f_code.co_filename == FILE_NAME else None
+        return on_event if frame.f_code.co_filename is script_file else None
 
     def on_event(_frame, event, _argument):
         nonlocal steps
@@ -186,7 +197,7 @@ class Seeds:
 
     def calling_position(self):
         frame = sys._getframe()
-        while frame.f_code.co_filename != FILE_NAME:
+        while frame.f_code.co_filename is not script_file:
             if not (frame := frame.f_back):
                 return None
 
@@ -298,16 +309,17 @@ def is_dict_view(node):
     return isinstance(node, ast.Call) and isinstance(node.func, ast.Attribute) and node.func.attr in ("keys", "items")
 
 
-def execute(code, source):
+def execute(code, source, path):
     """Runs the code as the main module, and returns the error that it raised, if any."""
     module = sys.modules["__main__"] = types.ModuleType("__main__")
-    module.__file__ = FILE_PATH
-    sys.argv = [FILE_NAME]
+
+    # With its real path, the script is denied a file that's beside it, and misses one that isn't.
+    module.__file__ = full_path(path)
+    sys.argv = [os.fsdecode(path)]
+    search_first_in(os.path.dirname(os.path.realpath(script_file)))
 
     # This is where `inspect` and `doctest` look for the script's text.
-    lines = lines_of(source)
-    for name in (FILE_NAME, FILE_PATH):
-        linecache.cache[name] = len(source), None, lines, name
+    linecache.cache[script_file] = len(source), None, lines_of(source), script_file
 
     # This Python starts without `exit`, `quit`, `help` and `license`, but the user's has them.
     site.setquit()
@@ -385,7 +397,7 @@ def is_own_raise(raised):
     *_, start = (entry for error in errors for entry in traceback_of(error))
     code = start.tb_frame.f_code
     return (
-        code.co_filename == FILE_NAME
+        code.co_filename is script_file
         and code.co_code[start.tb_lasti] == opcode.opmap["RAISE_VARARGS"]
         and not FAILED_RAISE.match(describe(errors[-1]))
     )
@@ -421,6 +433,8 @@ def is_from_sandbox(error):
         return True
     if kind_of(error) == "socket.gaierror":  # No host's name can be looked up.
         return True
+    if type(error) is UnicodeDecodeError:  # `ctypes` can't word its refusal if the path isn't in UTF-8.
+        return error.object.endswith(LIBRARY_DENIED.encode())
     if isinstance(error, ModuleNotFoundError):
         return error.name is not None
     return isinstance(error, OSError) and error.errno in (errno.EACCES, errno.EPERM)
@@ -492,7 +506,7 @@ def traceback_of(error):
 
 
 def innermost_entry(error):
-    entries = [entry for entry in traceback_of(error) if entry.tb_frame.f_code.co_filename == FILE_NAME]
+    entries = [entry for entry in traceback_of(error) if entry.tb_frame.f_code.co_filename is script_file]
     for entry in reversed(entries):
         line, _ = position_in(entry)
 

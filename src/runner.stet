@@ -69,8 +69,13 @@ pub type Outcome =
 
 pub port Runner {
   // The sandbox lets a script change nothing.
-  run(source: [u8], max_steps: Steps, megabytes: Megabytes, watch: Watch) readonly within forever
-    -> Outcome
+  run(
+    source: [u8],
+    max_steps: Steps,
+    megabytes: Megabytes,
+    watch: Watch,
+    path: [u8],
+  ) readonly within forever -> Outcome
 
   // Reads the source in the encoding that it declares, unless that's unknown or doesn't fit it.
   decode(source: [u8]) readonly within forever -> Text?
@@ -82,14 +87,18 @@ pub fn decode(source: [u8]) -> Text? {
   text
 }
 
-pub fn run(source: [u8], limits: Limits, watch: Watch = Watch {}) -> Outcome {
+// The path of a script that didn't come from a file.
+pub const unnamed = "<script>"
+
+// Runs the source as `python PATH` would, if that file held it.
+pub fn run(source: [u8], limits: Limits, watch: Watch = Watch {}, path: [u8] = unnamed) -> Outcome {
   // A crash is only reported if Python saw it in this source, within the step limit.
   claim if result is :crashed(crash) {
     crash.steps <= limits.steps and Runner.run(source: source) returned :ok(:crashed(crash))
   }
 
   // Nor is such a crash reported as anything else, unless the call broke.
-  claim every Runner.run(_, _, _, _) returned reported {
+  claim every Runner.run(_, _, _, _, _) returned reported {
     if reported is :ok(:crashed(crash)) and crash.steps <= limits.steps {
       result == :crashed(crash) or result is :broke_python
     }
@@ -97,13 +106,16 @@ pub fn run(source: [u8], limits: Limits, watch: Watch = Watch {}) -> Outcome {
 
   // Python is asked just once, so a run that was out of steps has no second chance to crash.
   claim Runner.run.calls.size <= 1
-  claim before Runner.run(_, steps, megabytes, watched) {
-    steps == limits.steps and megabytes == limits.megabytes and watched == watch
+  claim before Runner.run(_, steps, megabytes, watched, named) {
+    steps == limits.steps and megabytes == limits.megabytes and watched == watch and named == path
   }
 
   // If Python's process dies, the call panics.
   answer = tasks.isolated(() => {
-    tasks.limit_waits(limits.time, () => Runner.run(source, limits.steps, limits.megabytes, watch))
+    tasks.limit_waits(
+      limits.time,
+      () => Runner.run(source, limits.steps, limits.megabytes, watch, path),
+    )
   }) catch _ {
     return :broke_python
   }

@@ -80,6 +80,10 @@ test "an error from a library is blamed on the statement that called it" {
   expect crash.kind == "statistics.StatisticsError" and crash.place.line == 2
 }
 
+test "so is one from code that the script compiled under its own file's name" {
+  expect blamed(`exec(compile('\n\n1 / 0', __file__, 'exec'))`) == (1, 0)
+}
+
 test "the script's own class isn't taken for a builtin of the same name" {
   expect crash_of("class KeyError(Exception): pass\nraise KeyError").kind == "__main__.KeyError"
 }

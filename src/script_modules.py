@@ -1,7 +1,9 @@
 """Lets a script reach only the modules that it would have in plain Python. test/imports.py checks both lists."""
 import collections
+import os
 import sys
 from importlib import _bootstrap
+from types import SimpleNamespace
 
 # What Python has loaded before a script starts, if no packages are installed.
 AT_START = """
@@ -52,3 +54,17 @@ def hide_modules():
 
     # Python passes over frames from that file when it says where a warning came from.
     load.__code__ = load.__code__.replace(co_filename=plain_load.__code__.co_filename)
+
+
+def search_first_in(folder):
+    """Leaves just the script's folder and the standard library on the path."""
+    sys.path[:] = [folder, *(entry for entry in sys.path if entry.startswith(sys.prefix))]
+
+    # None of the user's modules can be imported, and a standard one mustn't stand in for it.
+    def find_spec(name, _target=None):
+        if name in sys.stdlib_module_names:
+            for file in [f"{folder}/{name}/__init__.py", f"{folder}/{name}.py"]:
+                if os.path.isfile(file):
+                    raise ModuleNotFoundError(f"it imports {file}", name=name)
+
+    sys.path_importer_cache[folder] = SimpleNamespace(find_spec=find_spec)

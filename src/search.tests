@@ -96,6 +96,7 @@ AlwaysCrashes is Runner {
     _max_steps: Steps,
     _megabytes: Megabytes,
     _watch: Watch,
+    _path: [u8],
   ) -> Runner.run {
     :ok(:crashed(Crash {
       kind: "KeyError",

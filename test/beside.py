@@ -3,9 +3,11 @@
 
 If plain Python gets past the file, the script has to be refused. If it stops there, that's the error to shrink.
 """
+import _ctypes
 import os
 import sys
 from itertools import product
+from pathlib import Path
 
 sys.dont_write_bytecode = True
 from comparing import UNCUT, check_all, plain_error, recorded_error
@@ -20,6 +22,7 @@ USES = [
     "open(Path(sys.path[0], 'calc.csv'))",
     "open(Path(inspect.getfile(inspect.currentframe())).resolve().with_suffix('.csv'))",
     "open('calc.csv')",
+    "import ctypes; ctypes.CDLL(__file__.replace('.py', '.so'))",
     "from code import spread",
     "import decoding; decoding.spread",
 ]
@@ -45,6 +48,7 @@ def check(top, case):
     (top / os.fsdecode(b"other/Bod\xf8")).symlink_to("../analysis")
     if has_files:
         (top / "analysis/calc.csv").touch()
+        (top / "analysis/calc.so").write_bytes(Path(_ctypes.__file__).read_bytes())
         (top / "analysis/code.py").write_text("spread = 1")
 
     script = script.format(top=top)

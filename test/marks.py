@@ -60,7 +60,7 @@ class Trap:
 
 def check_blame(source):
     """Makes each risky function fail in turn. Returns those that the script reached."""
-    code, reached = compile(source, runner.FILE_NAME, "exec"), []
+    code, reached = compile(source, runner.script_file, "exec"), []
     _, cause = runner.watch_cause(code, source, types.SimpleNamespace(lines=[], exact=True))
     for name, place in holders(source):
         try:
