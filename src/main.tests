@@ -320,6 +320,14 @@ test "a crash for want of an import is shrunk" with scenarios {
   expect_shrunk(source, "AttributeError from line 2: size 32 to 32 in 0 cuts", source)
 }
 
+test "a script that turns warnings into errors may have a bad escape" with scenarios {
+  start = "import os\nimport re, warnings\nwarnings.simplefilter('error')\n"
+  with_script("{start}found = re.findall('\\d+', 'no digits')\nprint(found[0])\n", () => {
+    expect run_command("in.py out --keep 2-5 {each("", "--exact --label")}")
+      == success("IndexError from line 5: size 104 to 96 in 1 cut")
+  })
+}
+
 // What the user may do to her script while the search is running.
 type Meddling = rename | link | edit_and_link
 type Meddler { meddling: Meddling, output: Path }
