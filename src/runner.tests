@@ -224,6 +224,26 @@ test "a self-contained script gets as far as its own crash" {
   expect crash_of("{start}\n1 / 0").kind == "ZeroDivisionError"
 }
 
+test "no setting that a script changes has any effect on the report of its crash" {
+  change = each(
+    "warnings.simplefilter('error')",
+    "warnings.filterwarnings('error', category=SyntaxWarning)",
+    "warnings.simplefilter('always'); warnings.showwarning = None",
+    "sys.set_int_max_str_digits(640)",
+    "sys.setrecursionlimit(20)",
+    "sys.path.clear(); sys.meta_path.clear(); sys.modules.clear()",
+    "sys.stdout.close(); sys.stderr.close()",
+    "sys.tracebacklimit = 0",
+    "os.chdir('/')",
+  )
+  watch = each(Watch {}, Watch { lines: [Span { first: 3, last: 3 }], exact: true })
+  warned_of = `'\d+', '$\sigma$', 1 is 1, 1if 1else 2`
+  rest = "å = {warned_of}, {"9".repeat(700)}, 1{" + 1".repeat(200)}\nå[9]"
+  unchanged = run("import os, sys, warnings\npass\n{rest}", limits, watch)
+  expect unchanged is :crashed(_)
+  expect run("import os, sys, warnings\n{change}\n{rest}", limits, watch) == unchanged
+}
+
 test "a refusal by the sandbox isn't a crash when it comes as another error" {
   source = each(
     "import urllib.request\nurllib.request.urlopen('http://data.example')",
