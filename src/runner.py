@@ -55,6 +55,7 @@ def run(source, max_steps, megabytes, watch, path):
     silence_output()
     try:
         code = compile(source, script_file, "exec", dont_inherit=True)
+        tree = ast.parse(source)  # This can't wait, since the script may change how Python parses.
     except (SyntaxError, ValueError, RecursionError, MemoryError) as error:
         error.filename = None
         return Outcome.invalid(describe(error))
@@ -73,7 +74,7 @@ def run(source, max_steps, megabytes, watch, path):
         try:
             limit_memory(megabytes)
             end_count = count_steps(max_steps, lambda: endings.put(Outcome.out_of_steps))
-            endings.put(outcome_of(execute(code, source, path), source, end_count, use_of_random, cause, watch.exact))
+            endings.put(outcome_of(execute(code, source, path), tree, end_count, use_of_random, cause, watch.exact))
         except MemoryError:
             endings.put(Outcome.out_of_memory)
         except BaseException:
@@ -357,7 +358,7 @@ def discount_depth(depth):
     sys.setrecursionlimit = set_limit
 
 
-def outcome_of(raised, source, end_count, use_of_random, cause, is_exact):
+def outcome_of(raised, tree, end_count, use_of_random, cause, is_exact):
     if raised is None:
         return Outcome.finished
     for error in with_causes(raised):
@@ -369,7 +370,6 @@ def outcome_of(raised, source, end_count, use_of_random, cause, is_exact):
             return Outcome.not_self_contained(f"it reads the environment variable {describe(error)}")
 
     error = unpack(raised)[-1]
-    tree = ast.parse(source)
     place = failing_place(tree, raised)
     return Outcome.crashed(Crash(
         kind=kind_of(error),
