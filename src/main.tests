@@ -328,6 +328,37 @@ test "a script that turns warnings into errors may have a bad escape" with scena
   })
 }
 
+test "the label and the record have the message that a partner will see" with scenarios {
+  (source, failure) = each(
+    (
+      "from collections import Mapping\n",
+      "line 2 with ImportError: cannot import name 'Mapping' from 'collections'",
+    ),
+    ("def f(n):\n    f(n)\nf(1)\n", "line 3 with RecursionError: maximum recursion depth exceeded"),
+    (
+      "import random\nrandom.seed(seed=42)\n",
+      "line 3 with TypeError: Random.seed() got an unexpected keyword argument 'seed'",
+    ),
+    (
+      "raise ValueError('bad byte at 0x1f in header')\n",
+      "line 2 with ValueError: bad byte at 0x1f in header",
+    ),
+  )
+  with_script(source, () => {
+    expect run_command("in.py out --label --keep 1-3 {each("", "--exact")}").exit_code == 0
+    expect_labelled("out", failure, source)
+  })
+}
+
+test "the label's size doesn't depend on where the command is installed" with scenarios {
+  with_script("from collections import Mapping\n", () => {
+    expect run_command("in.py out --label")
+      == success("ImportError from line 1: size 28 to 28 in 0 cuts")
+    expect run_command("out/smallest.py again")
+      == success("ImportError from line 2: size 99 to 28 in 1 cut")
+  })
+}
+
 // What the user may do to her script while the search is running.
 type Meddling = rename | link | edit_and_link
 type Meddler { meddling: Meddling, output: Path }
