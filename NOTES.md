@@ -84,7 +84,10 @@ None.
 - `Decimal`, `Fraction`, `complex`, `bytearray` and `frozenset` go by type and contents too, and so do
   subclasses, such as a `Counter` or a named tuple. `0.0` isn't `-0.0`, nor `Decimal('1.0')` `Decimal('1')`.
   Whether two equal parts of a value are one object doesn't count.
-- With `--exact`, an address is ` at 0x` and six or more hex digits. A group's message is still its first error's.
+- An object's address is left out of a message. That's ` at 0x` and either six or more hex digits before a `>`, or just
+  twelve that don't start with 0. With `--exact`, a group's message is still its first error's.
+- `(unknown location)` counts as a standard module's path. A path is also left off where another error quotes the
+  message, and so is the end of a recursion error that led to it. The script's own RecursionError stays whole.
 - With `--exact`, a script whose first run has no failure is refused as usual. If a later run has none, its
   failure changes from run to run.
 - With either option, the record counts the versions that only the options refused under "cause lost".

@@ -45,8 +45,12 @@ FAILED_RAISE = re.compile(
     r"|\S+ takes exactly \d+ arguments \(0 given\)$"
 )
 
-ADDRESS = " at 0x[0-9a-f]+"
-LONG_ADDRESS = " at 0x[0-9a-f]{6,}"  # --exact holds a shorter number, which is the script's data.
+# Any other number is the script's data.
+ADDRESS = r" at 0x([0-9a-f]{6,}(?=>)|[1-9a-f][0-9a-f]{11}\b)"
+
+# Which modules are built in, and so have no location, also differs from one Python to another.
+IMPORT_WITH_PATH = rf"(cannot import name '[^']*' from '(\w+)[^']*') \((unknown location|{re.escape(sys.prefix)}[^)]*)\)"
+TOO_DEEP = "maximum recursion depth exceeded"
 
 
 def run(source, max_steps, megabytes, watch, path):
@@ -74,7 +78,7 @@ def run(source, max_steps, megabytes, watch, path):
         try:
             limit_memory(megabytes)
             end_count = count_steps(max_steps, lambda: endings.put(Outcome.out_of_steps))
-            endings.put(outcome_of(execute(code, source, path), tree, end_count, use_of_random, cause, watch.exact))
+            endings.put(outcome_of(execute(code, source, path), tree, end_count, use_of_random, cause))
         except MemoryError:
             endings.put(Outcome.out_of_memory)
         except BaseException:
@@ -139,7 +143,7 @@ def count_steps(max_steps, report_overrun):
 
     # `doctest` puts back the trace function that it found, which does no harm.
     plain_settrace = sys.settrace
-    sys.settrace = lambda function: None if function is sys.gettrace() else plain_settrace(function)
+    replace_in_sys("settrace", lambda function: None if function is sys.gettrace() else plain_settrace(function))
 
     # Reading large values takes several times as long while there's a trace function.
     def end_count():
@@ -149,6 +153,18 @@ def count_steps(max_steps, report_overrun):
         return steps
 
     return end_count
+
+
+def replace_in_sys(name, replacement):
+    """Python's own function still gets a call with the wrong arguments, so that the error has its words."""
+    plain = getattr(sys, name)
+
+    @functools.wraps(plain)
+    def call(*arguments, **keywords):
+        fits = not keywords and len(arguments) == replacement.__code__.co_argcount
+        return (replacement if fits else plain)(*arguments, **keywords)
+
+    setattr(sys, name, call)
 
 
 class NoStatement(Exception):
@@ -247,32 +263,37 @@ def watch_random():
         if (state := state_of(generator)) in chance_states:
             unseeded[id(generator)] = generator, state
 
-    def seed(generator, a=None, version=2):
+    plain_seed, plain_getstate, plain_setstate = random.Random.seed, random.Random.getstate, random.Random.setstate
+
+    # These have the plain methods' names and parameters, which a TypeError quotes.
+    @functools.wraps(plain_seed)
+    def seed(self, a=None, version=2):
         with resetting:
-            before_reset(generator)
-            plain_seed(generator, a, version)
+            before_reset(self)
+            plain_seed(self, a, version)
             if a is None:
-                chance_states.add(state_of(generator))
-                after_reset(generator)
+                chance_states.add(state_of(self))
+                after_reset(self)
             else:
                 note_seed()
 
-    def getstate(generator):
-        state = plain_getstate(generator)
-        if id(generator) in unseeded:
+    @functools.wraps(plain_getstate)
+    def getstate(self):
+        state = plain_getstate(self)
+        if id(self) in unseeded:
             chance_states.add(hash(state))
         return state
 
     # Copying or unpickling a generator makes one with no seed, and then calls this.
-    def setstate(generator, state):
+    @functools.wraps(plain_setstate)
+    def setstate(self, state):
         with resetting:
-            before_reset(generator)
-            plain_setstate(generator, state)
-            after_reset(generator)
-            if id(generator) not in unseeded:
+            before_reset(self)
+            plain_setstate(self, state)
+            after_reset(self)
+            if id(self) not in unseeded:
                 note_seed()
 
-    plain_seed, plain_getstate, plain_setstate = random.Random.seed, random.Random.getstate, random.Random.setstate
     random.Random.seed, random.Random.getstate, random.Random.setstate = seed, getstate, setstate
     shared = random.random.__self__
     random.seed, random.getstate, random.setstate = shared.seed, shared.getstate, shared.setstate
@@ -347,18 +368,20 @@ def own_depth():
 
 def discount_depth(depth):
     """Leaves this many calls out of the recursion limit, even one that the script sets."""
-    plain_set = sys.setrecursionlimit
+    plain_set, script_limit = sys.setrecursionlimit, sys.getrecursionlimit()
 
     def set_limit(limit):
+        nonlocal script_limit
         limit = operator.index(limit)
         plain_set(limit + depth if 0 < limit < 2**31 - depth else limit)
-        sys.getrecursionlimit = lambda: limit
+        script_limit = limit
 
-    set_limit(sys.getrecursionlimit())
-    sys.setrecursionlimit = set_limit
+    set_limit(script_limit)
+    replace_in_sys("setrecursionlimit", set_limit)
+    replace_in_sys("getrecursionlimit", lambda: script_limit)
 
 
-def outcome_of(raised, tree, end_count, use_of_random, cause, is_exact):
+def outcome_of(raised, tree, end_count, use_of_random, cause):
     if raised is None:
         return Outcome.finished
     for error in with_causes(raised):
@@ -374,7 +397,7 @@ def outcome_of(raised, tree, end_count, use_of_random, cause, is_exact):
     return Outcome.crashed(Crash(
         kind=kind_of(error),
         group=None if error is raised else kind_of(raised),
-        message=describe(error, LONG_ADDRESS if is_exact else ADDRESS),
+        message=message_of(raised),
         is_own_raise=is_own_raise(raised),
         place=place,
         steps=end_count(),
@@ -447,8 +470,21 @@ def kind_of(error):
     return printable(f"{kind.__module__}.{kind.__name__}")
 
 
-def describe(error, address=ADDRESS):
-    """Returns the error's message without objects' addresses, which differ from run to run."""
+def message_of(raised):
+    """Python's own recursion error stops at "exceeded", even where another error quotes it.
+
+    The rest depends on which call meets the limit, and here that's often the step counter's.
+    """
+    message = describe(unpack(raised)[-1])
+    for error in with_causes(raised):
+        if type(error) is RecursionError and error.__traceback__ and not is_own_raise(error):
+            if (whole := describe(error)).startswith(TOO_DEEP):
+                message = message.replace(whole, TOO_DEEP)
+    return message
+
+
+def describe(error):
+    """Returns the error's message without objects' addresses or standard modules' paths, which differ for a partner."""
     try:
         message = str(error)
     except BaseException:
@@ -457,7 +493,8 @@ def describe(error, address=ADDRESS):
     # `decimal` gives its reasons as a list of classes, which would be taken for data that a cut may change.
     if type(error).__module__ == "decimal":
         message = ", ".join(re.findall(r"<class 'decimal\.(\w+)'>", message)) or message
-    return printable(re.sub(address, "", message))
+    message = re.sub(IMPORT_WITH_PATH, lambda found: found[1 if found[2] in sys.stdlib_module_names else 0], message)
+    return printable(re.sub(ADDRESS, "", message))
 
 
 def printable(text):

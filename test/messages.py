@@ -16,6 +16,7 @@ REPLACED = [
 ]
 ARGUMENTS = ["", "None", "1, 2, 3, 4", "seed=42", "self=1", "limit=50"]
 MISUSES = [f"import random, sys; {function}({arguments}); 1 / 0" for function, arguments in product(REPLACED, ARGUMENTS)]
+MISUSES.remove("import random, sys; sys.settrace(None); 1 / 0")  # This call is valid, and the sandbox refuses it.
 
 # These only look like what's left off.
 LOOK_ALIKES = [
