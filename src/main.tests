@@ -359,6 +359,17 @@ test "the label's size doesn't depend on where the command is installed" with sc
   })
 }
 
+test "a class isn't traded for another with the same short name" with scenarios {
+  missing = "    class Missing(Exception): pass\n"
+  choice = "kind = Sensor\nkind = Station\nraise kind.Missing('not found')\n"
+  source = "class Station:\n{missing}class Sensor:\n{missing}{choice}"
+  with_script(source, () => {
+    expect run_command("in.py out --keep 1-5,7 --label")
+      == success("__main__.Station.Missing from line 7: size 133 to 133 in 0 cuts")
+    expect_labelled("out", "line 8 with __main__.Station.Missing: not found", source)
+  })
+}
+
 // What the user may do to her script while the search is running.
 type Meddling = rename | link | edit_and_link
 type Meddler { meddling: Meddling, output: Path }
