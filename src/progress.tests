@@ -36,6 +36,35 @@ test "another error from the same statement is refused, and so is a subclass" {
   expect verdict_on("raise ArithmeticError", version("1 / 0", [1])) == :other_error
 }
 
+test "a version is accepted just if its class has the same full name, and its group's too" {
+  definitions = """
+    def make(base):
+      class E(base): pass
+      return E
+    def make_other(base):
+      class E(base): pass
+      return E
+    class E(base): pass
+    class A:
+      class E(base): pass
+      class A:
+        class E(base): pass
+    """
+  classes = ["E", "A.E", "A.A.E", "make(base)", "make_other(base)"]
+  mine = classes[each(0..classes.size)]
+  other = classes[each(0..classes.size)]
+  (base, arguments) = each(("Exception", ""), ("ExceptionGroup", "'', [KeyError()]"))
+  start = "base = {base}\n{definitions}\nraise"
+  last = Place { line: 13, column: 0 }
+  candidate = Version {
+    source: "{start} {other}({arguments})".into_bytes(),
+    origins: Map.of_pairs([(last, last)]),
+  }
+
+  expect verdict_on("{start} {mine}({arguments})  # {other}", candidate)
+    == if mine == other { :accepted } else { :other_error }
+}
+
 test "the same class of error for another reason is refused" {
   original = "import math\nmath.log(0) + min([1])"
   expect verdict_on(original, version("min([])", [2])) == :other_error
