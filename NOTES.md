@@ -20,6 +20,7 @@ None.
 13. `--label` never changes which cuts are made.
 14. No cut takes away an import that the result needs in order to fail like my script.
 15. A script that stops at a file beside it, which plain Python can read, is refused from every folder.
+16. Every accepted version raises a class with the same full name as mine.
 
 ## Other rules
 - The same kind of error means its class and its wording. The wording is the message as far as its first

@@ -466,8 +466,8 @@ def is_from_sandbox(error):
 def kind_of(error):
     kind = type(error)
     if kind.__module__ == "builtins":
-        return kind.__name__
-    return printable(f"{kind.__module__}.{kind.__name__}")
+        return kind.__qualname__
+    return printable(f"{kind.__module__}.{kind.__qualname__}")
 
 
 def message_of(raised):

@@ -42,7 +42,7 @@ pub data Variable {
 
 // An error that the script didn't catch. Of a group of errors, it's the first.
 pub data Crash {
-  kind: Text,           // the error's class, such as "KeyError" or "statistics.StatisticsError"
+  kind: Text,           // its class's full name, such as "KeyError" or "__main__.Station.Missing"
   group: Text? = none,  // the class of the group that it came in, such as "ExceptionGroup"
   message: Text,
   is_own_raise: Bool = false,  // The script threw it on purpose, by a `raise` or an `assert`.
