@@ -370,6 +370,15 @@ test "a class isn't traded for another with the same short name" with scenarios 
   })
 }
 
+test "a script that isn't in UTF-8, and doesn't say so, is refused" with scenarios {
+  with_script("", () => {
+    write_file("in.py", concat(["import os  # Bod", [0xf8], "\n1/0\n"]))
+    reason = "it isn't in UTF-8, and no encoding is declared (line 1)"
+    expect run_command("in.py out") == refusal(1, "the script doesn't compile: {reason}")
+    expect read_file("out/smallest.py") is none
+  })
+}
+
 // What the user may do to her script while the search is running.
 type Meddling = rename | link | edit_and_link
 type Meddler { meddling: Meddling, output: Path }
