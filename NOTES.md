@@ -42,6 +42,8 @@ None.
   compile, runs out of time or memory, kills Python, imports a package that isn't there or is stopped
   by the sandbox. Such an original is refused, and nothing is written. Such a candidate is refused,
   and the search goes on.
+- A script doesn't compile if it has bytes that aren't UTF-8, even in a comment, above any line that declares
+  its encoding. A byte-order mark counts as a declaration.
 - The sandbox has no temporary folder, user name, signal handlers or `asyncio.get_event_loop`.
 - Every version runs in the command's working folder, with the original's `__file__`, `sys.argv[0]` and `sys.path[0]`.
   It can see whether a file is there, but can't open it or list a folder. So `open('data.csv')` from another folder

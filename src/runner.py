@@ -16,7 +16,7 @@ import threading
 import types
 from collections import Counter, defaultdict
 
-from decoding import encoding_of, lines_of
+from decoding import check_undeclared_lines, encoding_of, lines_of
 from script_modules import hide_modules, search_first_in
 from stet import Crash, Outcome, Place, Seeding
 
@@ -59,6 +59,7 @@ def run(source, max_steps, megabytes, watch, path):
     silence_output()
     try:
         code = compile(source, script_file, "exec", dont_inherit=True)
+        check_undeclared_lines(source)
         tree = ast.parse(source)  # This can't wait, since the script may change how Python parses.
     except (SyntaxError, ValueError, RecursionError, MemoryError) as error:
         error.filename = None
