@@ -4,6 +4,7 @@
 If plain Python gets past the file, the script has to be refused. If it stops there, that's the error to shrink.
 """
 import _ctypes
+import dbm.dumb
 import os
 import sys
 from itertools import product
@@ -23,6 +24,8 @@ USES = [
     "open(Path(inspect.getfile(inspect.currentframe())).resolve().with_suffix('.csv'))",
     "open('calc.csv')",
     "import ctypes; ctypes.CDLL(__file__.replace('.py', '.so'))",
+    "import logging.config; logging.config.fileConfig(__file__.replace('.py', '.ini'))",
+    "import shelve; shelve.open(__file__.removesuffix('.py'), 'r')",
     "from code import spread",
     "import decoding; decoding.spread",
 ]
@@ -37,6 +40,8 @@ PLACES = [
     ("other", os.fsdecode(b"./Bod\xf8/calc.py")),
 ]
 
+LOGGING = "[loggers]\nkeys=root\n[handlers]\nkeys=\n[formatters]\nkeys=\n[logger_root]\nhandlers="
+
 
 def check(top, case):
     use, (folder, script), has_files = case
@@ -48,6 +53,9 @@ def check(top, case):
     (top / os.fsdecode(b"other/Bod\xf8")).symlink_to("../analysis")
     if has_files:
         (top / "analysis/calc.csv").touch()
+        (top / "analysis/calc.ini").write_text(LOGGING)
+        with dbm.dumb.open(top / "analysis/calc") as shelf:
+            shelf["depth"] = "250"
         (top / "analysis/calc.so").write_bytes(Path(_ctypes.__file__).read_bytes())
         (top / "analysis/code.py").write_text("spread = 1")
 
