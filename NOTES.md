@@ -48,6 +48,8 @@ None.
 - Every version runs in the command's working folder, with the original's `__file__`, `sys.argv[0]` and `sys.path[0]`.
   It can see whether a file is there, but can't open it or list a folder. So `open('data.csv')` from another folder
   is the script's own FileNotFoundError, as in plain Python.
+- A call that's denied a file in or below the script's folder, and then fails, counts as stopped by the sandbox,
+  whatever error it raises.
 - A module beside the script counts as a package that isn't there, even if it has a standard module's name.
 - A script starts with the modules that Python 3.11 has loaded if no packages are installed. It can reach
   another, even through `sys.modules` or a package, only once it or a library has imported that.

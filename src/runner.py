@@ -70,7 +70,7 @@ def run(source, max_steps, megabytes, watch, path):
     except NoStatement as error:
         return Outcome.no_statement(*error.args)
 
-    use_of_random = watch_random()
+    use_of_random, denial_behind = watch_random(), watch_files(script_folder())
 
     # The first ending counts: the script's own, or the step counter's.
     endings = queue.SimpleQueue()
@@ -79,7 +79,8 @@ def run(source, max_steps, megabytes, watch, path):
         try:
             limit_memory(megabytes)
             end_count = count_steps(max_steps, lambda: endings.put(Outcome.out_of_steps))
-            endings.put(outcome_of(execute(code, source, path), tree, end_count, use_of_random, cause))
+            raised = execute(code, source, path)
+            endings.put(outcome_of(raised, tree, end_count, use_of_random, denial_behind, cause))
         except MemoryError:
             endings.put(Outcome.out_of_memory)
         except BaseException:
@@ -100,6 +101,10 @@ def decode(source):
 def full_path(path):
     """Python leaves any `..` and links in a script's `__file__`."""
     return os.fsdecode(os.path.join(os.getcwdb(), path))
+
+
+def script_folder():
+    return os.path.dirname(os.path.realpath(script_file))
 
 
 def silence_output():
@@ -203,6 +208,43 @@ def watch_cause(code, source, watch):
     return code, cause
 
 
+def calling_frame():
+    """Returns the script's innermost frame in this thread, if it has one."""
+    frame = sys._getframe()
+    while frame and frame.f_code.co_filename is not script_file:
+        frame = frame.f_back
+    return frame
+
+
+def watch_files(folder):
+    """Returns a function that gives the PermissionError behind another, if its call was denied a file in the folder.
+
+    A library such as `shelve` catches that error, and then raises one that has no trace of it.
+    """
+    last_call, paths = None, set()
+
+    def note_open(event, arguments):
+        nonlocal last_call, paths
+        if event == "open" and not isinstance(arguments[0], int) and (frame := calling_frame()):
+            if (call := (id(frame.f_code), frame.f_lasti)) != last_call:
+                last_call, paths = call, set()
+            paths.add(os.fsdecode(arguments[0]))
+
+    def denial_behind(error):
+        if last_call not in ((id(entry.tb_frame.f_code), entry.tb_lasti) for entry in traceback_of(error)):
+            return None
+        for path in paths - {script_file}:  # Python opens that one to quote it in a warning.
+            if os.path.isfile(path) and os.path.commonpath([folder, os.path.realpath(os.path.dirname(path))]) == folder:
+                try:
+                    open(path).close()
+                except PermissionError as denial:
+                    return denial
+        return None
+
+    sys.addaudithook(note_open)
+    return denial_behind
+
+
 class Seeds:
     """Counts the seeds that each of the script's calls has given, even through a library."""
 
@@ -214,10 +256,8 @@ class Seeds:
         self.counts[self.calling_position()] += 1
 
     def calling_position(self):
-        frame = sys._getframe()
-        while frame.f_code.co_filename is not script_file:
-            if not (frame := frame.f_back):
-                return None
+        if not (frame := calling_frame()):
+            return None
 
         code = frame.f_code
         if id(code) not in self.positions:
@@ -339,7 +379,7 @@ def execute(code, source, path):
     # With its real path, the script is denied a file that's beside it, and misses one that isn't.
     module.__file__ = full_path(path)
     sys.argv = [os.fsdecode(path)]
-    search_first_in(os.path.dirname(os.path.realpath(script_file)))
+    search_first_in(script_folder())
 
     # This is where `inspect` and `doctest` look for the script's text.
     linecache.cache[script_file] = len(source), None, lines_of(source), script_file
@@ -382,7 +422,7 @@ def discount_depth(depth):
     replace_in_sys("getrecursionlimit", lambda: script_limit)
 
 
-def outcome_of(raised, tree, end_count, use_of_random, cause):
+def outcome_of(raised, tree, end_count, use_of_random, denial_behind, cause):
     if raised is None:
         return Outcome.finished
     for error in with_causes(raised):
@@ -392,6 +432,8 @@ def outcome_of(raised, tree, end_count, use_of_random, cause):
             return Outcome.not_self_contained(describe(error))
         if is_missing_variable(error):
             return Outcome.not_self_contained(f"it reads the environment variable {describe(error)}")
+        if denial := denial_behind(error):
+            return Outcome.not_self_contained(describe(denial))
 
     error = unpack(raised)[-1]
     place = failing_place(tree, raised)
