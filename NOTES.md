@@ -1,7 +1,10 @@
 # Notes
 
 ## Open questions about the spec
-None.
+- Should `--exact` also know a held object by its class's full name? I took the rule on full names to be about
+  errors, so a held object still goes by the short one.
+- Does rule 15 cover a script that carries on past a file beside it and fails later, as after a `glob` or
+  `ConfigParser.read`? I took it not to, so that's still shrunk, as README.md warns.
 
 ## Rules that must always hold
 1. Every accepted version raises the same kind of error as my script, from the same statement of it.

@@ -31,8 +31,9 @@ so far. A script's size is its bytes without white space.
 
 The script has to be self-contained. Each run has a new, sandboxed Python with the standard library,
 but not your files, your packages, your environment variables or the network. A script that stops for
-want of those is refused. If a candidate kills its Python, a report of a panic is printed, and the
-search goes on.
+want of those is refused, whichever folder you run the command from. A file that really is missing is your
+script's own error. As for your partner, a version can only use the modules that it imports, directly or
+through a library. If a candidate kills its Python, a report of a panic is printed, and the search goes on.
 
 A version may draw from `random` without a seed only if the version that it was cut from did, and the
 cut took no seed away. So your seeds can only go once no unseeded draw is left. If the result still has
@@ -114,6 +115,12 @@ error and message, as the record gives them:
     # Fails at line 2 with ZeroDivisionError: division by zero
     1 / 0
 
+The label and the record leave out objects' addresses, and two more things that depend on your partner's machine:
+
+- When a name can't be imported from a standard module, the module's path and its brackets are left off, as in
+  `cannot import name 'Mapping' from 'collections'`.
+- Python's own recursion error stops at "exceeded", as in `maximum recursion depth exceeded`.
+
 The label is added after the search, so it changes no cut and counts toward no size. The labelled file is run
 before it's saved, even after Ctrl-C. Another Ctrl-C skips that run, and the label with it.
 
@@ -127,10 +134,15 @@ and this:
 - A script that carries on without what the sandbox lacks, as after a `glob` that finds nothing, isn't
   refused. It may fail in another way here, so **check that the error that's printed is yours.** A crash
   inside `except ImportError:` is refused.
+- Every version is run with your script's `__file__`, and can see whether a file exists, and its size. It can also
+  read files under `/usr`. A result that depends on those may go differently for your partner, and
+  **a message that quotes `__file__` has your own path.**
+- An error's class goes by its full name, with the classes and functions around it, as in `__main__.Station.Missing`.
+  **Two classes with the same full name aren't told apart.**
 - A script that fails at its own `raise` may shrink to that alone, without the test in front of it,
   unless you use `--keep` or `--exact`.
 - `--exact` compares numbers, truth values, text, bytes, lists, tuples, sets and dictionaries by their type
-  and contents. **Any other object goes by the name of its class alone,** so what's in a dataclass, a `deque`
+  and contents. **Any other object goes by the short name of its class alone,** so what's in a dataclass, a `deque`
   or an iterator may still change. Use `--keep` on the lines that fill it.
 - Reading the held values counts toward each run's `--time` and `--megabytes`. It takes about a second for
   a million items, and several times that if they're lists or dictionaries themselves, or more if they form a cycle.
@@ -158,10 +170,10 @@ always what plain Python does, so a result may fail with another error or messag
 label says. **Run `smallest.py` once yourself before you send it.** REVIEWS.md has the known cases.
 
 - **The same failure.** A version is accepted if it's strictly smaller and fails like your script in each of three
-  runs, or 20 if it can see a set's order. That means the same class and wording of error, from the same original
-  statement, with no seed lost. Nothing else gets a version accepted, and only the next two rules can still refuse it.
-  It's only tested that Python finds the statement, follows it through the cuts, notices sets and tells your own
-  `raise` from its errors.
+  runs, or 20 if it can see a set's order. That means a class with the same full name, and the same wording, from the same
+  original statement, with no seed lost. Nothing else gets a version accepted, and only the next two rules can still refuse it.
+  It's only tested that Python names the class, finds the statement, follows it through the cuts, notices sets and tells
+  your own `raise` from its errors.
 - **Kept statements.** In each run of an accepted version, a kept statement reads as you wrote it, is in the same
   branch of the same statement, and runs if it did in your script. Finding the statements for your lines, reading them
   and noticing that they run are only tested.
@@ -194,6 +206,9 @@ label says. **Run `smallest.py` once yourself before you send it.** REVIEWS.md h
   on values that hold themselves. `test/probes.py` checks which statements ran against Python's own trace.
 - The rest of the Python: the cuts and their descriptions, the limits, and that a script fails here
   as it does in plain Python, which `test/plain.py` compares.
+- That no needed import is cut (`test/imports.py`), that a script that stops at a file beside it is refused
+  (`test/beside.py`), that messages read as your partner's will (`test/messages.py`), and that a script that Python
+  won't read is refused (`test/odd_bytes.py`). These compare with a Python that has no packages installed.
 - That a run sees nothing of an earlier one, and can't change your files. The sandbox enforces that.
 - That the search goes on after a candidate kills or hangs Python, in `test/hostile.sh`, and that its
   result is saved if the Python that makes the cuts dies.

@@ -1,4 +1,6 @@
 # Reviews
+Still open are bugs 3 and 4 of the first review, bugs 3 and 7 of the second, and the rows for `os.nice`, `__annotations__` and
+the main thread in its bug 5. The other bugs have been fixed.
 
 ## 2027-01-08, at b9f563c
 I shrank about 80 small scripts, most with `--label`, and ran the originals and the results in plain Python 3.11.7.

@@ -38,7 +38,7 @@ SANDBOX_MESSAGES = {
 }
 
 # What a `raise` itself says if it can't make an error of what it's given, such as a class that needs arguments.
-FAILED_RAISE = re.compile(
+FAILED_RAISE = (
     r"exception(s| causes) must derive from BaseException$"
     r"|calling .* should have returned an instance of BaseException"
     r"|\S+\(\) (missing \d+ required (positional|keyword-only) argument|takes 0 positional|should return None)"
@@ -465,7 +465,7 @@ def is_own_raise(raised):
     return (
         code.co_filename is script_file
         and code.co_code[start.tb_lasti] == opcode.opmap["RAISE_VARARGS"]
-        and not FAILED_RAISE.match(describe(errors[-1]))
+        and not re.match(FAILED_RAISE, describe(errors[-1]))
     )
 
 
@@ -536,8 +536,13 @@ def describe(error):
     # `decimal` gives its reasons as a list of classes, which would be taken for data that a cut may change.
     if type(error).__module__ == "decimal":
         message = ", ".join(re.findall(r"<class 'decimal\.(\w+)'>", message)) or message
-    message = re.sub(IMPORT_WITH_PATH, lambda found: found[1 if found[2] in sys.stdlib_module_names else 0], message)
-    return printable(re.sub(ADDRESS, "", message))
+
+    # Most runs are spared compiling these patterns.
+    if "cannot import" in message:
+        message = re.sub(IMPORT_WITH_PATH, lambda found: found[1 if found[2] in sys.stdlib_module_names else 0], message)
+    if " at 0x" in message:
+        message = re.sub(ADDRESS, "", message)
+    return printable(message)
 
 
 def printable(text):
