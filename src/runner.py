@@ -389,13 +389,15 @@ def execute(code, source, path):
     site.sethelper()
     site.setcopyright()
     hide_modules()
-    discount_depth(own_depth())
+    make_room = discount_depth(own_depth())
     try:
         exec(code, module.__dict__)
     except SystemExit:
         return None
     except BaseException as error:
         return error
+    finally:
+        make_room()
     return None
 
 
@@ -408,7 +410,10 @@ def own_depth():
 
 
 def discount_depth(depth):
-    """Leaves this many calls out of the recursion limit, even one that the script sets."""
+    """Leaves this many calls out of the recursion limit, even one that the script sets.
+
+    Returns a function that raises a low limit again, so that there's room to report the outcome.
+    """
     plain_set, script_limit = sys.setrecursionlimit, sys.getrecursionlimit()
 
     def set_limit(limit):
@@ -420,6 +425,7 @@ def discount_depth(depth):
     set_limit(script_limit)
     replace_in_sys("setrecursionlimit", set_limit)
     replace_in_sys("getrecursionlimit", lambda: script_limit)
+    return lambda: set_limit(max(script_limit, 1000))
 
 
 def outcome_of(raised, tree, end_count, use_of_random, denial_behind, cause):

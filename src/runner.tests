@@ -230,6 +230,7 @@ test "no setting that a script changes has any effect on the report of its crash
     "warnings.filterwarnings('error', category=SyntaxWarning)",
     "warnings.simplefilter('always'); warnings.showwarning = None",
     "sys.set_int_max_str_digits(640)",
+    "sys.setrecursionlimit(3)",
     "sys.setrecursionlimit(20)",
     "sys.path.clear(); sys.meta_path.clear(); sys.modules.clear()",
     "sys.stdout.close(); sys.stderr.close()",
