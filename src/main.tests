@@ -10,15 +10,27 @@ fn with_script(source: Str, scene: fn()) {
   scenarios.run(main, autostart: false, files: [("in.py", source)], scene)
 }
 
+fn success(summary: Str, stderr: Str = "") -> CommandResult {
+  CommandResult { stdout: "{summary}\n", stderr }
+}
+
 fn refusal(exit_code: u8, message: Str) -> CommandResult {
   CommandResult { exit_code, stderr: "smallest: {message}\n" }
+}
+
+// Runs the command once on this script, and checks its answer and the script that it writes.
+fn expect_shrunk(source: Str, options: Str, answer: CommandResult, smallest: Str) {
+  with_script(source, () => {
+    expect run_command("in.py out {options}") == answer
+    expect read_file("out/smallest.py") == smallest
+  })
 }
 
 test "the smallest script is written, and the original is left alone" with scenarios {
   source = "pass\n1 / 0\n"
   with_script(source, () => {
     expect run_command("in.py out")
-      == CommandResult { stdout: "ZeroDivisionError from line 2: size 7 to 3 in 1 cut\n" }
+      == success("ZeroDivisionError from line 2: size 7 to 3 in 1 cut")
     expect read_file("out/smallest.py") == "1 / 0\n"
     expect read_file("out/cuts.txt") is some(cuts)
       and cuts.contains("1       7      3  line 1: dropped `pass`")
@@ -72,13 +84,6 @@ test "a script that doesn't fail within its limits is refused" with scenarios {
   })
 }
 
-fn expect_shrunk(source: Str, summary: Str, smallest: Str, stderr: Str = "") {
-  with_script(source, () => {
-    expect run_command("in.py out") == CommandResult { stdout: "{summary}\n", stderr }
-    expect read_file("out/smallest.py") == smallest
-  })
-}
-
 test "a run's id is cut, and the seed stays" with scenarios {
   start = "import random\nrun_id = random.randrange(1000000)\n"
   (seeded_draw, sizes) = each(
@@ -87,7 +92,8 @@ test "a run's id is cut, and the seed stays" with scenarios {
   )
   expect_shrunk(
     "{start}{seeded_draw}print(run_id, 10 / wet_days)\n",
-    "ZeroDivisionError from line 5: size {sizes} in 7 cuts",
+    "",
+    success("ZeroDivisionError from line 5: size {sizes} in 7 cuts"),
     "import random\n{seeded_draw}0 / wet_days\n",
   )
 }
@@ -95,7 +101,8 @@ test "a run's id is cut, and the seed stays" with scenarios {
 test "a seed can go once no draw is left without one" with scenarios {
   expect_shrunk(
     "import random\nrun_id = random.random()\nrandom.seed(1)\n1 / 0\n",
-    "ZeroDivisionError from line 4: size 51 to 3 in 4 cuts",
+    "",
+    success("ZeroDivisionError from line 4: size 51 to 3 in 4 cuts"),
     "1 / 0\n",
   )
 }
@@ -109,27 +116,34 @@ test "a result that draws without a seed comes with a warning, even if it's uncu
     ("import random\nn = 5\nrandom.randbytes(1).mean\n", "line 3: size 39 to 36 in 1 cut"),
     (smallest, "line 2: size 36 to 36 in 0 cuts"),
   )
-  expect_shrunk(source, "AttributeError from {summary}", smallest, stderr: warning)
+  expect_shrunk(source, "", success("AttributeError from {summary}", warning), smallest)
 }
 
 test "a message that starts with data isn't traded for another" with scenarios {
   site = "import enum\nclass Site(enum.Enum):\n    OSLO = 'oslo'\n"
   expect_shrunk(
     "{site}names = ['oslo', 'bodo']\nx = names.index('bodo'), Site('bodo')\n",
-    "ValueError from line 5: size 97 to 47 in 7 cuts",
+    "",
+    success("ValueError from line 5: size 97 to 47 in 7 cuts"),
     "import enum\n\nclass Site(enum.Enum):\n    OSLO = ''\nSite('b')\n",
   )
 }
 
 test "a message that starts with data keeps its words" with scenarios {
   raise = "raise ValueError('3 wells are dry')\n"
-  expect_shrunk("n = 5\n{raise}", "ValueError from line 2: size 34 to 31 in 1 cut", raise)
+  expect_shrunk(
+    "n = 5\n{raise}",
+    "",
+    success("ValueError from line 2: size 34 to 31 in 1 cut"),
+    raise,
+  )
 }
 
 test "the script's own TypeError is shrunk, though it quotes the time" with scenarios {
   expect_shrunk(
     "import time\nlimit = 3\nraise TypeError(f'bad grid at \{time.time()}')\n",
-    "TypeError from line 3: size 58 to 27 in 3 cuts",
+    "",
+    success("TypeError from line 3: size 58 to 27 in 3 cuts"),
     "raise TypeError('bad grid at ')\n",
   )
 }
@@ -138,35 +152,27 @@ test "the script's own TypeError is shrunk, though it quotes a set" with scenari
   start = "seen = \{'oslo', 'bergen', 'tromso', 'bodo'}\nsecret = 42\ntotal = secret * 2\n"
   expect_shrunk(
     "{start}raise TypeError(f'expected a list, got \{seen}')\n",
-    "TypeError from line 4: size 103 to 35 in 6 cuts",
+    "",
+    success("TypeError from line 4: size 103 to 35 in 6 cuts"),
     "raise TypeError('expected a list, got ')\n",
   )
 }
 
-// The options have to let these two imports go, and nothing else.
-fn expect_cause_kept(options: Str, source: Str, summary: Str, stderr: Str = "") {
-  with_script(source, () => {
-    expect run_command("in.py out {options}") == CommandResult { stdout: "{summary}\n", stderr }
-    smallest = read_file("out/smallest.py") else panic("nothing was written")
-    expect smallest.words().list()
-      == source.replace("import os", "").replace("import re", "").words().list()
-  })
-}
-
 test "a kept statement keeps the call that runs it" with scenarios {
-  expect_cause_kept(
-    "--keep 3",
+  expect_shrunk(
     "def weight(n):\n    import os\n    return 1 // n\nweight(3)\n1 / 0\n",
-    "ZeroDivisionError from line 5: size 43 to 35 in 1 cut",
+    "--keep 3",
+    success("ZeroDivisionError from line 5: size 43 to 35 in 1 cut"),
+    "def weight(n):\n    return 1 // n\nweight(3)\n1 / 0\n",
   )
 }
 
 test "a kept draw with no seed keeps the seeds" with scenarios {
-  expect_cause_kept(
-    "--keep 3",
+  expect_shrunk(
     "import os\nimport random\ntag = random.random()\nrandom.seed(1)\n1 / 0\n",
-    "ZeroDivisionError from line 5: size 56 to 48 in 1 cut",
-    stderr: warning,
+    "--keep 3",
+    success("ZeroDivisionError from line 5: size 56 to 48 in 1 cut", warning),
+    "import random\ntag = random.random()\nrandom.seed(1)\n1 / 0\n",
   )
 }
 
@@ -189,28 +195,33 @@ test "a malformed list is a wrong argument" with scenarios {
 }
 
 test "--exact keeps a bad cell" with scenarios {
-  expect_cause_kept(
-    "--exact",
+  expect_shrunk(
     "import os\nline = '11.8;12,2'\nprint([float(cell) for cell in line.split(';')])\n",
-    "ValueError from line 3: size 68 to 60 in 1 cut",
+    "--exact",
+    success("ValueError from line 3: size 68 to 60 in 1 cut"),
+    "line = '11.8;12,2'\nprint([float(cell) for cell in line.split(';')])\n",
   )
 }
 
 test "--exact keeps the test in front of a raise" with scenarios {
-  check = "if abs(total - expected) > 0.5:\n    import os\n    raise ValueError('mass is not conserved')\n"
-  expect_cause_kept(
+  check = "total = 2940.0\nexpected = 3000.0\nif abs(total - expected) > 0.5:\n"
+  raise = "    raise ValueError('mass is not conserved')\n"
+  expect_shrunk(
+    "{check}    import os\n{raise}",
     "--exact",
-    "total = 2940.0\nexpected = 3000.0\n{check}",
-    "ValueError from line 5: size 98 to 90 in 1 cut",
+    success("ValueError from line 5: size 98 to 90 in 1 cut"),
+    "{check}{raise}",
   )
 }
 
 test "--exact holds not-a-number, a set and an iterator" with scenarios {
-  start = "import os\ngap = float('nan')\nsites = \{'a', 'b'}\ncells = iter(['12,2'])\n"
-  expect_cause_kept(
+  values = "gap = float('nan')\nsites = \{'a', 'b'}\ncells = iter(['12,2'])\n"
+  use = "print(gap, len(sites), float(next(cells)))\n"
+  expect_shrunk(
+    "import os\n{values}{use}",
     "--exact",
-    "{start}print(gap, len(sites), float(next(cells)))\n",
-    "ValueError from line 5: size 99 to 91 in 1 cut",
+    success("ValueError from line 5: size 99 to 91 in 1 cut"),
+    "{values}{use}",
   )
 }
 
@@ -223,10 +234,11 @@ test "--exact refuses a script whose values change" with scenarios {
 }
 
 test "lists of lines add up, and go together with --exact" with scenarios {
-  expect_cause_kept(
-    "--keep 3,5-6 --keep 7 --exact",
+  expect_shrunk(
     "import os\nrates = [0.12,\n         0.08]\nimport re\ndepth = 250\nwidth = 40\nyears = 100\n12 / 0\n",
-    "ZeroDivisionError from line 8: size 63 to 47 in 2 cuts",
+    "--keep 3,5-6 --keep 7 --exact",
+    success("ZeroDivisionError from line 8: size 63 to 47 in 2 cuts"),
+    "rates = [0.12, 0.08]\ndepth = 250\nwidth = 40\nyears = 100\n12 / 0\n",
   )
 }
 
@@ -236,8 +248,6 @@ fn expect_labelled(folder: Str, failure: Str, code: Str) {
   expect read_file("{folder}/cuts.txt") is some(cuts)
     and cuts.contains("\nsmallest.py fails at {failure}\n")
 }
-
-fn success(summary: Str) -> CommandResult { CommandResult { stdout: "{summary}\n" } }
 
 const by_zero = "ZeroDivisionError: division by zero"
 
@@ -310,14 +320,15 @@ test "an import that the failure needs isn't cut" with scenarios {
   class = "class Table(collections.abc.Mapping):\n    pass\nTable()\n"
   expect_shrunk(
     "import collections\nimport collections.abc\n{class}",
-    "TypeError from line 5: size 85 to 68 in 1 cut",
+    "",
+    success("TypeError from line 5: size 85 to 68 in 1 cut"),
     "import collections.abc\n\n{class}",
   )
 }
 
 test "a crash for want of an import is shrunk" with scenarios {
   source = "import collections\ncollections.abc\n"
-  expect_shrunk(source, "AttributeError from line 2: size 32 to 32 in 0 cuts", source)
+  expect_shrunk(source, "", success("AttributeError from line 2: size 32 to 32 in 0 cuts"), source)
 }
 
 test "a script that turns warnings into errors may have a bad escape" with scenarios {
