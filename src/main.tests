@@ -26,6 +26,10 @@ fn expect_shrunk(source: Str, options: Str, answer: CommandResult, smallest: Str
   })
 }
 
+fn expect_nothing_written() {
+  expect read_file("out/smallest.py") is none and read_file("out/cuts.txt") is none
+}
+
 test "the smallest script is written, and the original is left alone" with scenarios {
   source = "pass\n1 / 0\n"
   with_script(source, () => {
@@ -71,7 +75,7 @@ test "a script that is missing or doesn't fail is refused" with scenarios {
   with_script("x = 1\n", () => {
     expect run_command("in.py out") == refusal(1, "the script ends without an error")
     expect run_command("other.py out") == refusal(2, `"other.py": no such file or folder`)
-    expect read_file("out/smallest.py") is none
+    expect_nothing_written()
   })
 }
 
@@ -81,6 +85,32 @@ test "a script that doesn't fail within its limits is refused" with scenarios {
       == refusal(1, "the script takes more than 1 step (see --steps)")
     expect run_command("in.py out --megabytes 150")
       == refusal(1, "the script needs more than 150 MB (see --megabytes)")
+    expect_nothing_written()
+  })
+}
+
+test "a script may take just as many steps as --steps gives" with scenarios {
+  with_script("a = 1\nb = 2\n1 / 0\n", () => {
+    expect run_command("in.py out --steps 2")
+      == refusal(1, "the script takes more than 2 steps (see --steps)")
+    expect_nothing_written()
+    expect run_command("in.py out --steps 3")
+      == success("ZeroDivisionError from line 3: size 9 to 3 in 1 cut")
+    expect read_file("out/smallest.py") == "1 / 0\n"
+  })
+}
+
+test "sys.exit and a missing package aren't failures to shrink" with scenarios {
+  (source, reason) = each(
+    ("import sys\nsys.exit(3)\n", "ends without an error"),
+    (
+      "try:\n    import numpy\nexcept ImportError:\n    raise RuntimeError('please install numpy')\n",
+      "isn't self-contained: No module named 'numpy'",
+    ),
+  )
+  with_script(source, () => {
+    expect run_command("in.py out") == refusal(1, "the script {reason}")
+    expect_nothing_written()
   })
 }
 
@@ -181,7 +211,7 @@ test "a line that meets no statement is a wrong argument, even if the script doe
   with_script("depth = 250\n# the wells\n1 / {each(0, 1)}\n", () => {
     expect run_command("in.py out --keep 1,2")
       == refusal(2, "--keep 2 meets no statement of the script")
-    expect read_file("out/smallest.py") is none
+    expect_nothing_written()
   })
 }
 
@@ -190,7 +220,7 @@ test "a malformed list is a wrong argument" with scenarios {
   with_script("x = 1\n1 / 0\n", () => {
     answer = run_command("in.py out --keep={list}")
     expect answer.exit_code == 2 and answer.stdout == "" and answer.stderr.contains("--keep")
-    expect read_file("out/smallest.py") is none
+    expect_nothing_written()
   })
 }
 
@@ -229,7 +259,7 @@ test "--exact refuses a script whose values change" with scenarios {
   with_script("import time\nstarted = time.time_ns()\nstarted / 0\n", () => {
     expect run_command("in.py out --exact")
       == refusal(1, "the failure changes from run to run, so --exact can't hold it")
-    expect read_file("out/smallest.py") is none
+    expect_nothing_written()
   })
 }
 
@@ -281,6 +311,16 @@ test "--label goes together with --keep and --exact" with scenarios {
     expect_labelled("out", "line 5 with AssertionError", "depth = 250\n\n{check}")
     expect run_command("out/smallest.py again --keep 2-6")
       == success("AssertionError from line 5: size 69 to 38 in 1 cut")
+  })
+}
+
+test "a group of errors is named with its first error, in the summary and the label"
+    with scenarios {
+  raise = "raise ExceptionGroup('rows', [KeyError(1)])\n"
+  with_script("import os\n{raise}", () => {
+    expect run_command("in.py out --keep 2 --label")
+      == success("KeyError in ExceptionGroup from line 2: size 49 to 41 in 1 cut")
+    expect_labelled("out", "line 2 with KeyError in ExceptionGroup: 1", raise)
   })
 }
 
@@ -386,7 +426,7 @@ test "a script that isn't in UTF-8, and doesn't say so, is refused" with scenari
     write_file("in.py", concat(["import os  # Bod", [0xf8], "\n1/0\n"]))
     reason = "it isn't in UTF-8, and no encoding is declared (line 1)"
     expect run_command("in.py out") == refusal(1, "the script doesn't compile: {reason}")
-    expect read_file("out/smallest.py") is none
+    expect_nothing_written()
   })
 }
 

@@ -40,8 +40,9 @@ cmp in.py copy.py
 
 # Each of these is a single step. Python compiles the second to one jump, which never starts a new line.
 for step in 'sum(range(10 ** 15))' 'while True: pass'; do
-  echo "$step" > slow.py
-  expect 1 'smallest: the script takes more than 1s (see --time)' slow.py out --time 1s
+  printf '%s\n1 / 0\n' "$step" > slow.py
+  expect 1 'smallest: the script takes more than 1s (see --time)' slow.py refused --time 1s
+  test ! -e refused
 done
 
 # The death of Python's process fails any simulated test, so it's tried here.
