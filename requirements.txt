@@ -1,3 +1,13 @@
-# files: src/cuts src/decoding.py src/script_modules.py src/spelling.py
+# Only the standard library is used. The lines below list this project's own modules, which ship with the program.
+
+# For both cutter.py and runner.py:
+# files: src/decoding.py src/outline.py
+
+# For cutter.py:
+# files: src/cuts src/spelling.py
+
+# For runner.py:
+# files: src/script_modules.py
+
+# For runner.py, with --keep or --exact:
 # files: src/kept_statements.py src/statement_probes.py src/held_variables.py src/value_digest.py
-# Only the standard library is used.

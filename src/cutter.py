@@ -5,8 +5,9 @@ import warnings
 
 from cuts import comments, drop, inline, shorten, simplify, unwrap
 from cuts.tree import fill_empty_bodies, statements
+from outline import place_of
 from spelling import spell_literals
-from stet import Candidate, Kind, Place, Script, Version
+from stet import Candidate, Kind, Script, Version
 
 CUTS = {
     Kind.comments: comments.cuts,
@@ -57,7 +58,3 @@ def write(tree):
     source = (ast.unparse(tree) + "\n").encode()
     pairs = zip(statements(ast.parse(source)), statements(tree), strict=True)
     return Version(source, {place_of(written): cut.origin for written, cut in pairs if cut.origin})
-
-
-def place_of(statement):
-    return Place(statement.lineno, statement.col_offset)

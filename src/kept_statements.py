@@ -3,7 +3,8 @@ import ast
 from collections import defaultdict
 
 from decoding import lines_of
-from stet import Place, Statement
+from outline import branches, place_of
+from stet import Statement
 
 
 class Outline:
@@ -55,8 +56,8 @@ class Outline:
             if hasattr(part, "lineno"):
                 lines.update(range(part.lineno, (part.lineno if branches(part) else part.end_lineno) + 1))
         return Statement(
-            place=Place(*position_of(statement)),
-            parent=parent and Place(*position_of(parent)),
+            place=place_of(statement),
+            parent=parent and place_of(parent),
             branch=branch,
             form=" ".join(map(form_of, parts)),
             lines=sorted(lines),
@@ -66,15 +67,6 @@ class Outline:
 
 def position_of(statement):
     return statement.lineno, statement.col_offset
-
-
-def branches(node):
-    """Returns the node's own blocks of statements, by name."""
-    if isinstance(node, ast.expr):
-        return {}
-    blocks = {field: getattr(node, field) for field in ("body", "orelse", "finalbody") if hasattr(node, field)}
-    clauses = getattr(node, "handlers", []) + getattr(node, "cases", [])
-    return blocks | {f"clause {index}": clause.body for index, clause in enumerate(clauses)}
 
 
 def own_fields(node):

@@ -17,8 +17,9 @@ import types
 from collections import Counter, defaultdict
 
 from decoding import check_undeclared_lines, encoding_of, lines_of
+from outline import place_of
 from script_modules import hide_modules, search_first_in
-from stet import Crash, Outcome, Place, Seeding
+from stet import Crash, Outcome, Seeding
 
 # The script's own code is known by having this very object as its file's name, since the script may compile other
 # code under an equal one. `run` sets it.
@@ -576,7 +577,7 @@ def statement_at(tree, line, column):
     # Inside an f-string of several lines, Python 3.11 gets the column wrong.
     around = [node for node in on_line if start_of(node) <= (line, column) < end_of(node)] or on_line
     innermost = max(around, key=start_of)
-    return Place(innermost.lineno, innermost.col_offset)
+    return place_of(innermost)
 
 
 @functools.cache

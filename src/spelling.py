@@ -45,7 +45,7 @@ def as_it_was(literal, lines):
         text = " ".join(token.string for token in tokens if token.type in (tokenize.NUMBER, tokenize.STRING))
         return text if meaning_of(ast.parse(text, mode="eval").body) == meaning_of(literal) else None
     except (SyntaxError, tokenize.TokenError):
-        return None  # It was made up by a cut or taken out of an f-string, so its position is wrong.
+        return None  # It was made up by a cut or taken out of an f-string, so its line and column are wrong.
 
 
 def text_at(node, lines):

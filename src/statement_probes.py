@@ -7,7 +7,8 @@ import ast
 import sys
 import types
 
-from kept_statements import branches, position_of
+from kept_statements import position_of
+from outline import branches
 
 STAND_IN = "\0the statements that were reached"
 

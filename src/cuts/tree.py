@@ -1,7 +1,7 @@
 """What the kinds of cut share."""
 import ast
 
-BLOCK_FIELDS = ("body", "orelse", "finalbody")
+from outline import branches, clauses, direct_blocks
 
 
 class Site:
@@ -40,11 +40,9 @@ def open_sites(tree):
 
 def blocks(node):
     """Yields each list of statements at or below the node, outer ones first."""
-    for field in BLOCK_FIELDS:
-        if getattr(node, field, None):
-            yield getattr(node, field)
+    yield from filter(None, direct_blocks(node).values())
     for child in ast.iter_child_nodes(node):
-        if isinstance(child, (ast.stmt, ast.ExceptHandler, ast.match_case)):
+        if branches(child):
             yield from blocks(child)
 
 
@@ -73,7 +71,7 @@ def with_origin(statement, origin):
 def fill_empty_bodies(tree):
     for block in blocks(tree):
         for statement in block:
-            for part in [statement, *getattr(statement, "handlers", []), *getattr(statement, "cases", [])]:
+            for part in [statement, *clauses(statement)]:
                 if getattr(part, "body", None) == []:
                     part.body.append(with_origin(ast.Pass(), None))
 

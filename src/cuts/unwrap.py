@@ -2,7 +2,9 @@
 import ast
 from functools import partial
 
-from .tree import BLOCK_FIELDS, blocks, describe, open_sites, quote, with_origin
+from outline import branches
+
+from .tree import blocks, describe, open_sites, quote, with_origin
 
 # The items that a loop may be run for: its first and its last.
 PASSES = (0, -1)
@@ -30,11 +32,7 @@ def contents_of(statement):
     """Yields each list of statements that could stand in for this one."""
     if statement.is_kept:
         return
-    for field in BLOCK_FIELDS:
-        if getattr(statement, field, None):
-            yield getattr(statement, field)
-    for branch in getattr(statement, "handlers", []) + getattr(statement, "cases", []):
-        yield branch.body
+    yield from filter(None, branches(statement).values())
 
     match statement:
         case ast.For(target, items, body):
