@@ -1,72 +1,29 @@
-"""Finds the statements that a run is asked about, and says how they read and where they are."""
+"""Reports the statements that a run is asked about: how they read, where they are, and whether they ran."""
 import ast
-from collections import defaultdict
 
-from decoding import lines_of
-from outline import branches, place_of
+from outline import branches, place_of, start_of
 from stet import Statement
 
 
-class Outline:
-    def __init__(self, source):
-        self.tree = ast.parse(source)
-        self.text = lines_of(source)
-        self.holder_of = {}  # For each statement, the one around it or None, and which branch of that it's in.
-        self.on_line = defaultdict(list)
-
-        pending = [None]
-        while pending:
-            parent = pending.pop()
-            for branch, block in branches(parent or self.tree).items():
-                pending += block
-                for statement in block:
-                    self.holder_of[statement] = parent, branch
-                    for line in range(self.first_line(statement), statement.end_lineno + 1):
-                        self.on_line[line].append(statement)
-
-    def first_line(self, statement):
-        if not getattr(statement, "decorator_list", None):
-            return statement.lineno
-
-        # ast has no place for the `@`, which may be above its expression.
-        line = statement.decorator_list[0].lineno
-        while not self.text[line - 1].lstrip().startswith("@"):
-            line -= 1
-        return line
-
-    def covering(self, span):
-        lines = range(span.first, min(span.last, len(self.text)) + 1)
-        return {statement for line in lines for statement in self.on_line[line]}
-
-    def path_from(self, place):
-        """Returns the statement at this place and those around it, from the inside out."""
-        path = [statement for statement in self.on_line[place.line] if position_of(statement) == (place.line, place.column)]
-        while parent := self.holder_of[path[-1]][0]:
-            path.append(parent)
-        return path
-
-    def report(self, statements, reached):
-        return [self.describe(statement, reached) for statement in sorted(statements, key=position_of)]
-
-    def describe(self, statement, reached):
-        parent, branch = self.holder_of[statement]
-        parts = own_parts(statement)
-        lines = set(range(self.first_line(statement), statement.lineno))
-        for part in parts:
-            if hasattr(part, "lineno"):
-                lines.update(range(part.lineno, (part.lineno if branches(part) else part.end_lineno) + 1))
-        return Statement(
-            place=place_of(statement),
-            parent=parent and place_of(parent),
-            branch=branch,
-            form=" ".join(map(form_of, parts)),
-            lines=sorted(lines),
-            ran=position_of(statement) in reached,
-        )
+def report_statements(outline, statements, reached):
+    return [report(outline, statement, statement in reached) for statement in sorted(statements, key=start_of)]
 
 
-def position_of(statement):
-    return statement.lineno, statement.col_offset
+def report(outline, statement, ran):
+    parent, branch = outline.holder_of[statement]
+    parts = own_parts(statement)
+    lines = set(range(outline.first_line(statement), statement.lineno))
+    for part in parts:
+        if hasattr(part, "lineno"):
+            lines.update(range(part.lineno, (part.lineno if branches(part) else part.end_lineno) + 1))
+    return Statement(
+        place=place_of(statement),
+        parent=parent and place_of(parent),
+        branch=branch,
+        form=" ".join(map(form_of, parts)),
+        lines=sorted(lines),
+        ran=ran,
+    )
 
 
 def own_fields(node):

@@ -14,10 +14,10 @@ import site
 import sys
 import threading
 import types
-from collections import Counter, defaultdict
+from collections import Counter
 
 from decoding import check_undeclared_lines, encoding_of, lines_of
-from outline import place_of
+from outline import Outline, place_of
 from script_modules import hide_modules, search_first_in
 from stet import Crash, Outcome, Seeding
 
@@ -66,8 +66,9 @@ def run(source, max_steps, megabytes, watch, path):
         error.filename = None
         return Outcome.invalid(describe(error))
 
+    outline = Outline(tree, source)
     try:
-        code, cause = watch_cause(code, source, watch)
+        code, cause = watch_cause(code, outline, watch)
     except NoStatement as error:
         return Outcome.no_statement(*error.args)
 
@@ -81,7 +82,7 @@ def run(source, max_steps, megabytes, watch, path):
             limit_memory(megabytes)
             end_count = count_steps(max_steps, lambda: endings.put(Outcome.out_of_steps))
             raised = execute(code, source, path)
-            endings.put(outcome_of(raised, tree, end_count, use_of_random, denial_behind, cause))
+            endings.put(outcome_of(raised, outline, end_count, use_of_random, denial_behind, cause))
         except MemoryError:
             endings.put(Outcome.out_of_memory)
         except BaseException:
@@ -178,31 +179,31 @@ class NoStatement(Exception):
     """Has the span of lines that meets none."""
 
 
-def watch_cause(code, source, watch):
+def watch_cause(code, outline, watch):
     """Returns the code to run, and a function that gives a Crash's fields for what's watched."""
     if not (watch.lines or watch.exact):
-        return code, lambda _raised, _place: {}
+        return code, lambda _raised, _failing: {}
 
     # Each run pays for its imports, so the others are spared these.
     from held_variables import held_variables, scopes_of
-    from kept_statements import Outline, position_of
-    from statement_probes import with_probes
+    from kept_statements import report_statements
+    from statement_probes import Reached, with_probes
 
-    outline, kept = Outline(source), set()
+    kept = set()
     for span in watch.lines:
         if not (statements := outline.covering(span)):
             raise NoStatement(span)
         kept |= statements
-    code, reached = with_probes(code, outline, kept) if kept else (code, {})
+    code, reached = with_probes(code, outline, kept) if kept else (code, Reached())
 
-    def cause(raised, place):
+    def cause(raised, failing):
         if not watch.exact:
-            return dict(kept=outline.report(kept, reached))
+            return dict(kept=report_statements(outline, kept, reached.among(kept)))
 
-        failing, *around = outline.path_from(place)
+        around = outline.around(failing)
         return dict(
             # These have no probes, but the failure shows that they ran.
-            kept=outline.report({*kept, failing, *around}, {*reached, *map(position_of, [failing, *around])}),
+            kept=report_statements(outline, {*kept, failing, *around}, {*reached.among(kept), failing, *around}),
             held=held_variables(failing, around, scopes_of(frames_to_failure(raised), code)),
         )
 
@@ -250,25 +251,25 @@ class Seeds:
     """Counts the seeds that each of the script's calls has given, even through a library."""
 
     def __init__(self):
-        self.counts = Counter()  # By the call's position, or None.
-        self.positions = {}  # By the id of each piece of code, which is slow to hash or to list if it's long.
+        self.counts = Counter()  # By the call's point, or None.
+        self.points = {}  # By the id of each piece of code, which is slow to hash or to list if it's long.
 
     def note(self):
-        self.counts[self.calling_position()] += 1
+        self.counts[self.calling_point()] += 1
 
-    def calling_position(self):
+    def calling_point(self):
         if not (frame := calling_frame()):
             return None
 
         code = frame.f_code
-        if id(code) not in self.positions:
-            self.positions[id(code)] = list(code.co_positions())
-        line, _, column, _ = self.positions[id(code)][frame.f_lasti // 2]
+        if id(code) not in self.points:
+            self.points[id(code)] = list(code.co_positions())
+        line, _, column, _ = self.points[id(code)][frame.f_lasti // 2]
         return line and (line, column or 0)
 
-    def seedings(self, tree):
+    def seedings(self, outline):
         counts = list(self.counts.items())  # The script's other threads may still be running.
-        return [Seeding(position and statement_at(tree, *position), count) for position, count in counts]
+        return [Seeding(point and place_of(outline.statement_at(point)), count) for point, count in counts]
 
 
 def watch_random():
@@ -340,10 +341,10 @@ def watch_random():
     shared = random.random.__self__
     random.seed, random.getstate, random.setstate = shared.seed, shared.getstate, shared.setstate
     random.seed()
-    return lambda tree: dict(
+    return lambda outline: dict(
         drew_unseeded=drew_before_seed or has_drawn(),
         drew_past_seed=bool(seeds.counts) and has_drawn(),
-        seedings=seeds.seedings(tree),
+        seedings=seeds.seedings(outline),
     )
 
 
@@ -429,7 +430,7 @@ def discount_depth(depth):
     return lambda: set_limit(max(script_limit, 1000))
 
 
-def outcome_of(raised, tree, end_count, use_of_random, denial_behind, cause):
+def outcome_of(raised, outline, end_count, use_of_random, denial_behind, cause):
     if raised is None:
         return Outcome.finished
     for error in with_causes(raised):
@@ -443,17 +444,17 @@ def outcome_of(raised, tree, end_count, use_of_random, denial_behind, cause):
             return Outcome.not_self_contained(describe(denial))
 
     error = unpack(raised)[-1]
-    place = failing_place(tree, raised)
+    failing = failing_statement(outline, raised)
     return Outcome.crashed(Crash(
         kind=kind_of(error),
         group=None if error is raised else kind_of(raised),
         message=message_of(raised),
         is_own_raise=is_own_raise(raised),
-        place=place,
+        place=place_of(failing),
         steps=end_count(),
-        may_see_set_order=may_see_set_order(tree),
-        **use_of_random(tree),
-        **cause(raised, place),
+        may_see_set_order=may_see_set_order(outline.tree),
+        **use_of_random(outline),
+        **cause(raised, failing),
     ))
 
 
@@ -556,38 +557,19 @@ def printable(text):
     return text.encode("utf-8", "backslashreplace").decode()
 
 
-def failing_place(tree, error):
+def failing_statement(outline, error):
     """Returns the statement that was running in the innermost of the script's own frames."""
-    return statement_at(tree, *position_in(failing_entry(error)))
+    return outline.statement_at(point_in(failing_entry(error)))
 
 
 def failing_entry(error):
-    # An error can be put in a group without being raised, and then only the group has a position.
+    # An error can be put in a group without being raised, and then only the group has a traceback.
     return next(filter(None, map(innermost_entry, reversed(unpack(error)))))
 
 
 def frames_to_failure(raised):
     entries = [entry for error in unpack(raised) for entry in traceback_of(error)]
     return [entry.tb_frame for entry in entries[:entries.index(failing_entry(raised)) + 1]]
-
-
-def statement_at(tree, line, column):
-    on_line = statements_by_line(tree)[line]
-
-    # Inside an f-string of several lines, Python 3.11 gets the column wrong.
-    around = [node for node in on_line if start_of(node) <= (line, column) < end_of(node)] or on_line
-    innermost = max(around, key=start_of)
-    return place_of(innermost)
-
-
-@functools.cache
-def statements_by_line(tree):
-    by_line = defaultdict(list)
-    for node in nodes_of(tree):
-        if isinstance(node, ast.stmt):
-            for line in range(start_of(node)[0], node.end_lineno + 1):
-                by_line[line].append(node)
-    return by_line
 
 
 def traceback_of(error):
@@ -600,7 +582,7 @@ def traceback_of(error):
 def innermost_entry(error):
     entries = [entry for entry in traceback_of(error) if entry.tb_frame.f_code.co_filename is script_file]
     for entry in reversed(entries):
-        line, _ = position_in(entry)
+        line, _ = point_in(entry)
 
         # The step counter can meet the recursion limit in a call that hasn't begun. That's the caller's error.
         if line and entry.tb_frame.f_code.co_code[entry.tb_lasti] != opcode.opmap["RESUME"]:
@@ -608,16 +590,6 @@ def innermost_entry(error):
     return None
 
 
-def position_in(entry):
+def point_in(entry):
     line, _, column, _ = list(entry.tb_frame.f_code.co_positions())[entry.tb_lasti // 2]
     return line, column or 0
-
-
-def start_of(statement):
-    """A decorator belongs to its definition, though ast starts that at `def` or `class`."""
-    first = (getattr(statement, "decorator_list", None) or [statement])[0]
-    return first.lineno, first.col_offset
-
-
-def end_of(statement):
-    return statement.end_lineno, statement.end_col_offset

@@ -7,20 +7,22 @@ import ast
 import sys
 import types
 
-from kept_statements import position_of
-from outline import branches
+from outline import branches, start_of
 
 STAND_IN = "\0the statements that were reached"
 
 
 class Reached(dict):
-    """Goes among the compiled script's constants, which have to be hashable."""
+    """Each probe stores its statement's start in this. It's one of the code's constants, so it has to be hashable."""
 
     __hash__ = object.__hash__
 
+    def among(self, statements):
+        return {statement for statement in statements if start_of(statement) in self}
+
 
 def with_probes(code, outline, statements):
-    """Returns the code compiled anew, and what its run will put their positions in. This edits the outline's tree."""
+    """Returns the code compiled anew, and the Reached that its run will fill. This edits the outline's tree."""
     lines = starting_lines(code, outline)
     for parent, branch in {outline.holder_of[statement] for statement in statements}:
         block = branches(parent or outline.tree)[branch]
@@ -50,8 +52,8 @@ def starting_lines(code, outline):
         pending += [inner for inner in outer.co_consts if isinstance(inner, types.CodeType)]
         for line, _, column, _ in outer.co_positions():
             for statement in outline.on_line.get(line, []):
-                is_in_decorator = line < statement.lineno
-                if is_in_decorator or (line, column or 0) >= position_of(statement):
+                is_before_statement = line == statement.lineno and (column or 0) < statement.col_offset
+                if not is_before_statement:
                     lines.setdefault(statement, line)
     return lines
 
@@ -71,7 +73,7 @@ def preamble_size(parent, block):
 
 
 def probe(statement, line):
-    target = ast.Subscript(ast.Constant(STAND_IN), ast.Constant(position_of(statement)), ast.Store())
+    target = ast.Subscript(ast.Constant(STAND_IN), ast.Constant(start_of(statement)), ast.Store())
     assignment = ast.Assign([target], ast.Constant(True), lineno=line, end_lineno=line, col_offset=-1, end_col_offset=-1)
     return ast.fix_missing_locations(assignment)
 

@@ -19,6 +19,7 @@ from fake_stet import stet
 import cutter
 import runner
 from generator import FORMS, Generator
+from outline import Outline, place_of
 from value_digest import digest
 
 RISKY = [f"trap.risky{number}" for number in range(1000)]
@@ -61,14 +62,16 @@ class Trap:
 def check_blame(source):
     """Makes each risky function fail in turn. Returns those that the script reached."""
     code, reached = compile(source, runner.script_file, "exec"), []
-    _, cause = runner.watch_cause(code, source, types.SimpleNamespace(lines=[], exact=True))
+    outline = Outline(ast.parse(source), source)
+    _, cause = runner.watch_cause(code, outline, types.SimpleNamespace(lines=[], exact=True))
     for name, place in holders(source):
         try:
             exec(code, {"trap": Trap(name)})
         except Sprung as error:
-            blamed = runner.failing_place(ast.parse(source), error)
+            failing = runner.failing_statement(outline, error)
+            blamed = place_of(failing)
             assert blamed == place, f"{name} is at {place}, but {blamed} was blamed\n{source.decode()}"
-            held = cause(error, blamed)["held"]
+            held = cause(error, failing)["held"]
             assert ("x", digest(*error.args)) in held, f"{name} saw x = {error}, but {held} was held\n{source.decode()}"
             reached.append(name)
     return reached

@@ -10,7 +10,8 @@ import sys
 sys.dont_write_bytecode = True
 import fake_stet
 from generator import FORMS, Generator
-from kept_statements import Outline
+from kept_statements import report_statements
+from outline import Outline
 from statement_probes import with_probes
 
 ODD_SCRIPTS = [
@@ -44,12 +45,13 @@ def lines_run(code):
 
 def watch(source, share=1):
     """Returns a report on this share of the script's statements, and the lines that ran."""
-    plain, outline, chooser = compile(source, "script", "exec"), Outline(source.encode()), random.Random(source)
+    plain, chooser = compile(source, "script", "exec"), random.Random(source)
+    outline = Outline(ast.parse(source), source.encode())
     statements = {statement for statement in outline.holder_of if chooser.random() < share}
     probed, reached = with_probes(plain, outline, statements)
     lines = lines_run(plain)
     assert lines_run(probed) == lines, f"the probes changed the steps\n{source}"
-    return outline.report(statements, reached), lines
+    return report_statements(outline, statements, reached.among(statements)), lines
 
 
 generated = [Generator(f"{form} {n}", [], share_risky=0).script(form, depth=2) for form in FORMS for n in range(3)]
