@@ -7,7 +7,7 @@
 # files: src/cuts src/spelling.py
 
 # For runner.py:
-# files: src/script_modules.py
+# files: src/error_text.py src/script_frames.py src/script_modules.py
 
 # For runner.py, with --keep or --exact:
 # files: src/kept_statements.py src/statement_probes.py src/held_variables.py src/value_digest.py

@@ -3,12 +3,10 @@ import ast
 import errno
 import functools
 import linecache
-import opcode
 import operator
 import os
 import queue
 import random
-import re
 import resource
 import site
 import sys
@@ -17,13 +15,11 @@ import types
 from collections import Counter
 
 from decoding import check_undeclared_lines, encoding_of, lines_of
+from error_text import describe, is_own_raise, kind_of, message_of, printable
 from outline import Outline, place_of
+from script_frames import calling_frame, calling_point, failing_point, frames_to_failure, traceback_of, unpack, with_causes
 from script_modules import hide_modules, search_first_in
 from stet import Crash, Outcome, Seeding
-
-# The script's own code is known by having this very object as its file's name, since the script may compile other
-# code under an equal one. `run` sets it.
-script_file = "<script>"
 
 NO_TRACING = "it sets a trace function, which would stop the step counter"
 LIBRARY_DENIED = "cannot open shared object file: Permission denied"
@@ -38,24 +34,8 @@ SANDBOX_MESSAGES = {
     "sqlite3.OperationalError": ["unable to open database file"],
 }
 
-# What a `raise` itself says if it can't make an error of what it's given, such as a class that needs arguments.
-FAILED_RAISE = (
-    r"exception(s| causes) must derive from BaseException$"
-    r"|calling .* should have returned an instance of BaseException"
-    r"|\S+\(\) (missing \d+ required (positional|keyword-only) argument|takes 0 positional|should return None)"
-    r"|\S+ takes exactly \d+ arguments \(0 given\)$"
-)
-
-# Any other number is the script's data.
-ADDRESS = r" at 0x([0-9a-f]{6,}(?=>)|[1-9a-f][0-9a-f]{11}\b)"
-
-# Which modules are built in, and so have no location, also differs from one Python to another.
-IMPORT_WITH_PATH = rf"(cannot import name '[^']*' from '(\w+)[^']*') \((unknown location|{re.escape(sys.prefix)}[^)]*)\)"
-TOO_DEEP = "maximum recursion depth exceeded"
-
 
 def run(source, max_steps, megabytes, watch, path):
-    global script_file
     script_file = full_path(path)
     silence_output()
     try:
@@ -72,7 +52,7 @@ def run(source, max_steps, megabytes, watch, path):
     except NoStatement as error:
         return Outcome.no_statement(*error.args)
 
-    use_of_random, denial_behind = watch_random(), watch_files(script_folder())
+    use_of_random, denial_behind = watch_random(script_file), watch_files(script_file, folder_of(script_file))
 
     # The first ending counts: the script's own, or the step counter's.
     endings = queue.SimpleQueue()
@@ -80,9 +60,9 @@ def run(source, max_steps, megabytes, watch, path):
     def run_to_end():
         try:
             limit_memory(megabytes)
-            end_count = count_steps(max_steps, lambda: endings.put(Outcome.out_of_steps))
+            end_count = count_steps(script_file, max_steps, lambda: endings.put(Outcome.out_of_steps))
             raised = execute(code, source, path)
-            endings.put(outcome_of(raised, outline, end_count, use_of_random, denial_behind, cause))
+            endings.put(outcome_of(raised, script_file, outline, end_count, use_of_random, denial_behind, cause))
         except MemoryError:
             endings.put(Outcome.out_of_memory)
         except BaseException:
@@ -105,7 +85,7 @@ def full_path(path):
     return os.fsdecode(os.path.join(os.getcwdb(), path))
 
 
-def script_folder():
+def folder_of(script_file):
     return os.path.dirname(os.path.realpath(script_file))
 
 
@@ -119,7 +99,7 @@ def limit_memory(megabytes):
     resource.setrlimit(resource.RLIMIT_DATA, (megabytes << 20, resource.getrlimit(resource.RLIMIT_DATA)[1]))
 
 
-def count_steps(max_steps, report_overrun):
+def count_steps(script_file, max_steps, report_overrun):
     """Counts each line of the script that runs from now on. Returns a function that ends the count, and gives it.
 
     A thread that goes past the limit is put to sleep for good. An exception wouldn't do, since the
@@ -204,21 +184,13 @@ def watch_cause(code, outline, watch):
         return dict(
             # These have no probes, but the failure shows that they ran.
             kept=report_statements(outline, {*kept, failing, *around}, {*reached.among(kept), failing, *around}),
-            held=held_variables(failing, around, scopes_of(frames_to_failure(raised), code)),
+            held=held_variables(failing, around, scopes_of(frames_to_failure(raised, code.co_filename), code)),
         )
 
     return code, cause
 
 
-def calling_frame():
-    """Returns the script's innermost frame in this thread, if it has one."""
-    frame = sys._getframe()
-    while frame and frame.f_code.co_filename is not script_file:
-        frame = frame.f_back
-    return frame
-
-
-def watch_files(folder):
+def watch_files(script_file, folder):
     """Returns a function that gives the PermissionError behind another, if its call was denied a file in the folder.
 
     A library such as `shelve` catches that error, and then raises one that has no trace of it.
@@ -227,7 +199,7 @@ def watch_files(folder):
 
     def note_open(event, arguments):
         nonlocal last_call, paths
-        if event == "open" and not isinstance(arguments[0], int) and (frame := calling_frame()):
+        if event == "open" and not isinstance(arguments[0], int) and (frame := calling_frame(script_file)):
             if (call := (id(frame.f_code), frame.f_lasti)) != last_call:
                 last_call, paths = call, set()
             paths.add(os.fsdecode(arguments[0]))
@@ -252,27 +224,16 @@ class Seeds:
 
     def __init__(self):
         self.counts = Counter()  # By the call's point, or None.
-        self.points = {}  # By the id of each piece of code, which is slow to hash or to list if it's long.
 
-    def note(self):
-        self.counts[self.calling_point()] += 1
-
-    def calling_point(self):
-        if not (frame := calling_frame()):
-            return None
-
-        code = frame.f_code
-        if id(code) not in self.points:
-            self.points[id(code)] = list(code.co_positions())
-        line, _, column, _ = self.points[id(code)][frame.f_lasti // 2]
-        return line and (line, column or 0)
+    def note(self, script_file):
+        self.counts[calling_point(script_file)] += 1
 
     def seedings(self, outline):
         counts = list(self.counts.items())  # The script's other threads may still be running.
         return [Seeding(point and place_of(outline.statement_at(point)), count) for point, count in counts]
 
 
-def watch_random():
+def watch_random(script_file):
     """Returns a function that gives a Crash's fields for the seeds so far, and the draws that had none."""
     seeds = Seeds()
     chance_states = set()  # The states that generators got for want of a seed.
@@ -295,7 +256,7 @@ def watch_random():
             drew_before_seed, was_drawn_from = has_drawn(), False
             for generator, _ in list(unseeded.values()):
                 unseeded[id(generator)] = generator, state_of(generator)
-        seeds.note()
+        seeds.note(script_file)
 
     def before_reset(generator):
         nonlocal was_drawn_from
@@ -376,12 +337,13 @@ def is_dict_view(node):
 
 def execute(code, source, path):
     """Runs the code as the main module, and returns the error that it raised, if any."""
+    script_file = code.co_filename
     module = sys.modules["__main__"] = types.ModuleType("__main__")
 
     # With its real path, the script is denied a file that's beside it, and misses one that isn't.
     module.__file__ = full_path(path)
     sys.argv = [os.fsdecode(path)]
-    search_first_in(script_folder())
+    search_first_in(folder_of(script_file))
 
     # This is where `inspect` and `doctest` look for the script's text.
     linecache.cache[script_file] = len(source), None, lines_of(source), script_file
@@ -430,7 +392,7 @@ def discount_depth(depth):
     return lambda: set_limit(max(script_limit, 1000))
 
 
-def outcome_of(raised, outline, end_count, use_of_random, denial_behind, cause):
+def outcome_of(raised, script_file, outline, end_count, use_of_random, denial_behind, cause):
     if raised is None:
         return Outcome.finished
     for error in with_causes(raised):
@@ -444,50 +406,18 @@ def outcome_of(raised, outline, end_count, use_of_random, denial_behind, cause):
             return Outcome.not_self_contained(describe(denial))
 
     error = unpack(raised)[-1]
-    failing = failing_statement(outline, raised)
+    failing = outline.statement_at(failing_point(raised, script_file))
     return Outcome.crashed(Crash(
         kind=kind_of(error),
         group=None if error is raised else kind_of(raised),
-        message=message_of(raised),
-        is_own_raise=is_own_raise(raised),
+        message=message_of(raised, script_file),
+        is_own_raise=is_own_raise(raised, script_file),
         place=place_of(failing),
         steps=end_count(),
         may_see_set_order=may_see_set_order(outline.tree),
         **use_of_random(outline),
         **cause(raised, failing),
     ))
-
-
-def unpack(error):
-    """Returns the error, and if it's a group its first member, and so on down to one that isn't a group."""
-    return [error, *unpack(error.exceptions[0])] if isinstance(error, BaseExceptionGroup) else [error]
-
-
-def is_own_raise(raised):
-    """Whether the error began at one of the script's `raise` statements, as what that meant to throw."""
-    errors = unpack(raised)
-
-    # Raising an error again leaves the far end of its traceback as it was. One with none goes by its group.
-    *_, start = (entry for error in errors for entry in traceback_of(error))
-    code = start.tb_frame.f_code
-    return (
-        code.co_filename is script_file
-        and code.co_code[start.tb_lasti] == opcode.opmap["RAISE_VARARGS"]
-        and not re.match(FAILED_RAISE, describe(errors[-1]))
-    )
-
-
-def with_causes(error):
-    """Yields the error, and every one that led to it or is grouped in it."""
-    pending, seen = [error], set()
-    while pending:
-        error = pending.pop()
-        if error is not None and id(error) not in seen:
-            seen.add(id(error))
-            yield error
-            pending += [error.__cause__, error.__context__]
-            if isinstance(error, BaseExceptionGroup):
-                pending += error.exceptions
 
 
 def is_out_of_memory(error):
@@ -512,84 +442,3 @@ def is_from_sandbox(error):
     if isinstance(error, ModuleNotFoundError):
         return error.name is not None
     return isinstance(error, OSError) and error.errno in (errno.EACCES, errno.EPERM)
-
-
-def kind_of(error):
-    kind = type(error)
-    if kind.__module__ == "builtins":
-        return kind.__qualname__
-    return printable(f"{kind.__module__}.{kind.__qualname__}")
-
-
-def message_of(raised):
-    """Python's own recursion error stops at "exceeded", even where another error quotes it.
-
-    The rest depends on which call meets the limit, and here that's often the step counter's.
-    """
-    message = describe(unpack(raised)[-1])
-    for error in with_causes(raised):
-        if type(error) is RecursionError and error.__traceback__ and not is_own_raise(error):
-            if (whole := describe(error)).startswith(TOO_DEEP):
-                message = message.replace(whole, TOO_DEEP)
-    return message
-
-
-def describe(error):
-    """Returns the error's message without objects' addresses or standard modules' paths, which differ for a partner."""
-    try:
-        message = str(error)
-    except BaseException:
-        return "(its message can't be printed)"
-
-    # `decimal` gives its reasons as a list of classes, which would be taken for data that a cut may change.
-    if type(error).__module__ == "decimal":
-        message = ", ".join(re.findall(r"<class 'decimal\.(\w+)'>", message)) or message
-
-    # Most runs are spared compiling these patterns.
-    if "cannot import" in message:
-        message = re.sub(IMPORT_WITH_PATH, lambda found: found[1 if found[2] in sys.stdlib_module_names else 0], message)
-    if " at 0x" in message:
-        message = re.sub(ADDRESS, "", message)
-    return printable(message)
-
-
-def printable(text):
-    return text.encode("utf-8", "backslashreplace").decode()
-
-
-def failing_statement(outline, error):
-    """Returns the statement that was running in the innermost of the script's own frames."""
-    return outline.statement_at(point_in(failing_entry(error)))
-
-
-def failing_entry(error):
-    # An error can be put in a group without being raised, and then only the group has a traceback.
-    return next(filter(None, map(innermost_entry, reversed(unpack(error)))))
-
-
-def frames_to_failure(raised):
-    entries = [entry for error in unpack(raised) for entry in traceback_of(error)]
-    return [entry.tb_frame for entry in entries[:entries.index(failing_entry(raised)) + 1]]
-
-
-def traceback_of(error):
-    entry = error.__traceback__
-    while entry is not None:
-        yield entry
-        entry = entry.tb_next
-
-
-def innermost_entry(error):
-    entries = [entry for entry in traceback_of(error) if entry.tb_frame.f_code.co_filename is script_file]
-    for entry in reversed(entries):
-        line, _ = point_in(entry)
-
-        # The step counter can meet the recursion limit in a call that hasn't begun. That's the caller's error.
-        if line and entry.tb_frame.f_code.co_code[entry.tb_lasti] != opcode.opmap["RESUME"]:
-            return entry
-    return None
-
-
-def point_in(entry):
-    line, _, column, _ = list(entry.tb_frame.f_code.co_positions())[entry.tb_lasti // 2]
-    return line, column or 0

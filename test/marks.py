@@ -20,6 +20,7 @@ import cutter
 import runner
 from generator import FORMS, Generator
 from outline import Outline, place_of
+from script_frames import failing_point
 from value_digest import digest
 
 RISKY = [f"trap.risky{number}" for number in range(1000)]
@@ -61,14 +62,14 @@ class Trap:
 
 def check_blame(source):
     """Makes each risky function fail in turn. Returns those that the script reached."""
-    code, reached = compile(source, runner.script_file, "exec"), []
+    code, reached = compile(source, "script", "exec"), []
     outline = Outline(ast.parse(source), source)
     _, cause = runner.watch_cause(code, outline, types.SimpleNamespace(lines=[], exact=True))
     for name, place in holders(source):
         try:
             exec(code, {"trap": Trap(name)})
         except Sprung as error:
-            failing = runner.failing_statement(outline, error)
+            failing = outline.statement_at(failing_point(error, code.co_filename))
             blamed = place_of(failing)
             assert blamed == place, f"{name} is at {place}, but {blamed} was blamed\n{source.decode()}"
             held = cause(error, failing)["held"]
