@@ -2,26 +2,21 @@
 import ast
 import errno
 import functools
-import linecache
-import operator
 import os
 import queue
 import random
-import resource
-import site
 import sys
 import threading
-import types
 from collections import Counter
 
-from decoding import check_undeclared_lines, encoding_of, lines_of
+from decoding import check_undeclared_lines, encoding_of
 from error_text import describe, is_own_raise, kind_of, message_of, printable
 from outline import Outline, place_of
+from python_setup import ScriptPaths, execute, limit_memory, silence_output
 from script_frames import calling_frame, calling_point, failing_point, frames_to_failure, traceback_of, unpack, with_causes
-from script_modules import hide_modules, search_first_in
+from step_counter import NO_TRACING, count_steps
 from stet import Crash, Outcome, Seeding
 
-NO_TRACING = "it sets a trace function, which would stop the step counter"
 LIBRARY_DENIED = "cannot open shared object file: Permission denied"
 
 # What's said because a script here has no files, users or trace function, and isn't on the main thread.
@@ -36,10 +31,10 @@ SANDBOX_MESSAGES = {
 
 
 def run(source, max_steps, megabytes, watch, path):
-    script_file = full_path(path)
+    paths = ScriptPaths(path)
     silence_output()
     try:
-        code = compile(source, script_file, "exec", dont_inherit=True)
+        code = compile(source, paths.file, "exec", dont_inherit=True)
         check_undeclared_lines(source)
         tree = ast.parse(source)  # This can't wait, since the script may change how Python parses.
     except (SyntaxError, ValueError, RecursionError, MemoryError) as error:
@@ -52,7 +47,7 @@ def run(source, max_steps, megabytes, watch, path):
     except NoStatement as error:
         return Outcome.no_statement(*error.args)
 
-    use_of_random, denial_behind = watch_random(script_file), watch_files(script_file, folder_of(script_file))
+    use_of_random, denial_behind = watch_random(paths.file), watch_files(paths.file, paths.folder)
 
     # The first ending counts: the script's own, or the step counter's.
     endings = queue.SimpleQueue()
@@ -60,9 +55,9 @@ def run(source, max_steps, megabytes, watch, path):
     def run_to_end():
         try:
             limit_memory(megabytes)
-            end_count = count_steps(script_file, max_steps, lambda: endings.put(Outcome.out_of_steps))
-            raised = execute(code, source, path)
-            endings.put(outcome_of(raised, script_file, outline, end_count, use_of_random, denial_behind, cause))
+            end_count = count_steps(paths.file, max_steps, lambda: endings.put(Outcome.out_of_steps))
+            raised = execute(code, source, paths)
+            endings.put(outcome_of(raised, paths.file, outline, end_count, use_of_random, denial_behind, cause))
         except MemoryError:
             endings.put(Outcome.out_of_memory)
         except BaseException:
@@ -78,81 +73,6 @@ def decode(source):
         return printable(source.decode(encoding_of(source)))
     except (SyntaxError, ValueError, LookupError):
         return None
-
-
-def full_path(path):
-    """Python leaves any `..` and links in a script's `__file__`."""
-    return os.fsdecode(os.path.join(os.getcwdb(), path))
-
-
-def folder_of(script_file):
-    return os.path.dirname(os.path.realpath(script_file))
-
-
-def silence_output():
-    nowhere = os.open(os.devnull, os.O_WRONLY)
-    os.dup2(nowhere, 1)
-    os.dup2(nowhere, 2)
-
-
-def limit_memory(megabytes):
-    resource.setrlimit(resource.RLIMIT_DATA, (megabytes << 20, resource.getrlimit(resource.RLIMIT_DATA)[1]))
-
-
-def count_steps(script_file, max_steps, report_overrun):
-    """Counts each line of the script that runs from now on. Returns a function that ends the count, and gives it.
-
-    A thread that goes past the limit is put to sleep for good. An exception wouldn't do, since the
-    script could catch it, and then carry on or raise the very error that is being looked for.
-    """
-    steps, is_counting = 0, True
-
-    def on_call(frame, _event, _argument):
-        return on_event if frame.f_code.co_filename is script_file else None
-
-    def on_event(_frame, event, _argument):
-        nonlocal steps
-        if event == "line":
-            steps += 1
-            if steps > max_steps:
-                report_overrun()
-                threading.Event().wait()
-        return on_event
-
-    # Python itself turns tracing off when a RecursionError strikes in a trace function. This stops
-    # that too, so a script that catches the error is still counted.
-    def keep_counting(event, _arguments):
-        if event == "sys.settrace" and is_counting and sys.gettrace() is on_call:
-            raise RuntimeError(NO_TRACING)
-
-    sys.addaudithook(keep_counting)
-    threading.settrace(on_call)
-    sys.settrace(on_call)
-
-    # `doctest` puts back the trace function that it found, which does no harm.
-    plain_settrace = sys.settrace
-    replace_in_sys("settrace", lambda function: None if function is sys.gettrace() else plain_settrace(function))
-
-    # Reading large values takes several times as long while there's a trace function.
-    def end_count():
-        nonlocal is_counting
-        is_counting = False
-        plain_settrace(None)
-        return steps
-
-    return end_count
-
-
-def replace_in_sys(name, replacement):
-    """Python's own function still gets a call with the wrong arguments, so that the error has its words."""
-    plain = getattr(sys, name)
-
-    @functools.wraps(plain)
-    def call(*arguments, **keywords):
-        fits = not keywords and len(arguments) == replacement.__code__.co_argcount
-        return (replacement if fits else plain)(*arguments, **keywords)
-
-    setattr(sys, name, call)
 
 
 class NoStatement(Exception):
@@ -333,63 +253,6 @@ def nodes_of(tree):
 
 def is_dict_view(node):
     return isinstance(node, ast.Call) and isinstance(node.func, ast.Attribute) and node.func.attr in ("keys", "items")
-
-
-def execute(code, source, path):
-    """Runs the code as the main module, and returns the error that it raised, if any."""
-    script_file = code.co_filename
-    module = sys.modules["__main__"] = types.ModuleType("__main__")
-
-    # With its real path, the script is denied a file that's beside it, and misses one that isn't.
-    module.__file__ = full_path(path)
-    sys.argv = [os.fsdecode(path)]
-    search_first_in(folder_of(script_file))
-
-    # This is where `inspect` and `doctest` look for the script's text.
-    linecache.cache[script_file] = len(source), None, lines_of(source), script_file
-
-    # This Python starts without `exit`, `quit`, `help` and `license`, but the user's has them.
-    site.setquit()
-    site.sethelper()
-    site.setcopyright()
-    hide_modules()
-    make_room = discount_depth(own_depth())
-    try:
-        exec(code, module.__dict__)
-    except SystemExit:
-        return None
-    except BaseException as error:
-        return error
-    finally:
-        make_room()
-    return None
-
-
-def own_depth():
-    """Returns the depth that isn't the script's: the frames below it, `exec`, and the step counter's two hooks."""
-    frames, frame = 0, sys._getframe(1)
-    while frame:
-        frames, frame = frames + 1, frame.f_back
-    return frames + 3
-
-
-def discount_depth(depth):
-    """Leaves this many calls out of the recursion limit, even one that the script sets.
-
-    Returns a function that raises a low limit again, so that there's room to report the outcome.
-    """
-    plain_set, script_limit = sys.setrecursionlimit, sys.getrecursionlimit()
-
-    def set_limit(limit):
-        nonlocal script_limit
-        limit = operator.index(limit)
-        plain_set(limit + depth if 0 < limit < 2**31 - depth else limit)
-        script_limit = limit
-
-    set_limit(script_limit)
-    replace_in_sys("setrecursionlimit", set_limit)
-    replace_in_sys("getrecursionlimit", lambda: script_limit)
-    return lambda: set_limit(max(script_limit, 1000))
 
 
 def outcome_of(raised, script_file, outline, end_count, use_of_random, denial_behind, cause):
