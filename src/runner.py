@@ -1,11 +1,8 @@
 """Runs one script and says how it ended. Every call has a new process, so nothing is put back afterward."""
 import ast
-import errno
 import functools
-import os
 import queue
 import random
-import sys
 import threading
 from collections import Counter
 
@@ -13,21 +10,10 @@ from decoding import check_undeclared_lines, encoding_of
 from error_text import describe, is_own_raise, kind_of, message_of, printable
 from outline import Outline, place_of
 from python_setup import ScriptPaths, execute, limit_memory, silence_output
-from script_frames import calling_frame, calling_point, failing_point, frames_to_failure, traceback_of, unpack, with_causes
-from step_counter import NO_TRACING, count_steps
+from sandbox_watch import SandboxWatch
+from script_frames import calling_point, failing_point, frames_to_failure, unpack
+from step_counter import count_steps
 from stet import Crash, Outcome, Seeding
-
-LIBRARY_DENIED = "cannot open shared object file: Permission denied"
-
-# What's said because a script here has no files, users or trace function, and isn't on the main thread.
-SANDBOX_MESSAGES = {
-    "FileNotFoundError": ["No usable temporary directory"],
-    "KeyError": ["getpwuid()"],
-    "OSError": [LIBRARY_DENIED],
-    "RuntimeError": ["only works in main thread", "There is no current event loop", NO_TRACING],
-    "ValueError": ["only works in main thread"],
-    "sqlite3.OperationalError": ["unable to open database file"],
-}
 
 
 def run(source, max_steps, megabytes, watch, path):
@@ -47,7 +33,8 @@ def run(source, max_steps, megabytes, watch, path):
     except NoStatement as error:
         return Outcome.no_statement(*error.args)
 
-    use_of_random, denial_behind = watch_random(paths.file), watch_files(paths.file, paths.folder)
+    use_of_random, sandbox = watch_random(paths.file), SandboxWatch(paths)
+    sandbox.install()
 
     # The first ending counts: the script's own, or the step counter's.
     endings = queue.SimpleQueue()
@@ -57,7 +44,7 @@ def run(source, max_steps, megabytes, watch, path):
             limit_memory(megabytes)
             end_count = count_steps(paths.file, max_steps, lambda: endings.put(Outcome.out_of_steps))
             raised = execute(code, source, paths)
-            endings.put(outcome_of(raised, paths.file, outline, end_count, use_of_random, denial_behind, cause))
+            endings.put(outcome_of(raised, paths.file, outline, end_count, use_of_random, sandbox, cause))
         except MemoryError:
             endings.put(Outcome.out_of_memory)
         except BaseException:
@@ -108,35 +95,6 @@ def watch_cause(code, outline, watch):
         )
 
     return code, cause
-
-
-def watch_files(script_file, folder):
-    """Returns a function that gives the PermissionError behind another, if its call was denied a file in the folder.
-
-    A library such as `shelve` catches that error, and then raises one that has no trace of it.
-    """
-    last_call, paths = None, set()
-
-    def note_open(event, arguments):
-        nonlocal last_call, paths
-        if event == "open" and not isinstance(arguments[0], int) and (frame := calling_frame(script_file)):
-            if (call := (id(frame.f_code), frame.f_lasti)) != last_call:
-                last_call, paths = call, set()
-            paths.add(os.fsdecode(arguments[0]))
-
-    def denial_behind(error):
-        if last_call not in ((id(entry.tb_frame.f_code), entry.tb_lasti) for entry in traceback_of(error)):
-            return None
-        for path in paths - {script_file}:  # Python opens that one to quote it in a warning.
-            if os.path.isfile(path) and os.path.commonpath([folder, os.path.realpath(os.path.dirname(path))]) == folder:
-                try:
-                    open(path).close()
-                except PermissionError as denial:
-                    return denial
-        return None
-
-    sys.addaudithook(note_open)
-    return denial_behind
 
 
 class Seeds:
@@ -255,18 +213,11 @@ def is_dict_view(node):
     return isinstance(node, ast.Call) and isinstance(node.func, ast.Attribute) and node.func.attr in ("keys", "items")
 
 
-def outcome_of(raised, script_file, outline, end_count, use_of_random, denial_behind, cause):
+def outcome_of(raised, script_file, outline, end_count, use_of_random, sandbox, cause):
     if raised is None:
         return Outcome.finished
-    for error in with_causes(raised):
-        if is_out_of_memory(error):
-            return Outcome.out_of_memory
-        if is_from_sandbox(error):
-            return Outcome.not_self_contained(describe(error))
-        if is_missing_variable(error):
-            return Outcome.not_self_contained(f"it reads the environment variable {describe(error)}")
-        if denial := denial_behind(error):
-            return Outcome.not_self_contained(describe(denial))
+    if (refusal := sandbox.refusal_for(raised)) is not None:
+        return refusal
 
     error = unpack(raised)[-1]
     failing = outline.statement_at(failing_point(raised, script_file))
@@ -281,27 +232,3 @@ def outcome_of(raised, script_file, outline, end_count, use_of_random, denial_be
         **use_of_random(outline),
         **cause(raised, failing),
     ))
-
-
-def is_out_of_memory(error):
-    # Each thread's stack counts toward the limit.
-    return isinstance(error, MemoryError) or (type(error) is RuntimeError and describe(error) == "can't start new thread")
-
-
-def is_missing_variable(error):
-    """Whether the error is from a lookup in `os.environ`, which has next to nothing here."""
-    lookup = os.environ.__getitem__.__code__
-    return isinstance(error, KeyError) and any(entry.tb_frame.f_code is lookup for entry in traceback_of(error))
-
-
-def is_from_sandbox(error):
-    """Whether the error is only there because files, signals, the network and installed packages are out of reach."""
-    if any(message in describe(error) for message in SANDBOX_MESSAGES.get(kind_of(error), [])):
-        return True
-    if kind_of(error) == "socket.gaierror":  # No host's name can be looked up.
-        return True
-    if type(error) is UnicodeDecodeError:  # `ctypes` can't word its refusal if the path isn't in UTF-8.
-        return error.object.endswith(LIBRARY_DENIED.encode())
-    if isinstance(error, ModuleNotFoundError):
-        return error.name is not None
-    return isinstance(error, OSError) and error.errno in (errno.EACCES, errno.EPERM)
