@@ -8,7 +8,7 @@
 
 # For runner.py:
 # files: src/python_setup.py src/script_modules.py src/step_counter.py
-# files: src/error_text.py src/sandbox_watch.py src/script_frames.py
+# files: src/chance.py src/error_text.py src/sandbox_watch.py src/script_frames.py
 
 # For runner.py, with --keep or --exact:
 # files: src/kept_statements.py src/statement_probes.py src/held_variables.py src/value_digest.py
