@@ -11,4 +11,5 @@
 # files: src/chance.py src/error_text.py src/sandbox_watch.py src/script_frames.py
 
 # For runner.py, with --keep or --exact:
-# files: src/kept_statements.py src/statement_probes.py src/held_variables.py src/value_digest.py
+# files: src/cause_watch.py src/kept_statements.py src/statement_probes.py
+# files: src/held_variables.py src/value_digest.py

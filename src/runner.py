@@ -9,7 +9,7 @@ from error_text import describe, is_own_raise, kind_of, message_of, printable
 from outline import Outline, place_of
 from python_setup import ScriptPaths, execute, limit_memory, silence_output
 from sandbox_watch import SandboxWatch
-from script_frames import failing_point, frames_to_failure, unpack
+from script_frames import failing_point, unpack
 from step_counter import count_steps
 from stet import Crash, Outcome
 
@@ -26,32 +26,17 @@ def run(source, max_steps, megabytes, watch, path):
         return Outcome.invalid(describe(error))
 
     outline = Outline(tree, source)
+    if not (watch.lines or watch.exact):
+        return Run(code, paths, outline).outcome(max_steps, megabytes)
+
+    # Each run pays for its imports, so the others are spared this one.
+    from cause_watch import CauseWatch, NoStatement
+
     try:
-        code, cause = watch_cause(code, outline, watch)
+        cause = CauseWatch(code, outline, watch)
     except NoStatement as error:
         return Outcome.no_statement(*error.args)
-
-    draws, sandbox = RandomWatch(paths.file), SandboxWatch(paths)
-    draws.install()
-    sandbox.install()
-
-    # The first ending counts: the script's own, or the step counter's.
-    endings = queue.SimpleQueue()
-
-    def run_to_end():
-        try:
-            limit_memory(megabytes)
-            end_count = count_steps(paths.file, max_steps, lambda: endings.put(Outcome.out_of_steps))
-            raised = execute(code, source, paths)
-            endings.put(outcome_of(raised, paths.file, outline, end_count, draws, sandbox, cause))
-        except MemoryError:
-            endings.put(Outcome.out_of_memory)
-        except BaseException:
-            # The script broke something that this file relies on.
-            endings.put(Outcome.broke_python)
-
-    threading.Thread(target=run_to_end, daemon=True).start()
-    return endings.get()
+    return Run(cause.code, paths, outline, cause).outcome(max_steps, megabytes)
 
 
 def decode(source):
@@ -61,59 +46,56 @@ def decode(source):
         return None
 
 
-class NoStatement(Exception):
-    """Has the span of lines that meets none."""
+class Run:
+    """A compiled script, and all that watches it. It only has a CauseWatch with --keep or --exact."""
 
+    def __init__(self, code, paths, outline, cause=None):
+        self.code, self.paths, self.outline, self.cause = code, paths, outline, cause
+        self.random = RandomWatch(paths.file)
+        self.sandbox = SandboxWatch(paths)
 
-def watch_cause(code, outline, watch):
-    """Returns the code to run, and a function that gives a Crash's fields for what's watched."""
-    if not (watch.lines or watch.exact):
-        return code, lambda _raised, _failing: {}
+    def outcome(self, max_steps, megabytes):
+        """Runs the script in a thread of its own, which is left asleep if it runs out of steps."""
+        self.random.install()
+        self.sandbox.install()
 
-    # Each run pays for its imports, so the others are spared these.
-    from held_variables import held_variables, scopes_of
-    from kept_statements import report_statements
-    from statement_probes import Reached, with_probes
+        # The first ending counts: the script's own, or the step counter's.
+        endings = queue.SimpleQueue()
 
-    kept = set()
-    for span in watch.lines:
-        if not (statements := outline.covering(span)):
-            raise NoStatement(span)
-        kept |= statements
-    code, reached = with_probes(code, outline, kept) if kept else (code, Reached())
+        def run_to_end():
+            try:
+                limit_memory(megabytes)
+                end_count = count_steps(self.paths.file, max_steps, lambda: endings.put(Outcome.out_of_steps))
+                raised = execute(self.code, self.outline.source, self.paths)
+                if raised is None:
+                    endings.put(Outcome.finished)
+                elif (refusal := self.sandbox.refusal_for(raised)) is not None:
+                    endings.put(refusal)
+                else:
+                    endings.put(Outcome.crashed(self.crash_of(raised, end_count)))
+            except MemoryError:
+                endings.put(Outcome.out_of_memory)
+            except BaseException:
+                # The script broke something that the runner relies on.
+                endings.put(Outcome.broke_python)
 
-    def cause(raised, failing):
-        if not watch.exact:
-            return dict(kept=report_statements(outline, kept, reached.among(kept)))
+        threading.Thread(target=run_to_end, daemon=True).start()
+        return endings.get()
 
-        around = outline.around(failing)
-        return dict(
-            # These have no probes, but the failure shows that they ran.
-            kept=report_statements(outline, {*kept, failing, *around}, {*reached.among(kept), failing, *around}),
-            held=held_variables(failing, around, scopes_of(frames_to_failure(raised, code.co_filename), code)),
+    def crash_of(self, raised, end_count):
+        error = unpack(raised)[-1]
+        failing = self.outline.statement_at(failing_point(raised, self.paths.file))
+        return Crash(
+            kind=kind_of(error),
+            group=None if error is raised else kind_of(raised),
+            message=message_of(raised, self.paths.file),
+            is_own_raise=is_own_raise(raised, self.paths.file),
+            steps=end_count(),  # This can't come sooner, since the error's `__str__` may be the script's code.
+            place=place_of(failing),
+            drew_unseeded=self.random.drew_unseeded(),
+            drew_past_seed=self.random.drew_past_seed(),
+            seedings=self.random.seedings(self.outline),
+            may_see_set_order=may_see_set_order(self.outline.tree),
+            kept=self.cause.kept(failing) if self.cause else [],
+            held=self.cause.held(failing, raised) if self.cause else [],
         )
-
-    return code, cause
-
-
-def outcome_of(raised, script_file, outline, end_count, draws, sandbox, cause):
-    if raised is None:
-        return Outcome.finished
-    if (refusal := sandbox.refusal_for(raised)) is not None:
-        return refusal
-
-    error = unpack(raised)[-1]
-    failing = outline.statement_at(failing_point(raised, script_file))
-    return Outcome.crashed(Crash(
-        kind=kind_of(error),
-        group=None if error is raised else kind_of(raised),
-        message=message_of(raised, script_file),
-        is_own_raise=is_own_raise(raised, script_file),
-        place=place_of(failing),
-        steps=end_count(),
-        may_see_set_order=may_see_set_order(outline.tree),
-        drew_unseeded=draws.drew_unseeded(),
-        drew_past_seed=draws.drew_past_seed(),
-        seedings=draws.seedings(outline),
-        **cause(raised, failing),
-    ))

@@ -9,12 +9,9 @@ sys.path.insert(0, str(Path(__file__).resolve().parent.parent / "src"))
 
 stet = sys.modules["stet"] = types.SimpleNamespace(
     Candidate=namedtuple("Candidate", "version description position"),
-    Crash=None,
     Kind=enum.Enum("Kind", "comments drop unwrap shorten simplify inline"),
-    Outcome=None,
     Place=namedtuple("Place", "line column"),
     Script=types.SimpleNamespace(original=namedtuple("original", "source"), cut=namedtuple("cut", "version")),
-    Seeding=None,
     Statement=namedtuple("Statement", "place parent branch form lines ran"),
     Variable=namedtuple("Variable", "name digest"),
     Version=namedtuple("Version", "source origins"),

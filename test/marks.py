@@ -17,7 +17,7 @@ sys.dont_write_bytecode = True
 from fake_stet import stet
 
 import cutter
-import runner
+from cause_watch import CauseWatch
 from generator import FORMS, Generator
 from outline import Outline, place_of
 from script_frames import failing_point
@@ -64,7 +64,7 @@ def check_blame(source):
     """Makes each risky function fail in turn. Returns those that the script reached."""
     code, reached = compile(source, "script", "exec"), []
     outline = Outline(ast.parse(source), source)
-    _, cause = runner.watch_cause(code, outline, types.SimpleNamespace(lines=[], exact=True))
+    cause = CauseWatch(code, outline, types.SimpleNamespace(lines=[], exact=True))
     for name, place in holders(source):
         try:
             exec(code, {"trap": Trap(name)})
@@ -72,7 +72,7 @@ def check_blame(source):
             failing = outline.statement_at(failing_point(error, code.co_filename))
             blamed = place_of(failing)
             assert blamed == place, f"{name} is at {place}, but {blamed} was blamed\n{source.decode()}"
-            held = cause(error, failing)["held"]
+            held = cause.held(failing, error)
             assert ("x", digest(*error.args)) in held, f"{name} saw x = {error}, but {held} was held\n{source.decode()}"
             reached.append(name)
     return reached
