@@ -1,7 +1,7 @@
 """Runs one script and says how it ended. Every call has a new process, so nothing is put back afterward."""
 import ast
-import queue
 import threading
+from _queue import SimpleQueue  # `queue` has the same class, but each run would pay for loading it and `heapq`.
 
 from chance import RandomWatch, may_see_set_order
 from decoding import check_undeclared_lines, encoding_of
@@ -60,7 +60,7 @@ class Run:
         self.sandbox.install()
 
         # The first ending counts: the script's own, or the step counter's.
-        endings = queue.SimpleQueue()
+        endings = SimpleQueue()
 
         def run_to_end():
             try:
