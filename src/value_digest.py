@@ -19,6 +19,9 @@ def digest(value):
     # Merging the parts that read the same leaves one graph for each value, however it was built.
     merged = classes_of(labels, edges)
     labels, edges = renamed(labels, edges, merged)
+
+    # Those classes' numbers depend on how many parts each had, and so on how the value was built. This merges
+    # nothing more, but it numbers the merged graph afresh, and so by its shape alone.
     number = classes_of(labels, edges)
     labels, edges = renamed(labels, edges, number)
     return hash_of([ascii((number[merged[id(value)]], sorted(labels.items()), sorted(edges.items()))).encode()])
@@ -37,28 +40,49 @@ def explore(root):
     A label is a digest of all but those edges. An edge is a slot, such as an index, and the id of what's in it.
     """
     labels, edges = {}, {}
-    seen = {}  # This keeps each part alive, so that no other gets its id.
-    pending = [(id(root), root, None)]
+    found = {id(root): root}  # This keeps each part alive, so that no other gets its id.
+
+    # A part is on this stack twice: as an id until it's opened, and then as an OpenPart, below the parts that it holds.
+    pending = [id(root)]
     while pending:
-        key, value, opened = pending.pop()
-        if opened:
-            head, slots, texts, inner = opened
-            for at, part in inner:
-                if part in labels and part not in edges:
-                    texts[at] = "#" + labels[part]
-                else:
-                    texts[at] = ENDLESS
-                    edges.setdefault(key, []).append((slots[at] if slots else at, part))
-            rows = sorted(map(": ".join, zip(slots, texts))) if slots else texts
-            labels[key] = hash_of(["\n".join([head, *rows]).encode()])
-        elif key not in seen:
-            seen[key] = value
-            head, parts, slots = take_apart(value)
-            texts = list(map(short_text, parts))
-            inner = [(at, id(parts[at])) for at, text in enumerate(texts) if text is None]
-            pending.append((key, value, (head, slots, texts, inner)))
-            pending += [(part, parts[at], None) for at, part in inner]
+        entry = pending.pop()
+        if type(entry) is OpenPart:
+            entry.close(labels, edges)
+        elif entry not in labels:
+            labels[entry] = None
+            part = OpenPart(entry, found)
+            pending.append(part)
+            pending += part.inner.values()
     return labels, edges
+
+
+class OpenPart:
+    """A part that has been taken apart, and can't have its label until those that it holds have theirs."""
+
+    __slots__ = ("key", "head", "slots", "texts", "inner")
+
+    def __init__(self, key, found):
+        """Opens the part that has this id, and adds the ones that it holds to those found."""
+        self.key = key
+        self.head, items, self.slots = take_apart(found[key])
+        self.texts = list(map(short_text, items))
+        self.inner = {}  # By its index, the id of each item that's too large for a text.
+        for at, text in enumerate(self.texts):
+            if text is None:
+                self.inner[at] = id(items[at])
+                found[self.inner[at]] = items[at]
+
+    def close(self, labels, edges):
+        slots, texts = self.slots, self.texts
+        for at, inner in self.inner.items():
+            # An inner part with no label is still open, so it holds this one in turn.
+            if labels[inner] is None or inner in edges:
+                texts[at] = ENDLESS
+                edges.setdefault(self.key, []).append((slots[at] if slots else at, inner))
+            else:
+                texts[at] = "#" + labels[inner]
+        rows = sorted(map(": ".join, zip(slots, texts))) if slots else texts
+        labels[self.key] = hash_of(["\n".join([self.head, *rows]).encode()])
 
 
 def short_text(value):
