@@ -1,10 +1,7 @@
-import ./runner { Limits, Runner }
+import ./helpers { start }
+import ./runner { Runner }
 
-const limits = Limits { steps: 1000, time: 60s, megabytes: 500 }
-
-fn labelled(source: [u8]) -> List<u8> {
-  result_file(Progress.start(source, limits), is_labelled: true)
-}
+fn labelled(source: [u8]) -> List<u8> { result_file(start(source), is_labelled: true) }
 
 test "the label is one line, in the record's words" {
   (source, error) = each(
@@ -24,9 +21,7 @@ test "a byte-order mark stays first" {
     == concat([byte_order_mark, "# Fails at line 2 with AssertionError\nassert 0"])
 }
 
-fn fits_on(source: [u8], watch: Watch = Watch {}) -> Bool {
-  fits(Progress.start(source, limits, watch))
-}
+fn fits_on(source: [u8], watch: Watch = Watch {}) -> Bool { fits(start(source, watch)) }
 
 test "a message mustn't change the file's encoding" {
   name = each("foo", "latin-1", "ascii", "utf-16", "hex", "rot13")
@@ -90,7 +85,7 @@ test "a message that changes in every run is still labelled" {
 test "a result that doesn't fail every time gets several tries" {
   (source, tries) = each(("1 / 0", 3), ("import random\nrandom.random() / 0", 20), ("\{1} / 0", 20))
   misses = each(tries - 1, tries)
-  progress = Progress.start(source, limits)
+  progress = start(source)
   for _ in 0..misses { Runner.run.answer_next(:ok(:finished)) }
   expect fits(progress) == (misses < tries)
 }

@@ -1,39 +1,23 @@
+import ./helpers { offer_cut, start, verdict_between, verdict_on }
 import ./runner { Runner }
 import ./script { Place }
 
-const limits = Limits { steps: 1_000_000, time: 60s, megabytes: 500 }
-
-// Makes a candidate whose lines, none of them indented, came from these lines of the original.
-fn version(source: Str, original_lines: [Int]) -> Version {
-  var origins = Map<Place, Place>()
-  for index, line in original_lines {
-    origins[Place { line: index + 1, column: 0 }] = Place { line, column: 0 }
-  }
-
-  Version { source: copy source.bytes, origins }
-}
-
-fn verdict_on(original: Str, candidate: Version) -> Verdict {
-  var progress = Progress.start(original, limits)
-  progress.offer(candidate, "a cut")
-}
-
 test "a smaller version that fails in the same way becomes the best" {
-  var progress = Progress.start("a = 1\nb = 0\n1 / b", limits)
-  expect progress.offer(version("b = 0\n1 / b", [2, 3]), "dropped a") == :accepted
+  var progress = start("a = 1\nb = 0\n1 / b")
+  expect offer_cut(edit progress, "b = 0\n1 / b", [2, 3], "dropped a") == :accepted
   expect progress.best.source() == "b = 0\n1 / b".bytes
   expect progress.cuts == [Cut { description: "dropped a", size_before: 9, size_after: 6 }]
 }
 
 test "the same error from another statement is refused, even if that reads the same" {
-  expect verdict_on("1 / 0\n1 / 0", version("1 / 0", [1])) == :accepted
-  expect verdict_on("1 / 0\n1 / 0", version("1 / 0", [2])) == :other_error
-  expect verdict_on("1 / 0\n1 / 0", version("1 / 0", [])) == :other_error
+  expect verdict_on("1 / 0\n1 / 0", "1 / 0", [1]) == :accepted
+  expect verdict_on("1 / 0\n1 / 0", "1 / 0", [2]) == :other_error
+  expect verdict_on("1 / 0\n1 / 0", "1 / 0", []) == :other_error
 }
 
 test "another error from the same statement is refused, and so is a subclass" {
-  expect verdict_on("b = 0\n1 / b", version("1 / b", [2])) == :other_error
-  expect verdict_on("raise ArithmeticError", version("1 / 0", [1])) == :other_error
+  expect verdict_on("b = 0\n1 / b", "1 / b", [2]) == :other_error
+  expect verdict_on("raise ArithmeticError", "1 / 0", [1]) == :other_error
 }
 
 test "a version is accepted just if its class has the same full name, and its group's too" {
@@ -54,57 +38,51 @@ test "a version is accepted just if its class has the same full name, and its gr
   mine = classes[each(0..classes.size)]
   other = classes[each(0..classes.size)]
   (base, arguments) = each(("Exception", ""), ("ExceptionGroup", "'', [KeyError()]"))
-  start = "base = {base}\n{definitions}\nraise"
-  last = Place { line: 13, column: 0 }
-  candidate = Version {
-    source: "{start} {other}({arguments})".into_bytes(),
-    origins: Map.of_pairs([(last, last)]),
-  }
-
-  expect verdict_on("{start} {mine}({arguments})  # {other}", candidate)
+  top = "base = {base}\n{definitions}\nraise"
+  expect verdict_between("{top} {mine}({arguments})", "{top} {other}({arguments})")
     == if mine == other { :accepted } else { :other_error }
 }
 
 test "the same class of error for another reason is refused" {
   original = "import math\nmath.log(0) + min([1])"
-  expect verdict_on(original, version("min([])", [2])) == :other_error
+  expect verdict_on(original, "min([])", [2]) == :other_error
 }
 
 test "a message's data may change, unless a cut could have caused the error" {
-  expect verdict_on("int('abc')", version("int('')", [1])) == :accepted
-  expect verdict_on("a = 1\na + typo", version("a + typo", [2])) == :other_error
-  expect verdict_on("len('a') + 'b'", version("len()", [1])) == :other_error
-  expect verdict_on("'a'.upper().typo", version("''.typo", [1])) == :accepted
+  expect verdict_on("int('abc')", "int('')", [1]) == :accepted
+  expect verdict_on("a = 1\na + typo", "a + typo", [2]) == :other_error
+  expect verdict_on("len('a') + 'b'", "len()", [1]) == :other_error
+  expect verdict_on("'a'.upper().typo", "''.typo", [1]) == :accepted
 }
 
 test "a version of the same size is refused without being run" {
-  expect verdict_on("10 / 0", version("11/0", [1])) == :not_smaller
+  expect verdict_on("10 / 0", "11/0", [1]) == :not_smaller
   expect Runner.run.calls.all(call => call.args.source == "10 / 0".bytes)
 }
 
 test "a version that passes is refused" {
-  expect verdict_on("a = 1\n1 / 0", version("a = 1", [1])) == :no_error
+  expect verdict_on("a = 1\n1 / 0", "a = 1", [1]) == :no_error
 }
 
 test "a version that would fail in the same way after too many steps is refused" {
   original = "[0 for _ in range(10 ** 5)[:3]]\n1 / 0"
-  expect verdict_on(original, version("[0 for _ in range(10 ** 5)]\n1 / 0", [1, 2])) == :over_limit
-  expect verdict_on(original, version("[0 for _ in range(10 ** 3)]\n1 / 0", [1, 2])) == :accepted
+  expect verdict_on(original, "[0 for _ in range(10 ** 5)]\n1 / 0", [1, 2]) == :over_limit
+  expect verdict_on(original, "[0 for _ in range(10 ** 3)]\n1 / 0", [1, 2]) == :accepted
 }
 
 test "an original that runs out of steps has no failure to look for" {
-  expect Progress.start("while True:\n  pass", limits) fails NoCrash { outcome: :out_of_steps }
+  expect start("while True:\n  pass") fails NoCrash { outcome: :out_of_steps }
 }
 
 test "a version that has lost its seed is refused, unless the original had none" {
   draw = "1 / int(random.random())"
-  unseeded = version("import random\n{draw}", [1, 3])
-  expect verdict_on("import random\nrandom.seed(1)\n{draw}", unseeded) == :by_chance
-  expect verdict_on("import random\npass\n{draw}", unseeded) == :accepted
+  unseeded = "import random\n{draw}"
+  expect verdict_on("import random\nrandom.seed(1)\n{draw}", unseeded, [1, 3]) == :by_chance
+  expect verdict_on("import random\npass\n{draw}", unseeded, [1, 3]) == :accepted
 }
 
 test "a version is refused if a repeat is out of steps, fails elsewhere or has lost its seed" {
-  var progress = Progress.start("1 / 0\npass", limits)
+  var progress = start("1 / 0\npass")
   crash = progress.original_crash
   for _ in 0..each(1, 2) { Runner.run.answer_next(:ok(:crashed(crash))) }
 
@@ -118,23 +96,23 @@ test "a version is refused if a repeat is out of steps, fails elsewhere or has l
       )
     )
   )
-  expect progress.offer(version("1 / 0", [1]), "a cut") == :by_chance
+  expect offer_cut(edit progress, "1 / 0", [1]) == :by_chance
 }
 
 test "a version that only fails now and then is refused" {
-  var progress = Progress.start("1 / 0\npass", limits)
+  var progress = start("1 / 0\npass")
   for _ in 0..each(1, 2) {
     Runner.run.answer_next(:ok(:crashed(progress.original_crash)))
   }
 
   Runner.run.answer_next(:ok(:finished))
-  expect progress.offer(version("1 / 0", [1]), "a cut") == :by_chance
+  expect offer_cut(edit progress, "1 / 0", [1]) == :by_chance
 }
 
 test "a group isn't taken for one that holds another error" {
   collect = "errors = []\ntry: 1 / x\nexcept Exception as e: errors.append(e)\n"
   rest = "{collect}raise ExceptionGroup('bad rows', errors)"
-  expect verdict_on("x = 0\n{rest}", version(rest, [2, 3, 4, 5])) == :other_error
+  expect verdict_on("x = 0\n{rest}", rest, [2, 3, 4, 5]) == :other_error
 }
 
 // Each of these calls `task`, and lets its error end the script.
@@ -145,12 +123,6 @@ const deliveries: List<Text> = [
   "try: task()\nexcept Exception as e: kept = e\nraise ExceptionGroup('rows', [kept])",
   "try: task()\nexcept* Exception as e: kept = e\nraise ExceptionGroup('rows', [kept])",
 ]
-
-// Offers the second script as a cut of the first, in which no statement has moved.
-fn verdict_between(original: Str, candidate: Str) -> Verdict {
-  lines = List.filled_by(candidate.lines().size, index => index + 1)
-  verdict_on("{original}\n{"#".repeat(candidate.size)}", version(candidate, lines))
-}
 
 test "a failure only passes for itself, however its error is delivered" {
   delivery = each(deliveries)
@@ -173,11 +145,13 @@ test "a group doesn't pass for a bare error, nor that for a group" {
 
 test "a version that leaves its failure to the order of a set is refused" {
   fail_if_sorted = "1 / (low > high)"
-  var progress = Progress.start("low, high = sorted(\{'A', 'B'})\n{fail_if_sorted}", limits)
-  unsorted = version("low, high = \{'A', 'B'}\n{fail_if_sorted}", [1, 2])
+  var progress = start("low, high = sorted(\{'A', 'B'})\n{fail_if_sorted}")
+  unsorted = "low, high = \{'A', 'B'}\n{fail_if_sorted}"
 
   // A search offers the same cut again in each lap.
-  for _ in 0..50 { expect progress.offer(unsorted, "a cut") != :accepted }
+  for _ in 0..50 {
+    expect offer_cut(edit progress, unsorted, [1, 2]) != :accepted
+  }
 }
 
 test "a long run of luck isn't enough for a version that can see a set's order" {
@@ -192,14 +166,14 @@ test "a long run of luck isn't enough for a version that can see a set's order" 
     "[] | dict(a=1, b=2).items()",
   )
   source = "x = {items}\n1 / 0"
-  var progress = Progress.start("{source}\npass", limits)
+  var progress = start("{source}\npass")
   for _ in 0..19 {
     Runner.run.answer_next(:ok(:crashed(progress.original_crash)))
   }
 
   Runner.run.answer_next(:ok(:finished))
-  expect progress.offer(version(source, [1, 2]), "a cut") == :by_chance
-  expect progress.offer(version(source, [1, 2]), "a cut") == :accepted
+  expect offer_cut(edit progress, source, [1, 2]) == :by_chance
+  expect offer_cut(edit progress, source, [1, 2]) == :accepted
 }
 
 test "a set whose order can't be seen doesn't slow the search" {
@@ -210,8 +184,8 @@ test "a set whose order can't be seen doesn't slow the search" {
 }
 
 test "one of decimal's invalid operations isn't taken for another" {
-  start = "from decimal import Decimal\n"
-  expect verdict_between("{start}Decimal('0') / 0", "{start}Decimal('')") == :other_error
+  top = "from decimal import Decimal\n"
+  expect verdict_between("{top}Decimal('0') / 0", "{top}Decimal('')") == :other_error
 }
 
 test "errors of one class with different reasons are told apart, throughout Python's arithmetic" {
@@ -226,15 +200,15 @@ test "errors of one class with different reasons are told apart, throughout Pyth
     ("datetime.date(1, 2, 30)", "datetime.date(1, 0, 1)"),
     ("[].index(1)", "[].remove(1)"),
   )
-  start = "import datetime, fractions, math, statistics\nfrom decimal import Decimal as D\n"
-  expect verdict_between("{start}{mine}", "{start}{mine}") == :accepted
-  expect verdict_between("{start}{mine}", "{start}{other}") == :other_error
+  top = "import datetime, fractions, math, statistics\nfrom decimal import Decimal as D\n"
+  expect verdict_between("{top}{mine}", "{top}{mine}") == :accepted
+  expect verdict_between("{top}{mine}", "{top}{other}") == :other_error
 }
 
 test "an unrelated draw with no seed doesn't let a seed be cut" {
-  start = "import random\nrun_id = random.random()\n"
+  top = "import random\nrun_id = random.random()\n"
   draw = "1 / int(random.random())"
-  expect verdict_between("{start}random.seed(1)\n{draw}", "{start}pass\n{draw}") == :by_chance
+  expect verdict_between("{top}random.seed(1)\n{draw}", "{top}pass\n{draw}") == :by_chance
 }
 
 // Makes a script that draws without a seed, runs this code, and then fails whatever was drawn.
@@ -262,7 +236,7 @@ test "a seed only goes with the last draw that has none, however it's given or t
   original = with_run_id(seeded)
   expect verdict_between(original, original) == :accepted
   expect verdict_between(original, with_run_id(cut)) == :by_chance
-  expect verdict_on(original, version("1 / 0", [original.lines().size])) == :accepted
+  expect verdict_on(original, "1 / 0", [original.lines().size]) == :accepted
 }
 
 test "a seed isn't taken away by changing it, or by cutting a draw or a generator that has none" {
@@ -278,30 +252,29 @@ test "a seed isn't taken away by changing it, or by cutting a draw or a generato
 test "in any order of drops, a version goes by the one that it was cut from" {
   lines = ["import random", "random.Random(1)", "random.random()", "random.Random(2)", "1 / 0"]
   draw = 3
-  var progress = Progress.start(lines.join("\n"), limits)
+  var progress = start(lines.join("\n"))
   var kept: List<Int> = [1, 2, 3, 4, 5]
   for dropped in each([2, 3, 4], [2, 4, 3], [3, 2, 4], [3, 4, 2], [4, 2, 3], [4, 3, 2]) {
     left = kept.filter(line => line != dropped)
-    verdict = progress.offer(version(left.map(line => lines[line - 1]).join("\n"), left), "a cut")
+    verdict = offer_cut(edit progress, left.map(line => lines[line - 1]).join("\n"), left)
     expect verdict == if left.has(draw) { :by_chance } else { :accepted }
     if verdict is :accepted { kept = left }
   }
 }
 
 test "once no draw is without a seed, none comes back" {
-  var progress = Progress.start(with_run_id("(random.Random(1) or random).random()"), limits)
-  seeded = version("import random\n(random.Random(1) or random).random()\n1 / 0", [1, 3, 4])
-  unseeded = version("import random\nrandom.Random(1), random.random()\n1 / 0", [1, 3, 4])
-  expect progress.offer(seeded, "a cut") == :accepted
-  expect progress.offer(unseeded, "a cut") == :by_chance
+  var progress = start(with_run_id("(random.Random(1) or random).random()"))
+  seeded = "import random\n(random.Random(1) or random).random()\n1 / 0"
+  unseeded = "import random\nrandom.Random(1), random.random()\n1 / 0"
+  expect offer_cut(edit progress, seeded, [1, 3, 4]) == :accepted
+  expect offer_cut(edit progress, unseeded, [1, 3, 4]) == :by_chance
 }
 
 test "a seed is followed as cuts move it" {
-  var progress = Progress.start(with_run_id("pass\npass\nrandom.seed(1)"), limits)
-  expect progress.offer(version(with_run_id("pass\nrandom.seed(1)"), [1, 2, 4, 5, 6]), "")
-    == :accepted
-  expect progress.offer(version(with_run_id("random.seed(1)"), [1, 2, 5, 6]), "") == :accepted
-  expect progress.offer(version(with_run_id("random.seed()"), [1, 2, 5, 6]), "") == :by_chance
+  var progress = start(with_run_id("pass\npass\nrandom.seed(1)"))
+  expect offer_cut(edit progress, with_run_id("pass\nrandom.seed(1)"), [1, 2, 4, 5, 6]) == :accepted
+  expect offer_cut(edit progress, with_run_id("random.seed(1)"), [1, 2, 5, 6]) == :accepted
+  expect offer_cut(edit progress, with_run_id("random.seed()"), [1, 2, 5, 6]) == :by_chance
 }
 
 test "a run's id doesn't let a cut leave the seed in place, and draw past it" {
@@ -352,9 +325,9 @@ test "Python's own messages that start with data are told apart, but their data 
     ("[].index(len)", "[].index(1)", "collections.deque().index(len)"),
     ("os.close(999)", "os.close(99)", "os.lseek(1, 0, 99)"),
   )
-  start = "import collections, http, os\n"
-  expect verdict_between("{start}{mine}", "{start}{alike}") == :accepted
-  expect verdict_between("{start}{mine}", "{start}{other}") == :other_error
+  top = "import collections, http, os\n"
+  expect verdict_between("{top}{mine}", "{top}{alike}") == :accepted
+  expect verdict_between("{top}{mine}", "{top}{other}") == :other_error
 }
 
 test "an error from the script's own raise goes by its wording, whatever its class" {
@@ -367,18 +340,11 @@ test "an error from the script's own raise goes by its wording, whatever its cla
   expect verdict_between("raise {kind}({mine})", "raise {kind}({other})") == :other_error
 }
 
-// Offers the script with other text for DATA, which mustn't move the statement that fails.
-fn verdict_on_data(script: Str, mine: Str, other: Str) -> Verdict {
-  var progress = Progress.start("{script.replace("DATA", mine)}\n# {other}", limits)
-  place = progress.original_crash.place
-  source = script.replace("DATA", other).into_bytes()
-  progress.offer(Version { source, origins: Map.of_pairs([(place, place)]) }, "a cut")
-}
-
 test "an error is the script's own however it's raised or delivered" {
-  start = "error = TypeError('bad grid DATA')\ndef task(): raise error\n"
+  top = "error = TypeError('bad grid 12')\ndef task(): raise error\n"
   throw = each(deliveries + ["raise error from None", "raise ExceptionGroup('rows', [error])"])
-  expect verdict_on_data("{start}{throw}", "12", "1") == :accepted
+  original = "{top}{throw}"
+  expect verdict_between(original, original.replace("12", "1")) == :accepted
 }
 
 test "any other error of a class that cuts cause needs its whole message, even at a raise" {
@@ -399,8 +365,9 @@ test "any other error of a class that cuts cause needs its whole message, even a
     ("import statistics\nraise TypeError(statistics.mean([DATA]))", "''", "None"),
     ("exec('raise TypeError(DATA)')", "12", "1"),
   )
-  expect verdict_on_data(script, mine, mine) == :accepted
-  expect verdict_on_data(script, mine, other) == :other_error
+  original = script.replace("DATA", mine)
+  expect verdict_between(original, original) == :accepted
+  expect verdict_between(original, script.replace("DATA", other)) == :other_error
 }
 
 test "one of Python's errors doesn't pass for the script's own by its wording, nor the reverse" {

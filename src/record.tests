@@ -1,21 +1,10 @@
-import ./runner { Limits }
-import ./script { Place, Version }
-
-const limits = Limits { steps: 1000, time: 60s, megabytes: 500 }
-
-// Makes a version whose last line is the original's line 4.
-fn version(source: Str) -> Version {
-  last = Place { line: source.lines().size, column: 0 }
-  Version {
-    source: copy source.bytes,
-    origins: Map.of_pairs([(last, Place { line: 4, column: 0 })]),
-  }
-}
+import ./helpers { offer_cut, start }
 
 test "the record lists each cut, and counts what was tried" {
-  var progress = Progress.start("# My analysis\nn = 0\nprint(n)\n1 / n\n", limits)
-  expect progress.offer(version("n = 0\nprint(n)\n1 / n"), "dropped the comments") == :accepted
-  expect progress.offer(version("n = 0\n1 / n"), "line 3: dropped `print(n)`") == :accepted
+  var progress = start("# My analysis\nn = 0\nprint(n)\n1 / n\n")
+  expect offer_cut(edit progress, "n = 0\nprint(n)\n1 / n", [2, 3, 4], "dropped the comments")
+    == :accepted
+  expect offer_cut(edit progress, "n = 0\n1 / n", [2, 4], "line 3: dropped `print(n)`") == :accepted
   attempts = [
     Attempt { kind: :comments, verdict: :accepted },
     Attempt { kind: :drop, verdict: :no_error },
@@ -48,23 +37,23 @@ test "the record lists each cut, and counts what was tried" {
 }
 
 test "an error in a group is named with it" {
-  progress = Progress.start("raise ExceptionGroup('rows', [KeyError(1)])", limits)
+  progress = start("raise ExceptionGroup('rows', [KeyError(1)])")
   expect write(progress, History { attempts: [] }).contains("with KeyError in ExceptionGroup: 1\n")
 }
 
 test "a message can't put control characters in the record" {
-  progress = Progress.start(`raise ValueError('a\n\x1bb')`, limits)
+  progress = start(`raise ValueError('a\n\x1bb')`)
   expect write(progress, History { attempts: [] }).contains("with ValueError: a��b\n")
 }
 
 test "the record warns of a failure that may be down to chance" {
-  progress = Progress.start("import random\n1 / int(random.random())", limits)
+  progress = start("import random\n1 / int(random.random())")
   expect write(progress, History { attempts: [] }).contains("no seed")
 }
 
 test "the record lists the lines of the kept statements' own parts" {
   source = "@id\ndef f(\n  a):\n  b\n  try:\n    c\n    d(\n    )\n  except E:\n    e\n1 / 0"
-  progress = Progress.start(source, limits, Watch { lines: LineList.of([7]).spans })
+  progress = start(source, Watch { lines: LineList.of([7]).spans })
   record = write(progress, History { attempts: [Attempt { kind: :inline, verdict: :cause_lost }] })
   expect record.contains("zero\nLines of the original that were kept: 1-3,5,7-9\n\nSizes")
   expect record.contains("by chance  cause lost\n") and record.ends_with(" 1\n")
@@ -72,7 +61,7 @@ test "the record lists the lines of the kept statements' own parts" {
 
 test "the record names the held variables" {
   (source, held) = each(("1 / 0", "(none)"), ("[abs(1 / x) for x in x]", "abs, x"))
-  progress = Progress.start("x = [0]\n{source}", limits, Watch { exact: true })
+  progress = start("x = [0]\n{source}", Watch { exact: true })
   expect write(progress, History { attempts: [] })
     .contains("kept: 2\nVariables that were held: {held}\n\n")
 }

@@ -1,14 +1,13 @@
 import ./cutter { Candidate, Kind, Position, just_after }
+import ./helpers
 import ./lines { LineList }
-import ./runner { Crash, Limits, Megabytes, Runner, Steps, Watch }
+import ./runner { Crash, Megabytes, Runner, Steps, Watch }
 import ./script { Place, Script, Version }
-
-const limits = Limits { steps: 100_000, time: 60s, megabytes: 500 }
 
 // Returns the smallest script, once it has made sure that no single cut works on that. That
 // includes the cuts of kept statements, which the search passes over.
 fn shrunk(source: Str, watch: Watch = Watch {}) -> Text {
-  var progress = Progress.start(source, limits, watch)
+  var progress = helpers.start(source, watch)
   _ = shrink(edit progress)
 
   for kind in Kind.all {
@@ -61,7 +60,7 @@ test "a version that runs out of steps doesn't count, though its handler raises 
     finally:
       1 / 0
     """
-  var progress = Progress.start(source, limits)
+  var progress = helpers.start(source)
   :ok(some(endless)) = Cutter.next_cut(progress.best, :shorten, [], []) else panic("there's no cut")
   expect endless.description == "line 1: changed `100` to `0`"
   expect progress.offer(endless.version, "") == :over_limit
@@ -134,7 +133,7 @@ OneKindWorks is Cutter {
 test "the search gives most of its tries to the kind of cut that has been working" {
   working = each(Kind.all)
   with Runner = AlwaysCrashes {}, Cutter = OneKindWorks { working } {
-    var progress = Progress.start("x".repeat(20_000), limits)
+    var progress = helpers.start("x".repeat(20_000))
     attempts = shrink(edit progress).attempts
     expect progress.best.size() == 0
     expect attempts.count(attempt => attempt.verdict is :accepted) == 400
