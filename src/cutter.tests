@@ -1,4 +1,4 @@
-import ./runner { Limits }
+import ./helpers { outcome_of }
 import ./script { Place, size_of }
 
 fn candidates(kind: Kind, script: Script, kept: [Place] = []) -> List<Candidate> {
@@ -204,7 +204,7 @@ test "a literal that no cut has touched keeps its value, and gets no larger" {
   expect size_of(written) <= size_of(source) and not written.contains("secret")
 
   both = concat([written, "first = é\n", source, "\nassert first == é"])
-  expect runner.run(both, Limits { steps: 100, time: 60s, megabytes: 500 }) == :finished
+  expect outcome_of(both) == :finished
 }
 
 test "no cut is proposed that would change a kept statement" {

@@ -1,12 +1,26 @@
 // How the tests run a script, and make and offer a candidate.
 import ./progress { Progress, Verdict }
-import ./runner { Crash, Limits, Outcome, Watch }
+import ./runner { Crash, Limits, Outcome, Setup, Watch }
 import ./script { Place, Version }
 
-pub const limits = Limits { steps: 1_000_000, time: 60s, megabytes: 500 }
+pub const usual_limits = Limits { steps: 100_000, time: 60s, megabytes: 500 }
+
+fn setup_for(watch: Watch, limits: Limits) -> Setup {
+  Setup { path: copy "calc.py".bytes, limits, watch }
+}
+
+pub fn outcome_of(source: [u8], watch: Watch = Watch {}, limits: Limits = usual_limits) -> Outcome {
+  runner.run(source, setup_for(watch, limits))
+}
+
+pub fn crash_of(source: Str, watch: Watch = Watch {}) -> Crash {
+  :crashed(crash) = outcome_of(source, watch) else panic("it didn't crash")
+  crash
+}
 
 pub fn start(source: [u8], watch: Watch = Watch {}) -> Progress {
-  Progress.start(source, limits, watch)
+  // With this many steps, a candidate is stopped by the limit that comes from the original's run.
+  Progress.start(source, setup_for(watch, Limits { ..usual_limits, steps: 1_000_000 }))
 }
 
 // Offers a candidate whose lines came from these lines of the original. The statements on a line

@@ -2,7 +2,7 @@
 import ./lines { LineList }
 import ./progress { Progress }
 import ./record
-import ./runner { Crash, Watch }
+import ./runner { Crash, Setup, Watch }
 import ./script { Place }
 
 const byte_order_mark: [u8; 3] = [0xef, 0xbb, 0xbf]
@@ -42,12 +42,14 @@ pub fn fits(progress: Progress) -> Bool {
   // A partner never gets a labelled file that wasn't seen to raise that error at that line.
   spec best = progress.best_crash
   claim if result {
-    any runner.run(ran, _, _, _) returned outcome {
+    any runner.run(ran, _) returned outcome {
       ran == result_file(progress, true)
         and outcome is :crashed(crash)
         and (crash.kind, crash.group) == (best.kind, best.group)
         and crash.place.line == best.place.line + 1
-        and if progress.watch.exact { crash.message == best.message and crash.held == best.held }
+        and if progress.setup.watch.exact {
+          crash.message == best.message and crash.held == best.held
+        }
     }
   }
 
@@ -66,12 +68,12 @@ fn reads_as_written(progress: Progress, labelled: [u8]) -> Bool {
 fn fails_as_written(progress: Progress, labelled: [u8]) -> Bool {
   best = progress.best_crash
   kept = LineList.of(best.kept.map(statement => below_label(statement.place).line))
-  watch = Watch { lines: kept.spans, exact: progress.watch.exact }
+  watch = Watch { lines: kept.spans, exact: progress.setup.watch.exact }
 
   // The label shouldn't get the blame for bad luck.
   tries = if best.drew_unseeded or best.may_see_set_order { 20 } else { 3 }
   for _ in 0..tries {
-    :crashed(crash) = runner.run(labelled, progress.limits, watch, progress.path) else continue
+    :crashed(crash) = runner.run(labelled, Setup { ..progress.setup, watch }) else continue
     if not has_same_cause(best, crash) { continue }
     if crash.message == best.message or (not watch.exact and message_varies(progress)) {
       return true
@@ -96,6 +98,7 @@ fn has_same_cause(best: Crash, labelled: Crash) -> Bool {
 
 // A message that quotes the time, say, differs in each run, with a label or without.
 fn message_varies(progress: Progress) -> Bool {
-  runner.run(progress.best.source(), progress.limits, path: progress.path) is :crashed(crash)
+  unwatched = Setup { ..progress.setup, watch: Watch {} }
+  runner.run(progress.best.source(), unwatched) is :crashed(crash)
     and crash.message != progress.best_crash.message
 }

@@ -11,7 +11,7 @@ import ./lines { LineList }
 import ./original { Original, WouldReplaceOriginal }
 import ./progress { NoCrash, Progress, UnsteadyCrash }
 import ./record
-import ./runner { Limits, Outcome, Watch }
+import ./runner { Limits, Outcome, Setup, Watch }
 import ./search
 
 // Nothing is removed, renamed or edited in place, and nothing is saved without a check.
@@ -63,7 +63,7 @@ fn run(path: Path, folder: Path, limits: Limits, watch: Watch, wants_label: Bool
   claim search.shrink.calls.size <= 1
   claim before search.shrink(progress) {
     any Original.read(opened) returned source {
-      opened.path == path and progress.original == source and progress.watch == watch
+      opened.path == path and progress.original == source and progress.setup.watch == watch
     }
   }
 
@@ -106,7 +106,8 @@ fn run(path: Path, folder: Path, limits: Limits, watch: Watch, wants_label: Bool
   original.protect(script_path(folder))
   original.protect(record_path(folder))
 
-  var progress = Progress.start(source, limits, watch, system.raw_name_bytes(path.display()))
+  setup = Setup { path: system.raw_name_bytes(path.display()), limits, watch }
+  var progress = Progress.start(source, setup)
   io.make_folders(folder)
 
   // A long search can be stopped without losing what it has found.

@@ -1,7 +1,7 @@
 // The smallest failing version so far. Cuts are proposed elsewhere, and only this module accepts
 // them.
 import ./cause
-import ./runner { Crash, Limits, Outcome, Seeding, Watch }
+import ./runner { Crash, Limits, Outcome, Seeding, Setup }
 import ./script { Place, Script, Version, size_of }
 
 pub data Cut { description: Text, size_before: Size, size_after: Size }
@@ -12,9 +12,7 @@ pub type Progress {
   pub readonly best: Script,
   pub readonly best_crash: Crash,
   pub readonly cuts: List<Cut>,
-  pub readonly limits: Limits,  // for each candidate's run
-  pub readonly watch: Watch,    // what the user asked to keep
-  pub readonly path: List<u8>,  // the original's, by which every version is run
+  pub readonly setup: Setup,  // as the user asked, but with the limits for a candidate's run
 }
   // The best version raised the same kind of error as the original, from the same statement.
   claim @best_crash.kind == @original_crash.kind and @best_crash.group == @original_crash.group
@@ -23,9 +21,11 @@ pub type Progress {
     version.origins.get(@best_crash.place) == @original_crash.place
   }
   // It has each kept statement as it was written, and ran it if the original did.
-  claim if @best is :cut(version) { cause.holds(@watch, @original_crash, version, @best_crash) }
+  claim if @best is :cut(version) {
+    cause.holds(@setup.watch, @original_crash, version, @best_crash)
+  }
   // With --exact, a partner sees the user's own message and values, however many cuts were made.
-  claim if @watch.exact {
+  claim if @setup.watch.exact {
     @best_crash.message == @original_crash.message and @best_crash.held == @original_crash.held
   }
   // Only the original itself goes by its own line numbers.
@@ -44,57 +44,48 @@ pub data NoCrash { outcome: Outcome }
 // The original doesn't crash in just one way, so no version could be held to it exactly.
 pub data UnsteadyCrash {}
 
-pub fn Progress.start(
-  source: [u8],
-  limits: Limits,
-  watch: Watch = Watch {},
-  path: [u8] = runner.unnamed,
-) -> Progress {
+pub fn Progress.start(source: [u8], setup: Setup) -> Progress {
   // Every script that crashes is taken on, within the limits that were asked for, unless --exact
   // finds that two of its runs differ.
-  claim before runner.run(ran, given, watched, named) {
-    ran == source and given == limits and watched == watch and named == path
-  }
+  claim before runner.run(ran, given) { ran == source and given == setup }
 
   claim if fails {
-    any runner.run(_, _, _, _) returned outcome {
+    any runner.run(_, _) returned outcome {
       if outcome is :crashed(first) {
-        watch.exact and any runner.run(_, _, _, _) returned other { not is_repeat_of(first, other) }
+        setup.watch.exact and any runner.run(_, _) returned other { not is_repeat_of(first, other) }
       }
     }
   }
 
   // With --exact it gets as many runs as a version would, and they all agree.
-  claim if not watch.exact { runner.run.calls.size == 1 }
-  claim if succeeds and watch.exact {
+  claim if not setup.watch.exact { runner.run.calls.size == 1 }
+  claim if succeeds and setup.watch.exact {
     runner.run.calls.size == (if result.original_crash.may_see_set_order { 20 } else { 3 })
-      and every runner.run(_, _, _, _) returned outcome {
-        is_repeat_of(result.original_crash, outcome)
-      }
+      and every runner.run(_, _) returned outcome { is_repeat_of(result.original_crash, outcome) }
   }
 
   claim if succeeds {
     result.original == source
-      and result.watch == watch
-      and result.path == path
+      and result.setup.watch == setup.watch
+      and result.setup.path == setup.path
       and result.cuts.is_empty()
-      and any runner.run(ran, _, _, _) returned outcome {
+      and any runner.run(ran, _) returned outcome {
         ran == source and outcome == :crashed(result.original_crash)
       }
   }
 
   // A candidate has the steps and the memory to do what the original did, within the same limits.
   claim if succeeds {
-    result.original_crash.steps <= result.limits.steps <= limits.steps
-      and result.limits.time <= limits.time
-      and result.limits.megabytes == limits.megabytes
+    result.original_crash.steps <= result.setup.limits.steps <= setup.limits.steps
+      and result.setup.limits.time <= setup.limits.time
+      and result.setup.limits.megabytes == setup.limits.megabytes
   }
 
   started = Clock.monotonic()
-  outcome = runner.run(source, limits, watch, path)
+  outcome = runner.run(source, setup)
   :crashed(crash) = outcome else fail NoCrash { outcome }
   time = Clock.monotonic() - started
-  if watch.exact and not is_steady(source, limits, watch, path, crash) { fail UnsteadyCrash {} }
+  if setup.watch.exact and not is_steady(source, setup, crash) { fail UnsteadyCrash {} }
 
   Progress {
     original: copy source,
@@ -102,9 +93,7 @@ pub fn Progress.start(
     best: :original(copy source),
     best_crash: crash,
     cuts: [],
-    limits: candidate_limits(limits, crash.steps, time),
-    watch,
-    path: copy path,
+    setup: Setup { ..setup, limits: candidate_limits(setup.limits, crash.steps, time) },
   }
 }
 
@@ -114,12 +103,12 @@ spec fn is_repeat_of(first: Crash, outcome: Outcome) -> Bool {
     and (crash.message, crash.held) == (first.message, first.held)
 }
 
-fn is_steady(source: [u8], limits: Limits, watch: Watch, path: [u8], first: Crash) -> Bool {
-  claim result == every runner.run(_, _, _, _) returned outcome { is_repeat_of(first, outcome) }
+fn is_steady(source: [u8], setup: Setup, first: Crash) -> Bool {
+  claim result == every runner.run(_, _) returned outcome { is_repeat_of(first, outcome) }
   claim if result { runner.run.calls.size == repeats_after(first) }
 
   for _ in 0..repeats_after(first) {
-    :crashed(crash) = runner.run(source, limits, watch, path) else return false
+    :crashed(crash) = runner.run(source, setup) else return false
     is_same_error =
       crash.kind == first.kind and crash.group == first.group and crash.place == first.place
     if not is_same_error or crash.message != first.message or crash.held != first.held {
@@ -233,7 +222,7 @@ spec fn reproduces(progress: Progress, candidate: Version, outcome: Outcome) -> 
 spec fn passes(progress: Progress, candidate: Version, outcome: Outcome) -> Bool {
   reproduces(progress, candidate, outcome)
     and outcome is :crashed(crash)
-    and cause.holds(progress.watch, progress.original_crash, candidate, crash)
+    and cause.holds(progress.setup.watch, progress.original_crash, candidate, crash)
 }
 
 // Whether each statement gave as many seeds in this run of the candidate as in the best version,
@@ -293,17 +282,17 @@ fn Progress.has_lost_seed(self, candidate: Version, crash: Crash) -> Bool {
   count_seeds(@best, @best_crash.seedings).any((origin, given) => (left.get(origin) else 0) < given)
 }
 
-fn Progress.fails_again(self, candidate: Version, watch: Watch, repeats: Size) -> Bool {
-  claim result == every runner.run(_, _, _, _) returned outcome { passes(self, candidate, outcome) }
+fn Progress.fails_again(self, candidate: Version, setup: Setup, repeats: Size) -> Bool {
+  claim result == every runner.run(_, _) returned outcome { passes(self, candidate, outcome) }
   claim if result { runner.run.calls.size == repeats }
 
   for _ in 0..repeats {
-    :crashed(crash) = runner.run(candidate.source, @limits, watch, @path) else return false
+    :crashed(crash) = runner.run(candidate.source, setup) else return false
     if not is_same_failure(@original_crash, candidate, crash) or @has_lost_seed(candidate, crash) {
       return false
     }
 
-    if not cause.is_kept(@watch, @original_crash, candidate, crash) { return false }
+    if not cause.is_kept(@setup.watch, @original_crash, candidate, crash) { return false }
   }
 
   true
@@ -312,7 +301,7 @@ fn Progress.fails_again(self, candidate: Version, watch: Watch, repeats: Size) -
 // Runs the candidate, and makes it the best version if it's smaller and fails as the original does.
 pub fn Progress.offer(edit self, candidate: Version, description: Str) -> Verdict {
   claim identical(@original, old @original) and @original_crash == old @original_crash
-  claim @watch == old @watch and @path == old @path
+  claim @setup == old @setup
   claim if result is not :accepted { identical(self, old self) }
   claim if result is :accepted {
     identical(@best, :cut(candidate))
@@ -324,11 +313,11 @@ pub fn Progress.offer(edit self, candidate: Version, description: Str) -> Verdic
 
   // An accepted version was seen to crash, and never ran out of steps.
   claim if result is :accepted {
-    (any runner.run(ran, _, _, _) returned outcome {
+    (any runner.run(ran, _) returned outcome {
       ran == candidate.source and outcome == :crashed(@best_crash)
     })
       and runner.run never returned :out_of_steps
-      and @best_crash.steps <= @limits.steps
+      and @best_crash.steps <= @setup.limits.steps
   }
 
   // Once a version has no unseeded draw, no later version has one.
@@ -340,7 +329,7 @@ pub fn Progress.offer(edit self, candidate: Version, description: Str) -> Verdic
   }
 
   // Code that the user suspects never goes missing, and never becomes dead code.
-  claim if result is :accepted and not @watch.lines.is_empty() {
+  claim if result is :accepted and not @setup.watch.lines.is_empty() {
     every mine in @original_crash.kept {
       any found in @best_crash.kept { found.form == mine.form and (found.ran or not mine.ran) }
     }
@@ -348,11 +337,11 @@ pub fn Progress.offer(edit self, candidate: Version, description: Str) -> Verdic
 
   // It takes several runs in a row that fail like the original, and nothing but a run that doesn't
   // can keep a smaller version out.
-  claim before runner.run(ran, limits, watched, named) {
+  claim before runner.run(ran, given) {
     ran == candidate.source
-      and limits == old @limits
-      and watched.exact == (old @watch).exact
-      and named == old @path
+      and given.limits == (old @setup).limits
+      and given.watch.exact == (old @setup).watch.exact
+      and given.path == (old @setup).path
   }
 
   claim if result is :accepted {
@@ -361,14 +350,14 @@ pub fn Progress.offer(edit self, candidate: Version, description: Str) -> Verdic
 
   claim (result is :accepted)
     == (size_of(candidate.source) < (old @best).size()
-      and every runner.run(_, _, _, _) returned outcome { passes(old self, candidate, outcome) })
+      and every runner.run(_, _) returned outcome { passes(old self, candidate, outcome) })
 
   size_before = @best.size()
   size_after = size_of(candidate.source)
   if size_after >= size_before { return :not_smaller }
 
-  watch = cause.watch_for(@watch, @original_crash, candidate)
-  crash = match runner.run(candidate.source, @limits, watch, @path) {
+  setup = Setup { ..@setup, watch: cause.watch_for(@setup.watch, @original_crash, candidate) }
+  crash = match runner.run(candidate.source, setup) {
     :crashed(crash) => crash
     :finished => return :no_error
     :invalid(_) | :not_self_contained(_) | :no_statement(_) | :broke_python => return :other_error
@@ -377,8 +366,8 @@ pub fn Progress.offer(edit self, candidate: Version, description: Str) -> Verdic
 
   if not is_same_failure(@original_crash, candidate, crash) { return :other_error }
   if @has_lost_seed(candidate, crash) { return :by_chance }
-  if not cause.is_kept(@watch, @original_crash, candidate, crash) { return :cause_lost }
-  if not @fails_again(candidate, watch, repeats_after(crash)) { return :by_chance }
+  if not cause.is_kept(@setup.watch, @original_crash, candidate, crash) { return :cause_lost }
+  if not @fails_again(candidate, setup, repeats_after(crash)) { return :by_chance }
 
   @best = :cut(candidate)
   @best_crash = crash

@@ -90,7 +90,7 @@ test "a version is refused if a repeat is out of steps, fails elsewhere or has l
     :ok(
       each(
         Outcome.out_of_steps,
-        :crashed(Crash { ..crash, steps: progress.limits.steps + 1 }),
+        :crashed(Crash { ..crash, steps: progress.setup.limits.steps + 1 }),
         :crashed(Crash { ..crash, place: Place { line: 2, column: 0 } }),
         :crashed(Crash { ..crash, drew_unseeded: true }),
       )

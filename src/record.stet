@@ -37,7 +37,7 @@ pub fn write(progress: Progress, history: History, is_labelled: Bool = false) ->
     Sizes are in bytes, without white space. The lines below are the original's.
 
     {cuts_table(progress.cuts)}
-    {attempts_table(history.attempts, progress.watch)}
+    {attempts_table(history.attempts, progress.setup.watch)}
     """
 }
 
@@ -65,11 +65,11 @@ fn describe(name: Str, crash: Crash, is_labelled: Bool) -> Text {
 
 // Returns whole lines, or nothing if no option asked for the cause.
 fn describe_cause(progress: Progress) -> Text {
-  if progress.watch == Watch {} { return "" }
+  if progress.setup.watch == Watch {} { return "" }
 
   kept = LineList.of(progress.original_crash.kept.flat_map(statement => statement.lines))
   var text = "Lines of the original that were kept: {kept}\n"
-  if progress.watch.exact {
+  if progress.setup.watch.exact {
     var names = progress.original_crash.held.map(variable => variable.name)
     names.dedup()
     text.add(

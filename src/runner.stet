@@ -24,6 +24,13 @@ pub data Watch {
   exact: Bool = false,     // the failing statement, those around it, and the held variables
 }
 
+// All that a run needs besides its source.
+pub data Setup {
+  path: List<u8>,  // the original's, by which every version is run
+  limits: Limits,
+  watch: Watch,
+}
+
 // A statement that a run was asked about.
 pub data Statement {
   place: Place,
@@ -87,19 +94,16 @@ pub fn decode(source: [u8]) -> Text? {
   text
 }
 
-// The path of a script that didn't come from a file.
-pub const unnamed = "<script>"
-
 // Runs the source as `python PATH` would, if that file held it.
-pub fn run(source: [u8], limits: Limits, watch: Watch = Watch {}, path: [u8] = unnamed) -> Outcome {
+pub fn run(source: [u8], setup: Setup) -> Outcome {
   // A crash is only reported if Python saw it in this source, within the step limit.
   claim if result is :crashed(crash) {
-    crash.steps <= limits.steps and Runner.run(source: source) returned :ok(:crashed(crash))
+    crash.steps <= setup.limits.steps and Runner.run(source: source) returned :ok(:crashed(crash))
   }
 
   // Nor is such a crash reported as anything else, unless the call broke.
   claim every Runner.run(_, _, _, _, _) returned reported {
-    if reported is :ok(:crashed(crash)) and crash.steps <= limits.steps {
+    if reported is :ok(:crashed(crash)) and crash.steps <= setup.limits.steps {
       result == :crashed(crash) or result is :broke_python
     }
   }
@@ -107,21 +111,24 @@ pub fn run(source: [u8], limits: Limits, watch: Watch = Watch {}, path: [u8] = u
   // Python is asked just once, so a run that was out of steps has no second chance to crash.
   claim Runner.run.calls.size <= 1
   claim before Runner.run(_, steps, megabytes, watched, named) {
-    steps == limits.steps and megabytes == limits.megabytes and watched == watch and named == path
+    steps == setup.limits.steps
+      and megabytes == setup.limits.megabytes
+      and watched == setup.watch
+      and named == setup.path
   }
 
   // If Python's process dies, the call panics.
   answer = tasks.isolated(() => {
     tasks.limit_waits(
-      limits.time,
-      () => Runner.run(source, limits.steps, limits.megabytes, watch, path),
+      setup.limits.time,
+      () => Runner.run(source, setup.limits.steps, setup.limits.megabytes, setup.watch, setup.path),
     )
   }) catch _ {
     return :broke_python
   }
 
   match answer {
-    :ok(:crashed(crash)) if crash.steps > limits.steps => :out_of_steps
+    :ok(:crashed(crash)) if crash.steps > setup.limits.steps => :out_of_steps
     :ok(outcome) => outcome
     :timed_out | :canceled => :out_of_time
     :malformed => :broke_python

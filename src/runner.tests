@@ -1,11 +1,4 @@
-const limits = Limits { steps: 100_000, time: 60s, megabytes: 500 }
-
-fn outcome_of(source: [u8]) -> Outcome { run(source, limits) }
-
-fn crash_of(source: Str) -> Crash {
-  :crashed(crash) = outcome_of(source) else panic("it didn't crash")
-  crash
-}
+import ./helpers { crash_of, outcome_of, usual_limits }
 
 // Returns the line and the column of the statement that is blamed.
 fn blamed(source: Str) -> (Int, Int) {
@@ -111,8 +104,8 @@ test "a run sees nothing that an earlier one left, even in a module" {
 
 test "a run may take exactly its steps, and no more" {
   source = "a = 1\nb = 2\n1 / 0"
-  expect run(source, Limits { ..limits, steps: 3 }) is :crashed(_)
-  expect run(source, Limits { ..limits, steps: 2 }) == :out_of_steps
+  expect outcome_of(source, limits: Limits { ..usual_limits, steps: 3 }) is :crashed(_)
+  expect outcome_of(source, limits: Limits { ..usual_limits, steps: 2 }) == :out_of_steps
 }
 
 test "an endless loop runs out of steps, whatever it catches or raises" {
@@ -240,9 +233,9 @@ test "no setting that a script changes has any effect on the report of its crash
   watch = each(Watch {}, Watch { lines: [Span { first: 3, last: 3 }], exact: true })
   warned_of = `'\d+', '$\sigma$', 1 is 1, 1if 1else 2`
   rest = "å = {warned_of}, {"9".repeat(700)}, 1{" + 1".repeat(200)}\nå[9]"
-  unchanged = run("import os, sys, warnings\npass\n{rest}", limits, watch)
+  unchanged = outcome_of("import os, sys, warnings\npass\n{rest}", watch)
   expect unchanged is :crashed(_)
-  expect run("import os, sys, warnings\n{change}\n{rest}", limits, watch) == unchanged
+  expect outcome_of("import os, sys, warnings\n{change}\n{rest}", watch) == unchanged
 }
 
 test "a refusal by the sandbox isn't a crash when it comes as another error" {
@@ -276,7 +269,7 @@ test "seeds are counted though several threads give them at once" {
 }
 
 fn watching(source: Str, first: Int, last: Int) -> Outcome {
-  run(source, limits, Watch { lines: [Span { first, last }] })
+  outcome_of(source, Watch { lines: [Span { first, last }] })
 }
 
 fn kept_at(source: Str, line: Int) -> List<Statement> {
@@ -371,10 +364,7 @@ test "a statement can be watched however deep or long it is" {
   expect kept_at(each("1{" + 1".repeat(2500)}", "0x{"f".repeat(4000)}"), 1)[0].ran
 }
 
-fn exact_crash_of(source: Str) -> Crash {
-  :crashed(crash) = run(source, limits, Watch { exact: true }) else panic("it didn't crash")
-  crash
-}
+fn exact_crash_of(source: Str) -> Crash { crash_of(source, Watch { exact: true }) }
 
 test "an exact run reports the failing statement and those around it, but not its neighbors" {
   kept = exact_crash_of("def f():\n  if 1:\n    a = 1; 1 / 0\nf()").kept

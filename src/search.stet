@@ -19,7 +19,7 @@ pub fn shrink(edit progress: Progress) -> History {
   claim never uses Cutter except [ask_cutter]
   claim identical(progress.original, old progress.original)
   claim progress.original_crash == old progress.original_crash
-  claim progress.watch == old progress.watch
+  claim progress.setup.watch == old progress.setup.watch
   claim progress.best.size() <= (old progress.best).size()
 
   // No version that was accepted is lost, or missing from the list of cuts.
