@@ -70,3 +70,12 @@ pub fn verdict_between(original: Str, candidate: Str, watch: Watch = Watch {}) -
   same_lines = List.filled_by(candidate.lines().size, index => index + 1)
   verdict_on("{original}\n{"#".repeat(500)}", candidate, same_lines, watch)
 }
+
+// Each of these calls `task`, and lets its error end the script.
+pub const deliveries: List<Text> = [
+  "task()",
+  "try: task()\nexcept Exception as e: raise e",
+  "try: task()\nexcept* Exception: raise",
+  "try: task()\nexcept Exception as e: kept = e\nraise ExceptionGroup('rows', [kept])",
+  "try: task()\nexcept* Exception as e: kept = e\nraise ExceptionGroup('rows', [kept])",
+]

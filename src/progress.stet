@@ -1,6 +1,7 @@
 // The smallest failing version so far. Cuts are proposed elsewhere, and only this module accepts
 // them.
 import ./cause
+import ./messages
 import ./runner { Crash, Limits, Outcome, Seeding, Setup }
 import ./script { Place, Script, Version, size_of }
 
@@ -16,7 +17,7 @@ pub type Progress {
 }
   // The best version raised the same kind of error as the original, from the same statement.
   claim @best_crash.kind == @original_crash.kind and @best_crash.group == @original_crash.group
-  claim reads_alike(@original_crash, @best_crash)
+  claim messages.reads_alike(@original_crash, @best_crash)
   claim if @best is :cut(version) {
     version.origins.get(@best_crash.place) == @original_crash.place
   }
@@ -146,72 +147,13 @@ pub table Verdict | heading: Str {
   cause_lost      | "cause lost"
 }
 
-const starts_data = ascii_set(`0123456789-:'"([{<`)
-const ends_data = ascii_set(`0123456789-:'"([{<)]}>`)
-
-// Returns all that comes before the message's first piece of data.
-fn opening(message: [u8]) -> [u8] {
-  claim message.starts_with(result) and every byte in result { not is_data(byte) }
-  claim result.size == message.size or is_data(message[result.size])
-
-  message[..message.find_in(starts_data) else message.size]
-}
-
-// Returns all that follows the message's last piece of data.
-fn ending(message: [u8]) -> [u8] {
-  claim message.ends_with(result) and every byte in result { not is_data_or_closes(byte) }
-  claim result.size == message.size or is_data_or_closes(message[message.size - result.size - 1])
-
-  last = message.find_last_where(byte => ends_data.has(byte)) else return message
-  message[last + 1..]
-}
-
-// One statement can raise one class of error for several reasons, and a partner shouldn't be sent
-// after the wrong one. So a message's words have to stay, though the data that it quotes may
-// shrink.
-fn is_same_message(original: Crash, crash: Crash) -> Bool {
-  if could_be_from_cut(original) or could_be_from_cut(crash) {
-    return crash.message == original.message
-  }
-
-  words = opening(original.message)
-  if opening(crash.message) != words { return false }
-
-  not words.is_empty() or ending(crash.message) == ending(original.message)
-}
-
-// Cutting code causes these errors by itself, and it's their names and types that tell them apart.
-fn could_be_from_cut(crash: Crash) -> Bool {
-  ["NameError", "UnboundLocalError", "AttributeError", "TypeError"].has(crash.kind)
-    and not crash.is_own_raise
-}
-
-// The rule in NOTES.md, stated apart from `is_same_message` so that one slip can't change both.
-spec fn reads_alike(original: Crash, crash: Crash) -> Bool {
-  if original.kind is "NameError" | "UnboundLocalError" | "AttributeError" | "TypeError"
-      and not (original.is_own_raise and crash.is_own_raise) {
-    return crash.message == original.message
-  }
-
-  opening(crash.message) == opening(original.message)
-    and if opening(original.message).is_empty() {
-      ending(crash.message) == ending(original.message)
-    }
-}
-
-spec fn is_data(byte: u8) -> Bool {
-  byte is '0'..='9' | '\'' | '"' | '(' | '[' | '{' | '<' | ':' | '-'
-}
-
-spec fn is_data_or_closes(byte: u8) -> Bool { is_data(byte) or byte is ')' | ']' | '}' | '>' }
-
 // Whether a run of the candidate counts as failing like the original, and not just by chance.
 spec fn reproduces(progress: Progress, candidate: Version, outcome: Outcome) -> Bool {
   original = progress.original_crash
   outcome is :crashed(crash)
     and crash.kind == original.kind
     and crash.group == original.group
-    and reads_alike(original, crash)
+    and messages.reads_alike(original, crash)
     and candidate.origins.get(crash.place) == original.place
     and if crash.drew_unseeded {
       progress.best_crash.drew_unseeded and keeps_seeds(progress, candidate, crash)
@@ -242,7 +184,7 @@ fn is_same_failure(original: Crash, candidate: Version, crash: Crash) -> Bool {
   crash.kind == original.kind
     and crash.group == original.group
     and candidate.origins.get(crash.place) == original.place
-    and is_same_message(original, crash)
+    and messages.is_same(original, crash)
 }
 
 // A cut can leave the failure to luck, most often by taking the `sorted` from around a set of

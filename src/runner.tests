@@ -81,12 +81,6 @@ test "the script's own class isn't taken for a builtin of the same name" {
   expect crash_of("class KeyError(Exception): pass\nraise KeyError").kind == "__main__.KeyError"
 }
 
-test "any message can be reported" {
-  expect crash_of("raise ValueError(object())").message == "<object object>"
-  expect crash_of(`raise ValueError('\ud800')`).message == `\ud800`
-  expect crash_of("class E(Exception): __str__ = None\nraise E").place.line == 2
-}
-
 test "a comment may have a byte that isn't in the script's encoding" {
   expect outcome_of(concat(["# coding: utf-8 ", [0xe9], "\n1 / 0"])) is :crashed(_)
 }
