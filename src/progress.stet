@@ -2,8 +2,9 @@
 // them.
 import ./cause
 import ./messages
-import ./runner { Crash, Limits, Outcome, Seeding, Setup }
-import ./script { Place, Script, Version, size_of }
+import ./runner { Crash, Limits, Outcome, Setup }
+import ./script { Script, Version, size_of }
+import ./seeds
 
 pub data Cut { description: Text, size_before: Size, size_after: Size }
 
@@ -156,7 +157,8 @@ spec fn reproduces(progress: Progress, candidate: Version, outcome: Outcome) -> 
     and messages.reads_alike(original, crash)
     and candidate.origins.get(crash.place) == original.place
     and if crash.drew_unseeded {
-      progress.best_crash.drew_unseeded and keeps_seeds(progress, candidate, crash)
+      progress.best_crash.drew_unseeded
+        and seeds.are_kept(progress.best, progress.best_crash, candidate, crash)
     }
 }
 
@@ -165,19 +167,6 @@ spec fn passes(progress: Progress, candidate: Version, outcome: Outcome) -> Bool
   reproduces(progress, candidate, outcome)
     and outcome is :crashed(crash)
     and cause.holds(progress.setup.watch, progress.original_crash, candidate, crash)
-}
-
-// Whether each statement gave as many seeds in this run of the candidate as in the best version,
-// and unseeded draws only came after a seed if they did so there.
-spec fn keeps_seeds(progress: Progress, candidate: Version, crash: Crash) -> Bool {
-  (progress.best_crash.drew_past_seed or not crash.drew_past_seed) and every origin: Place? {
-    seeds_from(origin, :cut(candidate), crash.seedings)
-      >= seeds_from(origin, progress.best, progress.best_crash.seedings)
-  }
-}
-
-spec fn seeds_from(origin: Place?, script: Script, seedings: [Seeding]) -> Int {
-  seedings.sum(call => if script.origin_of(call.place) == origin { call.seeds } else { 0 })
 }
 
 fn is_same_failure(original: Crash, candidate: Version, crash: Crash) -> Bool {
@@ -193,47 +182,14 @@ fn repeats_after(crash: Crash) -> Size {
   if crash.may_see_set_order { 19 } else { 2 }
 }
 
-// Returns how many seeds each statement of the original gave, in a run of the script.
-fn count_seeds(script: Script, seedings: [Seeding]) -> Map<Place?, Int> {
-  claim every origin: Place? {
-    (result.get(origin) else 0) == seeds_from(origin, script, seedings)
-  }
-
-  var counts = Map<Place?, Int>()
-  for index, call in seedings {
-    invariant every origin: Place? {
-      (counts.get(origin) else 0) == seeds_from(origin, script, seedings[..index])
-    }
-
-    counts.get_or_insert(script.origin_of(call.place), 0) += call.seeds
-  }
-
-  counts
-}
-
-// Whether the candidate may owe a draw with no seed to its cut. Each statement's seeds are counted
-// apart, or a cut could make up for one that it took away by letting another be given.
-fn Progress.has_lost_seed(self, candidate: Version, crash: Crash) -> Bool {
-  if not crash.drew_unseeded { return false }
-  if not @best_crash.drew_unseeded { return true }
-
-  // A cut can leave a seed where it is, and hand its draws to another generator.
-  if crash.drew_past_seed and not @best_crash.drew_past_seed { return true }
-
-  left = count_seeds(:cut(candidate), crash.seedings)
-  count_seeds(@best, @best_crash.seedings).any((origin, given) => (left.get(origin) else 0) < given)
-}
-
 fn Progress.fails_again(self, candidate: Version, setup: Setup, repeats: Size) -> Bool {
   claim result == every runner.run(_, _) returned outcome { passes(self, candidate, outcome) }
   claim if result { runner.run.calls.size == repeats }
 
   for _ in 0..repeats {
     :crashed(crash) = runner.run(candidate.source, setup) else return false
-    if not is_same_failure(@original_crash, candidate, crash) or @has_lost_seed(candidate, crash) {
-      return false
-    }
-
+    if not is_same_failure(@original_crash, candidate, crash) { return false }
+    if seeds.is_one_lost(@best, @best_crash, candidate, crash) { return false }
     if not cause.is_kept(@setup.watch, @original_crash, candidate, crash) { return false }
   }
 
@@ -267,7 +223,7 @@ pub fn Progress.offer(edit self, candidate: Version, description: Str) -> Verdic
 
   // No cut takes a seed away and leaves a version that draws without one.
   claim if result is :accepted and @best_crash.drew_unseeded {
-    keeps_seeds(old self, candidate, @best_crash)
+    seeds.are_kept(old @best, old @best_crash, candidate, @best_crash)
   }
 
   // Code that the user suspects never goes missing, and never becomes dead code.
@@ -307,7 +263,7 @@ pub fn Progress.offer(edit self, candidate: Version, description: Str) -> Verdic
   }
 
   if not is_same_failure(@original_crash, candidate, crash) { return :other_error }
-  if @has_lost_seed(candidate, crash) { return :by_chance }
+  if seeds.is_one_lost(@best, @best_crash, candidate, crash) { return :by_chance }
   if not cause.is_kept(@setup.watch, @original_crash, candidate, crash) { return :cause_lost }
   if not @fails_again(candidate, setup, repeats_after(crash)) { return :by_chance }
 

@@ -62,13 +62,6 @@ test "an original that runs out of steps has no failure to look for" {
   expect start("while True:\n  pass") fails NoCrash { outcome: :out_of_steps }
 }
 
-test "a version that has lost its seed is refused, unless the original had none" {
-  draw = "1 / int(random.random())"
-  unseeded = "import random\n{draw}"
-  expect verdict_on("import random\nrandom.seed(1)\n{draw}", unseeded, [1, 3]) == :by_chance
-  expect verdict_on("import random\npass\n{draw}", unseeded, [1, 3]) == :accepted
-}
-
 test "a version is refused if a repeat is out of steps, fails elsewhere or has lost its seed" {
   var progress = start("1 / 0\npass")
   crash = progress.original_crash
@@ -160,92 +153,4 @@ test "a set whose order can't be seen doesn't slow the search" {
     "x = {each("sorted(set('ab'))", "len(set('ab'))", `'a' in {'a', 'b'}`, "['set']")}\n1 / 0"
   expect verdict_between(source, source) == :accepted
   expect Runner.run.calls.count(call => call.args.source == source.bytes) == 3
-}
-
-test "an unrelated draw with no seed doesn't let a seed be cut" {
-  top = "import random\nrun_id = random.random()\n"
-  draw = "1 / int(random.random())"
-  expect verdict_between("{top}random.seed(1)\n{draw}", "{top}pass\n{draw}") == :by_chance
-}
-
-// Makes a script that draws without a seed, runs this code, and then fails whatever was drawn.
-fn with_run_id(code: Str) -> Text {
-  "import random, statistics, threading\nrun_id = random.random()\n{code}\n1 / 0"
-}
-
-test "a seed only goes with the last draw that has none, however it's given or taken away" {
-  (seeded, cut) = each(
-    ("random.seed(0)", "random.seed()"),
-    ("random.seed('oslo')", "random.seed"),
-    ("random.Random(1).random()", "random.Random().random()"),
-    ("random.Random().seed(1)", "random.Random()"),
-    ("from random import seed as s\ns(a=1)", "from random import seed as s\ns()"),
-    ("class R(random.Random): pass\nR(1)", "class R(random.Random): pass\nR()"),
-    ("statistics.NormalDist().samples(1, seed=5)", "statistics.NormalDist().samples(1)"),
-    ("random.setstate(random.Random(1).getstate())", "random.Random(1).getstate()"),
-    ("random.Random(1), random.Random(1)", "random.Random(1)"),
-    ("[random.Random(n) for n in [1, 2]]", "[random.Random(n) for n in [1]]"),
-    ("f = lambda n=None: random.seed(n)\nf(1)", "f = lambda n=None: random.seed(n)\nf()"),
-    ("t = threading.Thread(target=random.seed, args=[1]); t.start(); t.join()", "pass"),
-    // Here another seed starts to be given, so there are as many as before.
-    ("x = random.seed(1)\nx and random.Random(1)", "x = 1\nx and random.Random(1)"),
-  )
-  original = with_run_id(seeded)
-  expect verdict_between(original, original) == :accepted
-  expect verdict_between(original, with_run_id(cut)) == :by_chance
-  expect verdict_on(original, "1 / 0", [original.lines().size]) == :accepted
-}
-
-test "a seed isn't taken away by changing it, or by cutting a draw or a generator that has none" {
-  (seeded, cut) = each(
-    ("random.seed(2024)", "random.seed(0)"),
-    ("random.Random(1).random()", "random.Random(1)"),
-    ("random.Random(), random.Random(1)", "random.Random(1)"),
-    ("random.setstate(random.getstate()), random.seed(1)", "random.seed(1)"),
-  )
-  expect verdict_between(with_run_id(seeded), with_run_id(cut)) == :accepted
-}
-
-test "in any order of drops, a version goes by the one that it was cut from" {
-  lines = ["import random", "random.Random(1)", "random.random()", "random.Random(2)", "1 / 0"]
-  draw = 3
-  var progress = start(lines.join("\n"))
-  var kept: List<Int> = [1, 2, 3, 4, 5]
-  for dropped in each([2, 3, 4], [2, 4, 3], [3, 2, 4], [3, 4, 2], [4, 2, 3], [4, 3, 2]) {
-    left = kept.filter(line => line != dropped)
-    verdict = offer_cut(edit progress, left.map(line => lines[line - 1]).join("\n"), left)
-    expect verdict == if left.has(draw) { :by_chance } else { :accepted }
-    if verdict is :accepted { kept = left }
-  }
-}
-
-test "once no draw is without a seed, none comes back" {
-  var progress = start(with_run_id("(random.Random(1) or random).random()"))
-  seeded = "import random\n(random.Random(1) or random).random()\n1 / 0"
-  unseeded = "import random\nrandom.Random(1), random.random()\n1 / 0"
-  expect offer_cut(edit progress, seeded, [1, 3, 4]) == :accepted
-  expect offer_cut(edit progress, unseeded, [1, 3, 4]) == :by_chance
-}
-
-test "a seed is followed as cuts move it" {
-  var progress = start(with_run_id("pass\npass\nrandom.seed(1)"))
-  expect offer_cut(edit progress, with_run_id("pass\nrandom.seed(1)"), [1, 2, 4, 5, 6]) == :accepted
-  expect offer_cut(edit progress, with_run_id("random.seed(1)"), [1, 2, 5, 6]) == :accepted
-  expect offer_cut(edit progress, with_run_id("random.seed()"), [1, 2, 5, 6]) == :by_chance
-}
-
-test "a run's id doesn't let a cut leave the seed in place, and draw past it" {
-  (seeded, cut) = each(
-    ("rng = random\nrng = random.Random(1)", "rng = random\nrandom.Random(1)"),
-    ("mine = random.Random(1)\nrng = mine or random", "mine = random.Random(1)\nrng = random"),
-    (
-      "rng = random.Random(1)\nrng = rng or random.Random()",
-      "rng = random.Random(1)\nrng = random.Random()",
-    ),
-    ("rng = random\nrng.seed(1)\n0 and rng.seed()", "rng = random\nrng.seed(1)\nrng.seed()"),
-  )
-  draw = each("rng.random()", "rng.randrange(2), rng.seed(2)")
-  original = with_run_id("{seeded}\n{draw}")
-  expect verdict_between(original, original) == :accepted
-  expect verdict_between(original, with_run_id("{cut}\n{draw}")) == :by_chance
 }

@@ -160,47 +160,6 @@ test "nor is the lack of a temporary folder or the main thread" {
   expect outcome_of(source) is :not_self_contained(_)
 }
 
-test "a draw with no seed is noticed" {
-  draw = each(
-    "random.random()",
-    "random.Random().gauss(0, 1)",
-    "random.seed()\nrandom.random()",
-    "random.random()\nrandom.seed(1)",
-  )
-  expect crash_of("import random\n{draw}\n1 / 0").drew_unseeded
-}
-
-test "a draw with a seed isn't, and gives Python's usual number" {
-  draw = each("random.seed(1)\nx = random.random()", "x = random.Random(1).random()")
-  crash = crash_of("import random\n{draw}\nraise ValueError(x)")
-  expect not crash.drew_unseeded and crash.message == "0.13436424411240122"
-}
-
-test "a library's draw with no seed is noticed" {
-  expect crash_of("import statistics\nstatistics.NormalDist().samples(1)\n1 / 0").drew_unseeded
-}
-
-test "copying a generator that has a seed isn't a draw without one" {
-  expect not crash_of("import copy, random\ncopy.deepcopy(random.Random(5))\n1 / 0").drew_unseeded
-}
-
-test "a draw is said to have no seed exactly when two runs get different numbers" {
-  seed = each("1", "None")
-  draw = each(
-    "import random\nrandom.seed(seed)\nx = random.random()",
-    "import statistics\nx = statistics.NormalDist().samples(1, seed=seed)",
-    "import copy, random\nx = copy.deepcopy(random.Random(seed)).random()",
-    "import pickle, random\nx = pickle.loads(pickle.dumps(random.Random(seed))).random()",
-    "import random\nrandom.setstate(random.Random(seed).getstate())\nx = random.random()",
-    "import random\nr = random.Random(seed)\ns = r.getstate()\nx = r.random()\nr.setstate(s)",
-    "import random\nr = random.Random(seed)\ns = r.getstate()\nr.seed(2)\nr.setstate(s)\nx = r.random()",
-  )
-  source = "seed = {seed}\n{draw}\nraise ValueError(x)"
-  crash = crash_of(source)
-  expect crash.kind == "ValueError"
-  expect crash.drew_unseeded == (crash.message != crash_of(source).message)
-}
-
 test "a self-contained script gets as far as its own crash" {
   start = each(
     "import doctest; doctest.testmod()",
@@ -240,26 +199,6 @@ test "a refusal by the sandbox isn't a crash when it comes as another error" {
     "try: import no_such_package\nexcept ImportError: raise RuntimeError('please install it')",
   )
   expect outcome_of(source) is :not_self_contained(_)
-}
-
-test "seeds are counted though several threads give them at once" {
-  crash = crash_of("""
-    import random, sys, threading
-    sys.setswitchinterval(1e-6)
-    generators = [random.Random() for _ in range(800)]
-    ready = threading.Barrier(8)
-    def work(first):
-      ready.wait()
-      for generator in generators[first::8]:
-        generator.seed(1)
-        generator.random()
-    threads = [threading.Thread(target=work, args=[n]) for n in range(8)]
-    for thread in threads: thread.start()
-    for thread in threads: thread.join()
-    1 / 0
-    """)
-  expect crash.seedings == [Seeding { place: Place { line: 8, column: 4 }, seeds: 800 }]
-  expect not crash.drew_unseeded
 }
 
 fn watching(source: Str, first: Int, last: Int) -> Outcome {
