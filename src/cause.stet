@@ -15,7 +15,9 @@ pub fn watch_for(asked: Watch, original: Crash, candidate: Version) -> Watch {
   Watch { lines, exact: asked.exact }
 }
 
-// The ticket's rules, stated apart from `is_kept` so that one slip can't change both.
+// Whether the candidate has each kept statement and ran it if the original did, and with --exact
+// has the same message and held values. This is stated apart from `is_kept` so that one slip can't
+// change both.
 pub spec fn holds(asked: Watch, original: Crash, candidate: Version, crash: Crash) -> Bool {
   if asked.lines.is_empty() and not asked.exact { return true }
 
@@ -37,7 +39,7 @@ spec fn stands_for(mine: Statement, candidate: Version, found: Statement) -> Boo
 pub fn is_kept(asked: Watch, original: Crash, candidate: Version, crash: Crash) -> Bool {
   claim result == holds(asked, original, candidate, crash)
 
-  if asked == Watch {} { return true }
+  if not asked.asks_for_cause() { return true }
   if asked.exact and (crash.message != original.message or crash.held != original.held) {
     return false
   }

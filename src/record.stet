@@ -65,7 +65,7 @@ fn describe(name: Str, crash: Crash, is_labelled: Bool) -> Text {
 
 // Returns whole lines, or nothing if no option asked for the cause.
 fn describe_cause(progress: Progress) -> Text {
-  if progress.setup.watch == Watch {} { return "" }
+  if not progress.setup.watch.asks_for_cause() { return "" }
 
   kept = LineList.of(progress.original_crash.kept.flat_map(statement => statement.lines))
   var text = "Lines of the original that were kept: {kept}\n"
@@ -102,7 +102,7 @@ fn cut_rows(cuts: [Cut]) -> List<List<Text>> {
 }
 
 fn attempts_table(attempts: [Attempt], watch: Watch) -> Text {
-  verdicts = Verdict.all.filter(verdict => verdict is not :cause_lost or watch != Watch {})
+  verdicts = Verdict.all.filter(verdict => verdict is not :cause_lost or watch.asks_for_cause())
   var heading: List<Text> = ["tried"]
   for verdict in verdicts { heading.push(verdict.heading) }
 

@@ -24,6 +24,9 @@ pub data Watch {
   exact: Bool = false,     // the failing statement, those around it, and the held variables
 }
 
+// Whether --keep or --exact was given.
+pub fn Watch.asks_for_cause(self) -> Bool { not @lines.is_empty() or @exact }
+
 // All that a run needs besides its source.
 pub data Setup {
   path: List<u8>,  // the original's, by which every version is run
