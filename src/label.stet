@@ -68,16 +68,15 @@ fn reads_as_written(progress: Progress, labelled: [u8]) -> Bool {
 fn fails_as_written(progress: Progress, labelled: [u8]) -> Bool {
   best = progress.best_crash
   kept = LineList.of(best.kept.map(statement => below_label(statement.place).line))
-  watch = Watch { lines: kept.spans, exact: progress.setup.watch.exact }
+  exact = progress.setup.watch.exact
+  setup = Setup { ..progress.setup, watch: Watch { lines: kept.spans, exact } }
 
   // The label shouldn't get the blame for bad luck.
   tries = if best.drew_unseeded or best.may_see_set_order { 20 } else { 3 }
   for _ in 0..tries {
-    :crashed(crash) = runner.run(labelled, Setup { ..progress.setup, watch }) else continue
+    :crashed(crash) = runner.run(labelled, setup) else continue
     if not has_same_cause(best, crash) { continue }
-    if crash.message == best.message or (not watch.exact and message_varies(progress)) {
-      return true
-    }
+    if crash.message == best.message or (not exact and message_varies(progress)) { return true }
   }
 
   false
