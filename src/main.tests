@@ -30,6 +30,8 @@ fn expect_nothing_written() {
   expect read_file("out/smallest.py") is none and read_file("out/cuts.txt") is none
 }
 
+// The two files
+
 test "the smallest script is written, and the original is left alone" with scenarios {
   source = "pass\n1 / 0\n"
   with_script(source, () => {
@@ -70,6 +72,8 @@ test "an earlier result isn't shrunk on top of itself" with scenarios {
     expect read_file(name) == "x = 1\n1 / 0\n"
   })
 }
+
+// Scripts that are refused
 
 test "a script that is missing or doesn't fail is refused" with scenarios {
   with_script("x = 1\n", () => {
@@ -114,6 +118,17 @@ test "sys.exit and a missing package aren't failures to shrink" with scenarios {
   })
 }
 
+test "a script that isn't in UTF-8, and doesn't say so, is refused" with scenarios {
+  with_script("", () => {
+    write_file("in.py", concat(["import os  # Bod", [0xf8], "\n1/0\n"]))
+    reason = "it isn't in UTF-8, and no encoding is declared (line 1)"
+    expect run_command("in.py out") == refusal(1, "the script doesn't compile: {reason}")
+    expect_nothing_written()
+  })
+}
+
+// Seeds
+
 test "a run's id is cut, and the seed stays" with scenarios {
   start = "import random\nrun_id = random.randrange(1000000)\n"
   (seeded_draw, sizes) = each(
@@ -147,6 +162,42 @@ test "a result that draws without a seed comes with a warning, even if it's uncu
     (smallest, "line 2: size 36 to 36 in 0 cuts"),
   )
   expect_shrunk(source, "", success("AttributeError from {summary}", warning), smallest)
+}
+
+// The same error and wording
+
+test "an import that the failure needs isn't cut" with scenarios {
+  class = "class Table(collections.abc.Mapping):\n    pass\nTable()\n"
+  expect_shrunk(
+    "import collections\nimport collections.abc\n{class}",
+    "",
+    success("TypeError from line 5: size 85 to 68 in 1 cut"),
+    "import collections.abc\n\n{class}",
+  )
+}
+
+test "a crash for want of an import is shrunk" with scenarios {
+  source = "import collections\ncollections.abc\n"
+  expect_shrunk(source, "", success("AttributeError from line 2: size 32 to 32 in 0 cuts"), source)
+}
+
+test "a script that turns warnings into errors may have a bad escape" with scenarios {
+  start = "import os\nimport re, warnings\nwarnings.simplefilter('error')\n"
+  with_script("{start}found = re.findall('\\d+', 'no digits')\nprint(found[0])\n", () => {
+    expect run_command("in.py out --keep 2-5 {each("", "--exact --label")}")
+      == success("IndexError from line 5: size 104 to 96 in 1 cut")
+  })
+}
+
+test "a class isn't traded for another with the same short name" with scenarios {
+  missing = "    class Missing(Exception): pass\n"
+  choice = "kind = Sensor\nkind = Station\nraise kind.Missing('not found')\n"
+  source = "class Station:\n{missing}class Sensor:\n{missing}{choice}"
+  with_script(source, () => {
+    expect run_command("in.py out --keep 1-5,7 --label")
+      == success("__main__.Station.Missing from line 7: size 133 to 133 in 0 cuts")
+    expect_labelled("out", "line 8 with __main__.Station.Missing: not found", source)
+  })
 }
 
 test "a message that starts with data isn't traded for another" with scenarios {
@@ -187,6 +238,8 @@ test "the script's own TypeError is shrunk, though it quotes a set" with scenari
     "raise TypeError('expected a list, got ')\n",
   )
 }
+
+// --keep and --exact
 
 test "a kept statement keeps the call that runs it" with scenarios {
   expect_shrunk(
@@ -272,6 +325,8 @@ test "lists of lines add up, and go together with --exact" with scenarios {
   )
 }
 
+// --label
+
 // Checks that a folder has this code below a label, and a record that agrees with the label.
 fn expect_labelled(folder: Str, failure: Str, code: Str) {
   expect read_file("{folder}/smallest.py") == "# Fails at {failure}\n{code}"
@@ -300,6 +355,37 @@ test "the label has the result's own message" with scenarios {
     expect_labelled("out", failure, "float('')\n")
     expect run_command("out/smallest.py again --exact")
       == success("ValueError from line 2: size 68 to 9 in 1 cut")
+  })
+}
+
+test "the label and the record have the message that a partner will see" with scenarios {
+  (source, failure) = each(
+    (
+      "from collections import Mapping\n",
+      "line 2 with ImportError: cannot import name 'Mapping' from 'collections'",
+    ),
+    ("def f(n):\n    f(n)\nf(1)\n", "line 3 with RecursionError: maximum recursion depth exceeded"),
+    (
+      "import random\nrandom.seed(seed=42)\n",
+      "line 3 with TypeError: Random.seed() got an unexpected keyword argument 'seed'",
+    ),
+    (
+      "raise ValueError('bad byte at 0x1f in header')\n",
+      "line 2 with ValueError: bad byte at 0x1f in header",
+    ),
+  )
+  with_script(source, () => {
+    expect run_command("in.py out --label --keep 1-3 {each("", "--exact")}").exit_code == 0
+    expect_labelled("out", failure, source)
+  })
+}
+
+test "the label's size doesn't depend on where the command is installed" with scenarios {
+  with_script("from collections import Mapping\n", () => {
+    expect run_command("in.py out --label")
+      == success("ImportError from line 1: size 28 to 28 in 0 cuts")
+    expect run_command("out/smallest.py again")
+      == success("ImportError from line 2: size 99 to 28 in 1 cut")
   })
 }
 
@@ -356,79 +442,7 @@ test "a result that its label would break is saved without it" with scenarios {
   })
 }
 
-test "an import that the failure needs isn't cut" with scenarios {
-  class = "class Table(collections.abc.Mapping):\n    pass\nTable()\n"
-  expect_shrunk(
-    "import collections\nimport collections.abc\n{class}",
-    "",
-    success("TypeError from line 5: size 85 to 68 in 1 cut"),
-    "import collections.abc\n\n{class}",
-  )
-}
-
-test "a crash for want of an import is shrunk" with scenarios {
-  source = "import collections\ncollections.abc\n"
-  expect_shrunk(source, "", success("AttributeError from line 2: size 32 to 32 in 0 cuts"), source)
-}
-
-test "a script that turns warnings into errors may have a bad escape" with scenarios {
-  start = "import os\nimport re, warnings\nwarnings.simplefilter('error')\n"
-  with_script("{start}found = re.findall('\\d+', 'no digits')\nprint(found[0])\n", () => {
-    expect run_command("in.py out --keep 2-5 {each("", "--exact --label")}")
-      == success("IndexError from line 5: size 104 to 96 in 1 cut")
-  })
-}
-
-test "the label and the record have the message that a partner will see" with scenarios {
-  (source, failure) = each(
-    (
-      "from collections import Mapping\n",
-      "line 2 with ImportError: cannot import name 'Mapping' from 'collections'",
-    ),
-    ("def f(n):\n    f(n)\nf(1)\n", "line 3 with RecursionError: maximum recursion depth exceeded"),
-    (
-      "import random\nrandom.seed(seed=42)\n",
-      "line 3 with TypeError: Random.seed() got an unexpected keyword argument 'seed'",
-    ),
-    (
-      "raise ValueError('bad byte at 0x1f in header')\n",
-      "line 2 with ValueError: bad byte at 0x1f in header",
-    ),
-  )
-  with_script(source, () => {
-    expect run_command("in.py out --label --keep 1-3 {each("", "--exact")}").exit_code == 0
-    expect_labelled("out", failure, source)
-  })
-}
-
-test "the label's size doesn't depend on where the command is installed" with scenarios {
-  with_script("from collections import Mapping\n", () => {
-    expect run_command("in.py out --label")
-      == success("ImportError from line 1: size 28 to 28 in 0 cuts")
-    expect run_command("out/smallest.py again")
-      == success("ImportError from line 2: size 99 to 28 in 1 cut")
-  })
-}
-
-test "a class isn't traded for another with the same short name" with scenarios {
-  missing = "    class Missing(Exception): pass\n"
-  choice = "kind = Sensor\nkind = Station\nraise kind.Missing('not found')\n"
-  source = "class Station:\n{missing}class Sensor:\n{missing}{choice}"
-  with_script(source, () => {
-    expect run_command("in.py out --keep 1-5,7 --label")
-      == success("__main__.Station.Missing from line 7: size 133 to 133 in 0 cuts")
-    expect_labelled("out", "line 8 with __main__.Station.Missing: not found", source)
-  })
-}
-
-test "a script that isn't in UTF-8, and doesn't say so, is refused" with scenarios {
-  with_script("", () => {
-    write_file("in.py", concat(["import os  # Bod", [0xf8], "\n1/0\n"]))
-    reason = "it isn't in UTF-8, and no encoding is declared (line 1)"
-    expect run_command("in.py out") == refusal(1, "the script doesn't compile: {reason}")
-    expect_nothing_written()
-  })
-}
+// Trouble during the search
 
 // What the user may do to her script while the search is running.
 type Meddling = rename | link | edit_and_link

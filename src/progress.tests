@@ -1,6 +1,10 @@
+// The other rules that a version has to meet are tried in messages.tests, seeds.tests and
+// cause.tests.
 import ./helpers { deliveries, offer_cut, start, verdict_between, verdict_on }
 import ./runner { Runner }
 import ./script { Place }
+
+// Sizes and limits
 
 test "a smaller version that fails in the same way becomes the best" {
   var progress = start("a = 1\nb = 0\n1 / b")
@@ -8,6 +12,27 @@ test "a smaller version that fails in the same way becomes the best" {
   expect progress.best.source() == "b = 0\n1 / b".bytes
   expect progress.cuts == [Cut { description: "dropped a", size_before: 9, size_after: 6 }]
 }
+
+test "a version of the same size is refused without being run" {
+  expect verdict_on("10 / 0", "11/0", [1]) == :not_smaller
+  expect Runner.run.calls.all(call => call.args.source == "10 / 0".bytes)
+}
+
+test "a version that passes is refused" {
+  expect verdict_on("a = 1\n1 / 0", "a = 1", [1]) == :no_error
+}
+
+test "a version that would fail in the same way after too many steps is refused" {
+  original = "[0 for _ in range(10 ** 5)[:3]]\n1 / 0"
+  expect verdict_on(original, "[0 for _ in range(10 ** 5)]\n1 / 0", [1, 2]) == :over_limit
+  expect verdict_on(original, "[0 for _ in range(10 ** 3)]\n1 / 0", [1, 2]) == :accepted
+}
+
+test "an original that runs out of steps has no failure to look for" {
+  expect start("while True:\n  pass") fails NoCrash { outcome: :out_of_steps }
+}
+
+// The error's class and statement
 
 test "the same error from another statement is refused, even if that reads the same" {
   expect verdict_on("1 / 0\n1 / 0", "1 / 0", [1]) == :accepted
@@ -43,52 +68,7 @@ test "a version is accepted just if its class has the same full name, and its gr
     == if mine == other { :accepted } else { :other_error }
 }
 
-test "a version of the same size is refused without being run" {
-  expect verdict_on("10 / 0", "11/0", [1]) == :not_smaller
-  expect Runner.run.calls.all(call => call.args.source == "10 / 0".bytes)
-}
-
-test "a version that passes is refused" {
-  expect verdict_on("a = 1\n1 / 0", "a = 1", [1]) == :no_error
-}
-
-test "a version that would fail in the same way after too many steps is refused" {
-  original = "[0 for _ in range(10 ** 5)[:3]]\n1 / 0"
-  expect verdict_on(original, "[0 for _ in range(10 ** 5)]\n1 / 0", [1, 2]) == :over_limit
-  expect verdict_on(original, "[0 for _ in range(10 ** 3)]\n1 / 0", [1, 2]) == :accepted
-}
-
-test "an original that runs out of steps has no failure to look for" {
-  expect start("while True:\n  pass") fails NoCrash { outcome: :out_of_steps }
-}
-
-test "a version is refused if a repeat is out of steps, fails elsewhere or has lost its seed" {
-  var progress = start("1 / 0\npass")
-  crash = progress.original_crash
-  for _ in 0..each(1, 2) { Runner.run.answer_next(:ok(:crashed(crash))) }
-
-  Runner.run.answer_next(
-    :ok(
-      each(
-        Outcome.out_of_steps,
-        :crashed(Crash { ..crash, steps: progress.setup.limits.steps + 1 }),
-        :crashed(Crash { ..crash, place: Place { line: 2, column: 0 } }),
-        :crashed(Crash { ..crash, drew_unseeded: true }),
-      )
-    )
-  )
-  expect offer_cut(edit progress, "1 / 0", [1]) == :by_chance
-}
-
-test "a version that only fails now and then is refused" {
-  var progress = start("1 / 0\npass")
-  for _ in 0..each(1, 2) {
-    Runner.run.answer_next(:ok(:crashed(progress.original_crash)))
-  }
-
-  Runner.run.answer_next(:ok(:finished))
-  expect offer_cut(edit progress, "1 / 0", [1]) == :by_chance
-}
+// Groups of errors
 
 test "a group isn't taken for one that holds another error" {
   collect = "errors = []\ntry: 1 / x\nexcept Exception as e: errors.append(e)\n"
@@ -113,6 +93,36 @@ test "a group doesn't pass for a bare error, nor that for a group" {
   grouped = "task = lambda: 1 / 0\n{each(deliveries[2..])}"
   expect verdict_between(bare, grouped) == :other_error
   expect verdict_between(grouped, bare) == :other_error
+}
+
+// Failures that come by luck
+
+test "a version that only fails now and then is refused" {
+  var progress = start("1 / 0\npass")
+  for _ in 0..each(1, 2) {
+    Runner.run.answer_next(:ok(:crashed(progress.original_crash)))
+  }
+
+  Runner.run.answer_next(:ok(:finished))
+  expect offer_cut(edit progress, "1 / 0", [1]) == :by_chance
+}
+
+test "a version is refused if a repeat is out of steps, fails elsewhere or has lost its seed" {
+  var progress = start("1 / 0\npass")
+  crash = progress.original_crash
+  for _ in 0..each(1, 2) { Runner.run.answer_next(:ok(:crashed(crash))) }
+
+  Runner.run.answer_next(
+    :ok(
+      each(
+        Outcome.out_of_steps,
+        :crashed(Crash { ..crash, steps: progress.setup.limits.steps + 1 }),
+        :crashed(Crash { ..crash, place: Place { line: 2, column: 0 } }),
+        :crashed(Crash { ..crash, drew_unseeded: true }),
+      )
+    )
+  )
+  expect offer_cut(edit progress, "1 / 0", [1]) == :by_chance
 }
 
 test "a version that leaves its failure to the order of a set is refused" {

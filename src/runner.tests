@@ -1,10 +1,7 @@
+// What a run reports of its message and its seeds is tried in messages.tests and seeds.tests.
 import ./helpers { crash_of, outcome_of, usual_limits }
 
-// Returns the line and the column of the statement that is blamed.
-fn blamed(source: Str) -> (Int, Int) {
-  place = crash_of(source).place
-  (place.line, place.column)
-}
+// How a run ends
 
 test "a crash has its kind, message and statement" {
   expect crash_of("x = 0\ny = 1 / x\n") == Crash {
@@ -14,6 +11,10 @@ test "a crash has its kind, message and statement" {
     steps: 2,
     drew_unseeded: false,
   }
+}
+
+test "the script's own class isn't taken for a builtin of the same name" {
+  expect crash_of("class KeyError(Exception): pass\nraise KeyError").kind == "__main__.KeyError"
 }
 
 test "a script that ends, exits or catches its error has finished" {
@@ -28,6 +29,18 @@ test "a script that doesn't compile is invalid, which isn't a crash" {
   expect outcome_of("return 1") is :invalid(_)
   expect outcome_of(concat(["x = 1", [0]])) is :invalid(_)
   expect crash_of("eval('(')").kind == "SyntaxError"
+}
+
+test "a comment may have a byte that isn't in the script's encoding" {
+  expect outcome_of(concat(["# coding: utf-8 ", [0xe9], "\n1 / 0"])) is :crashed(_)
+}
+
+// The statement that's blamed
+
+// Returns the line and the column of the statement that is blamed.
+fn blamed(source: Str) -> (Int, Int) {
+  place = crash_of(source).place
+  (place.line, place.column)
 }
 
 test "the innermost statement of the script is blamed" {
@@ -77,45 +90,20 @@ test "so is one from code that the script compiled under its own file's name" {
   expect blamed(`exec(compile('\n\n1 / 0', __file__, 'exec'))`) == (1, 0)
 }
 
-test "the script's own class isn't taken for a builtin of the same name" {
-  expect crash_of("class KeyError(Exception): pass\nraise KeyError").kind == "__main__.KeyError"
-}
-
-test "a comment may have a byte that isn't in the script's encoding" {
-  expect outcome_of(concat(["# coding: utf-8 ", [0xe9], "\n1 / 0"])) is :crashed(_)
-}
+// The Python that a script runs in
 
 test "the script is the main module" {
   expect crash_of("if __name__ == '__main__': 1 / 0").kind == "ZeroDivisionError"
 }
 
-test "a run sees nothing that an earlier one left, even in a module" {
-  expect outcome_of("import builtins, math\nx = builtins.y = math.z = 1") == :finished
-  expect crash_of("x").kind == "NameError"
-  expect crash_of("y").kind == "NameError"
-  expect crash_of("import math\nmath.z").kind == "AttributeError"
-}
-
-test "a run may take exactly its steps, and no more" {
-  source = "a = 1\nb = 2\n1 / 0"
-  expect outcome_of(source, limits: Limits { ..usual_limits, steps: 3 }) is :crashed(_)
-  expect outcome_of(source, limits: Limits { ..usual_limits, steps: 2 }) == :out_of_steps
-}
-
-test "an endless loop runs out of steps, whatever it catches or raises" {
-  source = each(
-    "while True:\n  pass",
-    "import itertools\n[0 for _ in itertools.count() if False]",
-    "try:\n  while True:\n    pass\nexcept BaseException:\n  1 / 0",
-    "try:\n  while True:\n    pass\nfinally:\n  1 / 0",
-    "while True:\n  try:\n    while True:\n      pass\n  except: pass",
-    "def f(): f()\ntry: f()\nexcept RecursionError: pass\nwhile True:\n  pass",
-    "def f():\n  try: f()\n  except RecursionError:\n    while True:\n      pass\nf()",
-    "import sys\ntry: sys.settrace(None)\nexcept RuntimeError: pass\nwhile True:\n  pass",
-    "import threading\ndef f():\n  while True:\n    pass\nt = threading.Thread(target=f)\nt.start()\nt.join()",
-    "class E(Exception):\n  def __str__(self):\n    while True:\n      pass\nraise E",
+test "a self-contained script gets as far as its own crash" {
+  start = each(
+    "import doctest; doctest.testmod()",
+    "import os; os.chdir(os.path.dirname(__file__))",
+    "import inspect; inspect.getsource(lambda: 0)",
+    "import sys; sys.setrecursionlimit(5005); f = lambda n: n and f(n - 1); f(5000)",
   )
-  expect outcome_of(source) == :out_of_steps
+  expect crash_of("{start}\n1 / 0").kind == "ZeroDivisionError"
 }
 
 test "endless recursion is a crash of the statement that calls" {
@@ -128,46 +116,6 @@ test "a script can recurse as deep as in plain Python, and no deeper" {
   countdown = "def f(n):\n  return n and f(n - 1)\n"
   expect outcome_of("{countdown}f(998)") == :finished
   expect crash_of("{countdown}f(999)").kind == "RecursionError"
-}
-
-// Time is simulated here, so test/run.sh tries the real limit.
-test "a run that gives no answer is out of time" {
-  Runner.run.answer_next(:timed_out)
-  expect outcome_of("1 / 0") == :out_of_time
-}
-
-test "running out of memory isn't a crash" {
-  expect outcome_of("bytearray(600 << 20)") == :out_of_memory
-  expect outcome_of("try: bytearray(600 << 20)\nfinally: 1 / 0") == :out_of_memory
-  expect outcome_of("import threading as t\nt.stack_size(600 << 20)\nt.Thread().start()")
-    == :out_of_memory
-  expect outcome_of("bytearray(100 << 20)") == :finished
-}
-
-test "the sandbox's refusals aren't crashes" {
-  expect outcome_of("import no_such_package")
-    == :not_self_contained("No module named 'no_such_package'")
-  expect outcome_of("open('results.txt', 'w')") is :not_self_contained(_)
-  expect crash_of("raise PermissionError('mine')").kind == "PermissionError"
-}
-
-test "nor is the lack of a temporary folder or the main thread" {
-  source = each(
-    "import tempfile\ntempfile.TemporaryFile()",
-    "import signal\nsignal.signal(signal.SIGALRM, print)",
-    "import asyncio\nasyncio.get_event_loop()",
-  )
-  expect outcome_of(source) is :not_self_contained(_)
-}
-
-test "a self-contained script gets as far as its own crash" {
-  start = each(
-    "import doctest; doctest.testmod()",
-    "import os; os.chdir(os.path.dirname(__file__))",
-    "import inspect; inspect.getsource(lambda: 0)",
-    "import sys; sys.setrecursionlimit(5005); f = lambda n: n and f(n - 1); f(5000)",
-  )
-  expect crash_of("{start}\n1 / 0").kind == "ZeroDivisionError"
 }
 
 test "no setting that a script changes has any effect on the report of its crash" {
@@ -191,6 +139,69 @@ test "no setting that a script changes has any effect on the report of its crash
   expect outcome_of("import os, sys, warnings\n{change}\n{rest}", watch) == unchanged
 }
 
+test "a run sees nothing that an earlier one left, even in a module" {
+  expect outcome_of("import builtins, math\nx = builtins.y = math.z = 1") == :finished
+  expect crash_of("x").kind == "NameError"
+  expect crash_of("y").kind == "NameError"
+  expect crash_of("import math\nmath.z").kind == "AttributeError"
+}
+
+// Limits
+
+test "a run may take exactly its steps, and no more" {
+  source = "a = 1\nb = 2\n1 / 0"
+  expect outcome_of(source, limits: Limits { ..usual_limits, steps: 3 }) is :crashed(_)
+  expect outcome_of(source, limits: Limits { ..usual_limits, steps: 2 }) == :out_of_steps
+}
+
+test "an endless loop runs out of steps, whatever it catches or raises" {
+  source = each(
+    "while True:\n  pass",
+    "import itertools\n[0 for _ in itertools.count() if False]",
+    "try:\n  while True:\n    pass\nexcept BaseException:\n  1 / 0",
+    "try:\n  while True:\n    pass\nfinally:\n  1 / 0",
+    "while True:\n  try:\n    while True:\n      pass\n  except: pass",
+    "def f(): f()\ntry: f()\nexcept RecursionError: pass\nwhile True:\n  pass",
+    "def f():\n  try: f()\n  except RecursionError:\n    while True:\n      pass\nf()",
+    "import sys\ntry: sys.settrace(None)\nexcept RuntimeError: pass\nwhile True:\n  pass",
+    "import threading\ndef f():\n  while True:\n    pass\nt = threading.Thread(target=f)\nt.start()\nt.join()",
+    "class E(Exception):\n  def __str__(self):\n    while True:\n      pass\nraise E",
+  )
+  expect outcome_of(source) == :out_of_steps
+}
+
+// Time is simulated here, so test/run.sh tries the real limit.
+test "a run that gives no answer is out of time" {
+  Runner.run.answer_next(:timed_out)
+  expect outcome_of("1 / 0") == :out_of_time
+}
+
+test "running out of memory isn't a crash" {
+  expect outcome_of("bytearray(600 << 20)") == :out_of_memory
+  expect outcome_of("try: bytearray(600 << 20)\nfinally: 1 / 0") == :out_of_memory
+  expect outcome_of("import threading as t\nt.stack_size(600 << 20)\nt.Thread().start()")
+    == :out_of_memory
+  expect outcome_of("bytearray(100 << 20)") == :finished
+}
+
+// The sandbox
+
+test "the sandbox's refusals aren't crashes" {
+  expect outcome_of("import no_such_package")
+    == :not_self_contained("No module named 'no_such_package'")
+  expect outcome_of("open('results.txt', 'w')") is :not_self_contained(_)
+  expect crash_of("raise PermissionError('mine')").kind == "PermissionError"
+}
+
+test "nor is the lack of a temporary folder or the main thread" {
+  source = each(
+    "import tempfile\ntempfile.TemporaryFile()",
+    "import signal\nsignal.signal(signal.SIGALRM, print)",
+    "import asyncio\nasyncio.get_event_loop()",
+  )
+  expect outcome_of(source) is :not_self_contained(_)
+}
+
 test "a refusal by the sandbox isn't a crash when it comes as another error" {
   source = each(
     "import urllib.request\nurllib.request.urlopen('http://data.example')",
@@ -200,6 +211,8 @@ test "a refusal by the sandbox isn't a crash when it comes as another error" {
   )
   expect outcome_of(source) is :not_self_contained(_)
 }
+
+// Kept statements
 
 fn watching(source: Str, first: Int, last: Int) -> Outcome {
   outcome_of(source, Watch { lines: [Span { first, last }] })
@@ -296,6 +309,8 @@ test "a statement's form leaves out its spelling, and the statements inside it" 
 test "a statement can be watched however deep or long it is" {
   expect kept_at(each("1{" + 1".repeat(2500)}", "0x{"f".repeat(4000)}"), 1)[0].ran
 }
+
+// What --exact holds
 
 fn exact_crash_of(source: Str) -> Crash { crash_of(source, Watch { exact: true }) }
 
