@@ -1,5 +1,5 @@
 #!/bin/sh
-# Shrinks the README's example with --exact, and has plain Python show that the cause is still there.
+# Shrinks the README's example with --exact, and has Python's debugger show that the cause is still there.
 # Run it as you would large.sh. It takes over a minute.
 set -eu
 

@@ -1,4 +1,4 @@
-"""Runs a script in the built program and in a partner's Python, which has no packages installed."""
+"""Runs scripts in the built program and in plain Python, which is a partner's: it has no packages and no settings."""
 import os
 import re
 import subprocess
@@ -11,28 +11,56 @@ from pathlib import Path
 venv.create("partner", symlinks=True)
 PYTHON = Path("partner/bin/python").absolute()
 
+# USER is always there, so that a test has a variable that plain Python can read and the sandbox can't.
+ENVIRONMENT = {name: value for name, value in os.environ.items() if not name.startswith("PYTHON")} | {"USER": "her"}
+
 UNCUT = ["--keep", "1-999"]
 
 
+def start(folder, *command, **options):
+    pipes = dict(stdin=subprocess.DEVNULL, stdout=subprocess.PIPE, stderr=subprocess.PIPE, errors="replace")
+    return subprocess.Popen(command, cwd=folder, env=ENVIRONMENT, **pipes, **options)
+
+
 def run(folder, *command):
-    environment = {name: value for name, value in os.environ.items() if not name.startswith("PYTHON")}
-    return subprocess.run(
-        command, cwd=folder, env=environment, stdin=subprocess.DEVNULL, capture_output=True, errors="replace"
-    )
+    with start(folder, *command) as process:
+        stdout, stderr = process.communicate()
+    return subprocess.CompletedProcess(command, process.returncode, stdout, stderr)
+
+
+def run_plain(folder, *arguments):
+    return run(folder, PYTHON, "-B", *arguments)
 
 
 def plain_error(folder, script):
     """Returns the last line of the script's traceback, which has its error and message."""
-    return run(folder, PYTHON, "-B", script).stderr.rstrip("\n").rpartition("\n")[2]
+    return run_plain(folder, script).stderr.rstrip("\n").rpartition("\n")[2]
+
+
+def shrink_command(script, *options):
+    return os.environ["PROGRAM"], script, "out", *options
+
+
+def shrink(folder, script, *options):
+    """Shrinks the script into out/, and checks that nothing is written if it's refused."""
+    result = run(folder, *shrink_command(script, *options))
+    assert result.returncode == 0 or not Path(folder, "out").exists(), f"something was written\n{result.stderr}"
+    return result
+
+
+def recorded_failure(folder):
+    """Returns the line that the record gives for the result, and the error with its message."""
+    record = Path(folder, "out/cuts.txt").read_text()
+    return re.search(r"(?m)^smallest.py fails at line (\d+) with (.*)", record).groups()
 
 
 def recorded_error(folder, script, *options):
-    """Shrinks the script into out/. Returns the result's error and message from the record, or else the refusal."""
-    result = run(folder, os.environ["PROGRAM"], script, "out", *options)
+    """Shrinks the script. Returns the result's error and message from the record, or else the refusal."""
+    result = shrink(folder, script, *options)
     if result.returncode:
-        assert not Path(folder, "out").exists(), f"something was written\n{result.stderr}"
         return f"{result.returncode} {result.stderr.strip()}"
-    return re.search(r"(?m)^smallest.py fails at line \d+ with (.*)", Path(folder, "out/cuts.txt").read_text())[1]
+    _, error = recorded_failure(folder)
+    return error
 
 
 def check_all(check, cases):

@@ -1,5 +1,5 @@
 #!/bin/sh
-# Shrinks the README's example, and has plain Python run the result.
+# Shrinks the README's example, and runs the result outside the sandbox.
 set -eu
 
 "$PROGRAM" "$(dirname "$0")/../examples/rainfall.py" shared > printed

@@ -4,15 +4,12 @@
 For each form of statement, one script fails in it, among others that could raise the same ValueError.
 To try more scripts of each form, pass their number.
 """
-import os
 import re
-import subprocess
 import sys
-from concurrent.futures import ThreadPoolExecutor
 from itertools import product
-from pathlib import Path
 
 sys.dont_write_bytecode = True
+from comparing import check_all, run_plain, shrink
 from generator import FORMS, Generator
 
 FAIL_AT_ZERO = ["log", "log2", "log10", "acosh", "gamma", "lgamma"]
@@ -39,18 +36,19 @@ except Exception as error:
 
 
 def failure_of(path):
-    command = [sys.executable, "-S", "-c", ORACLE, path, *FAIL_AT_ZERO]
-    return subprocess.run(command, capture_output=True, text=True, check=True).stdout.split()
+    result = run_plain(path.parent, "-c", ORACLE, path, *FAIL_AT_ZERO)
+    assert result.returncode == 0, result.stderr
+    return result.stdout.split()
 
 
 def size_of(text):
     return len(b"".join(text.encode().split()))
 
 
-def script_failing_in(form, number):
-    path = Path(f"{form} {number}.py")
+def script_failing_in(folder, form, number):
+    path = folder / f"{form} {number}.py"
     for attempt in range(10_000):
-        generator = Generator(f"{path} {attempt}", [f"math.{name}" for name in FAIL_AT_ZERO], share_risky=0.2)
+        generator = Generator(f"{path.name} {attempt}", [f"math.{name}" for name in FAIL_AT_ZERO], share_risky=0.2)
         source = generator.script(form, depth=2)
         if form in generator.form_of.values() and size_of(source) <= MAX_SIZE:
             path.write_text(source)
@@ -60,14 +58,16 @@ def script_failing_in(form, number):
     raise LookupError(f"no script fails in the form {form}")
 
 
-def check(path):
-    source, folder = path.read_text(), Path(path.stem)
-    subprocess.run([os.environ["PROGRAM"], path, folder], check=True, stdout=subprocess.DEVNULL)
-    smallest, record = (folder / "smallest.py").read_text(), (folder / "cuts.txt").read_text()
+def check(folder, case):
+    path = script_failing_in(folder, *case)
+    source = path.read_text()
+    result = shrink(folder, path.name)
+    assert result.returncode == 0, f"{result.stderr}\n{source}"
+    smallest, record = (folder / "out/smallest.py").read_text(), (folder / "out/cuts.txt").read_text()
     context = f"\n{source}\n{smallest}\n{record}"
 
     assert path.read_text() == source, "the original was changed" + context
-    assert failure_of(folder / "smallest.py") == failure_of(path), "the failure is another" + context
+    assert failure_of(folder / "out/smallest.py") == failure_of(path), "the failure is another" + context
 
     cuts = [(int(before), int(after)) for before, after in re.findall(r"(?m)^ *\d+ +(\d+) +(\d+) ", record)]
     sizes = [size_of(source)] + [after for _, after in cuts]
@@ -77,5 +77,4 @@ def check(path):
 
 
 rounds = int(sys.argv[1]) if sys.argv[1:] else 1
-with ThreadPoolExecutor(4) as pool:
-    list(pool.map(lambda case: check(script_failing_in(*case)), product(FORMS, range(rounds))))
+check_all(check, product(FORMS, range(rounds)))

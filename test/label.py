@@ -1,13 +1,12 @@
 #!/usr/bin/env python3
 """Checks labels against plain Python, which a partner would use, and tries --label with a real Ctrl-C."""
 import os
-import re
 import signal
-import subprocess
 import sys
 import time
-from concurrent.futures import ThreadPoolExecutor
-from pathlib import Path
+
+sys.dont_write_bytecode = True
+from comparing import UNCUT, check_all, recorded_failure, run_plain, shrink, shrink_command, start
 
 MARK = b"\xef\xbb\xbf"
 LEFT_OUT = "smallest: the label was left out, since the result may not fail the same way with it\n"
@@ -30,38 +29,33 @@ SCRIPTS = [
 
 
 def check_result(folder, is_labelled, stderr):
-    path = Path(folder, "smallest.py")
-    failure, line, error = re.search(
-        r"(?m)^smallest.py fails at (line (\d+) with (.*))", Path(folder, "cuts.txt").read_text()
-    ).groups()
-    label = f"# Fails at {failure}\n".encode()
+    path = folder / "out/smallest.py"
+    line, error = recorded_failure(folder)
+    label = f"# Fails at line {line} with {error}\n".encode()
     assert path.read_bytes().removeprefix(MARK).startswith(label) == is_labelled, path.read_bytes()
     assert stderr == ("" if is_labelled else LEFT_OUT), stderr
 
-    traceback = subprocess.run([sys.executable, path], capture_output=True, text=True).stderr
+    traceback = run_plain(folder, path).stderr
     assert traceback.endswith(f"\n{error}\n"), traceback
     assert f'smallest.py", line {line},' in traceback, traceback
     return path.read_bytes().replace(label, b"", 1)
 
 
-def check_uncut(number):
-    start, is_labelled = SCRIPTS[number]
-    source, path = start + b"\n" + BARE_TUPLES, Path(f"{number}.py")
-    path.write_bytes(source)
-    command = [os.environ["PROGRAM"], path, path.stem, "--keep", "1-9", "--label"]
-    result = subprocess.run(command, capture_output=True, text=True, check=True)
-    assert check_result(path.stem, is_labelled, result.stderr) == source, source
+def check_uncut(folder, case):
+    script, is_labelled = case
+    source = script + b"\n" + BARE_TUPLES
+    (folder / "calc.py").write_bytes(source)
+    result = shrink(folder, "calc.py", *UNCUT, "--label")
+    assert result.returncode == 0, result.stderr
+    assert check_result(folder, is_labelled, result.stderr) == source, source
 
 
-def check_interrupted(presses):
+def check_interrupted(folder, presses):
     """The first Ctrl-C stops the search, and a second comes while the labelled file is being run."""
-    path = Path(f"pressed{presses}.py")
-    path.write_text("import time\ntime.sleep(6)\n1 / 0\n")
-    command = [os.environ["PROGRAM"], path, path.stem, "--keep", "2", "--label"]
-    pipes = dict(stdout=subprocess.PIPE, stderr=subprocess.PIPE, text=True)
-    with subprocess.Popen(command, process_group=0, **pipes) as program:
+    (folder / "calc.py").write_text("import time\ntime.sleep(6)\n1 / 0\n")
+    with start(folder, *shrink_command("calc.py", "--keep", "2", "--label"), process_group=0) as program:
         # The folder is made just before the search starts.
-        while program.poll() is None and not Path(path.stem).exists():
+        while program.poll() is None and not (folder / "out").exists():
             time.sleep(0.1)
         for _ in range(presses):
             time.sleep(3)
@@ -70,11 +64,9 @@ def check_interrupted(presses):
 
     assert program.returncode == -signal.SIGINT, (program.returncode, stderr)
     assert stdout.endswith(", until it was interrupted\n"), stdout
-    check_result(path.stem, presses == 1, stderr)
+    check_result(folder, presses == 1, stderr)
 
 
 signal.signal(signal.SIGINT, signal.default_int_handler)  # A background job would pass on that it's ignored.
-with ThreadPoolExecutor(4) as pool:
-    interrupted = pool.map(check_interrupted, [1, 2])
-    list(pool.map(check_uncut, range(len(SCRIPTS))))
-    list(interrupted)
+check_all(check_uncut, SCRIPTS)
+check_all(check_interrupted, [1, 2])

@@ -4,13 +4,12 @@
 Each script uses something of the world around it, and then crashes. The program has to name the same
 error and line as plain Python, or refuse the script if the sandbox lacks what it uses.
 """
-import os
 import re
-import subprocess
 import sys
-from concurrent.futures import ThreadPoolExecutor
 from itertools import product
-from pathlib import Path
+
+sys.dont_write_bytecode = True
+from comparing import check_all, run_plain, shrink
 
 SELF_CONTAINED = [
     "import argparse; argparse.ArgumentParser().parse_args()",
@@ -52,30 +51,23 @@ HANDLERS = [
 ]
 
 
-def run(*command):
-    environment = os.environ | {"USER": "her"}
-    return subprocess.run(command, capture_output=True, text=True, stdin=subprocess.DEVNULL, env=environment)
+def check(folder, start):
+    (folder / "calc.py").write_text(f"{start}\n1 / 0\n")
+    (folder / "helper.py").touch()
+    traceback = run_plain(folder, "calc.py").stderr
+    error, line = re.findall(r"(?m)^(\w+Error)\b", traceback)[-1], re.findall(r'calc.py", line (\d+)', traceback)[-1]
 
-
-def check(number, start):
-    path = Path(f"{number}.py")
-    path.write_text(f"{start}\n1 / 0\n")
-    traceback = run(sys.executable, "-B", path).stderr
-    error, line = re.findall(r"(?m)^(\w+Error)\b", traceback)[-1], re.findall(rf'{path}", line (\d+)', traceback)[-1]
-
-    result = run(os.environ["PROGRAM"], path, path.stem)
+    result = shrink(folder, "calc.py")
     answer = f"{result.returncode} {result.stdout}{result.stderr}"
     if start in SELF_CONTAINED:
         expected = f"0 {error} from line {line}:"
     else:
         assert error == "ZeroDivisionError", f"plain Python stops early too\n{traceback}"
         expected = "1 smallest: the script isn't self-contained:"
-    return "" if answer.startswith(expected) else f"{start}\n  expected {expected}\n  but got {answer}"
+    assert answer.startswith(expected), (expected, answer)
 
 
-Path("helper.py").touch()
 handled = [
     f"try: {use}\nexcept Exception as error: {handler}" for use, handler in product(NEEDS_MORE, HANDLERS)
 ]
-with ThreadPoolExecutor(4) as pool:
-    sys.exit("".join(pool.map(lambda case: check(*case), enumerate(SELF_CONTAINED + handled))) or None)
+check_all(check, SELF_CONTAINED + handled)
