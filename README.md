@@ -1,10 +1,11 @@
 # Smallest Failing Example
 
-Shrinks a failing Python script to a short one that fails in the same way, so that a partner can look
-at your crash without reading your whole analysis.
+This command shrinks a failing Python script to a short one that fails in the same way, so that a partner can look
+at your crash without reading your whole analysis. It never changes your own file.
 
-It builds on Linux with Stet, Python 3.11 and a C compiler. The program needs the folder
-`tmp/main.foreign` beside it.
+## Shrinking a script
+To build the command, you need Linux, Stet, Python 3.11 and a C compiler. Then give it your script, and a folder for
+the result. Run these two lines from the top of this project:
 
     stet build
     tmp/main examples/rainfall.py tmp/shrunk
@@ -21,39 +22,44 @@ and the example's 74 lines have become `tmp/shrunk/smallest.py`. One of the grou
     key, amounts = sorted(groups.items())[0]
     0.0 / (len(amounts) - 1)
 
-`tmp/shrunk/cuts.txt` lists each cut with the lines that it touched, and counts what else was tried.
-**It quotes bits of the code that was cut,** so read it before you pass it on.
+The command also writes a record, `tmp/shrunk/cuts.txt`, which lists each cut with the lines that it touched, and counts
+what else was tried. It makes the folder if that's missing, and replaces the two files if they're already there.
+You can stop it with Ctrl-C, and it writes the best that it has found so far. If you move `tmp/main`, keep the folder
+`tmp/main.foreign` beside it.
 
-The program drops statements, unwraps blocks and loops, inlines helpers and variables, shortens data
-and simplifies expressions, and gives most turns to whichever has been saving most. It stops when no
-single cut works, so a still smaller script may exist. Ctrl-C stops it sooner, and it writes the best
-so far. A script's size is its bytes without white space.
+### Before you send the result
+1. **Check that the error that's printed is yours.** The command runs your script in a sandbox, where it may fail in
+   another way.
+2. **Run the result once yourself,** as in `python3 tmp/shrunk/smallest.py`. Outside the sandbox, it may fail with another
+   error or message, or not at all, whatever its label says.
+3. **Read the record if you're sending that too,** since it quotes bits of the code that was cut.
 
-The script has to be self-contained. Each run has a new, sandboxed Python with the standard library,
-but not your files, your packages, your environment variables or the network. A script that stops for
-want of those is refused, whichever folder you run the command from. A file that really is missing is your
-script's own error. As for your partner, a version can only use the modules that it imports, directly or
-through a library. If a candidate kills its Python, a report of a panic is printed, and the search goes on.
+### Which scripts it takes
+The script has to be self-contained. Each run has a new, sandboxed Python with the standard library, but not your files,
+your packages, your environment variables, other processes or the network. A script that stops for want of those is refused,
+whichever folder you run the command from. A file that really is missing is your script's own error.
 
-A version may draw from `random` without a seed only if the version that it was cut from did, and the
-cut took no seed away. So your seeds can only go once no unseeded draw is left. If the result still has
-one, the record and standard error say so, and the exit code is as usual:
+A script is also refused if it doesn't compile, ends without an error, kills Python, or goes over one of the three limits
+below. Nothing is written for a script that's refused.
 
-    smallest: the result draws random numbers with no seed, so it may not fail every time
-
-| Option | Limits each run to | Default |
+### Options and exit codes
+| Option | What it does | Default |
 |-|-|-|
-| `--steps N` | N executed lines of the script | 20000000 |
-| `--time TIME` | this long | 30s |
-| `--megabytes N` | this much memory | 2000 |
+| `--keep LINES` | It keeps the statements on these lines. | |
+| `--exact` | It keeps the failing statement, its whole message and its values. | |
+| `--label` | It starts the result with a comment that says how it fails. | |
+| `--steps N` | It limits each run to N executed lines of the script. | 20000000 |
+| `--time TIME` | It limits each run to this long. | 30s |
+| `--megabytes N` | It limits each run to this much memory. | 2000 |
 
-It exits with 0 once both files are written, with 1 if the script has no failure to shrink or `--exact`
+The command exits with 0 once both files are written, with 1 if the script has no failure to shrink or `--exact`
 can't hold it, and with 2 for a wrong argument or a file that can't be read or written. If the Python
-that makes the cuts dies, it writes the best so far and exits with 2.
+that makes the cuts dies, the command writes the best so far and exits with 2.
 
 ## Keeping the cause
 A result may keep your error and lose its cause, as when a bad cell, `'12,2'`, becomes `float('')`. Two
-options prevent that, alone or together. The record says which lines were kept and which variables were held.
+options prevent that, alone or together. The record then says which lines were kept and which variables were held,
+and counts the versions that only these options refused under "cause lost".
 
 **Use `--keep LINES` when you suspect some code,** as in `--keep 3,5-6`. Several lists add up. Each statement
 that covers one of those lines stays as you wrote it, and so do the loops, tests and definitions around it,
@@ -130,44 +136,73 @@ and this:
 
     smallest: the label was left out, since the result may not fail the same way with it
 
+## How it chooses its cuts
+The command drops statements, unwraps blocks and loops, inlines helpers and variables, shortens data and simplifies
+expressions, and gives most turns to whichever has been saving most. It stops when no single cut works, so a still
+smaller script may exist. If a version kills its Python, a report of a panic is printed, and the search goes on.
+
+A cut is accepted if it leaves a smaller version that raises the same kind of error, from the same statement of your script.
+A script's size is its bytes without white space. The same kind of error means the same class and the same wording, which
+is the message as far as its first digit, quote, bracket, colon or dash. The rest counts as data, and may change.
+A version can only use the modules that it imports, directly or through a library, just as on your partner's machine.
+
+A version may draw from `random` without a seed only if the version that it was cut from did, and the
+cut took no seed away. So your seeds can only go once no unseeded draw is left. If the result still has
+one, the record and standard error say so, and the exit code is as usual:
+
+    smallest: the result draws random numbers with no seed, so it may not fail every time
+
 ## Limits that you may meet
-- A script that carries on without what the sandbox lacks, as after a `glob` that finds nothing, isn't
-  refused. It may fail in another way here, so **check that the error that's printed is yours.** A crash
-  inside `except ImportError:` is refused.
-- Every version is run with your script's `__file__`, and can see whether a file exists, and its size. It can also
-  read files under `/usr`. A result that depends on those may go differently for your partner, and
-  **a message that quotes `__file__` has your own path.**
+### The sandbox
+- A script may be shrunk for an error that only the sandbox gives, as with `__builtins__.sum`, `__annotations__`, `os.nice`
+  or a check for the main thread.
+- A script that carries on without what the sandbox lacks, as after a `glob` that finds nothing, isn't refused. It's
+  shrunk for the error that it has here, which may not be yours.
+- A script that waits for all its threads is refused as too slow, and one with a process pool as not self-contained.
+- Every version is run with your script's `__file__`. It can't open your files or list your folders, but it can see
+  whether a file exists, and its size. It can also read files under `/usr`. A result that depends on those may go
+  differently for your partner, and **a message that quotes `__file__` has your own path.**
+
+### Telling errors apart
 - An error's class goes by its full name, with the classes and functions around it, as in `__main__.Station.Missing`.
   **Two classes with the same full name aren't told apart.**
+- A message that starts with data goes by its last words, which follow its last digit, quote, bracket, colon or dash.
+  There may be none, as is usual for a KeyError, and **such messages aren't told apart.**
+- A NameError, UnboundLocalError, AttributeError or TypeError has to keep its whole message, unless your
+  own `raise` throws it. If that message changes from run to run, the script comes back uncut.
+
+### Losing the cause
 - A script that fails at its own `raise` may shrink to that alone, without the test in front of it,
   unless you use `--keep` or `--exact`.
+- The error behind `raise ... from e` may be cut.
+- With `--keep`, `daemon=True` may be cut, so that the result never exits, and a kept statement in a thread may start to fail.
 - `--exact` compares numbers, truth values, text, bytes, lists, tuples, sets and dictionaries by their type
   and contents. **Any other object goes by the short name of its class alone,** so what's in a dataclass, a `deque`
   or an iterator may still change. Use `--keep` on the lines that fill it.
-- Reading the held values counts toward each run's `--time` and `--megabytes`. It takes about a second for
-  a million items, and several times that if they're lists or dictionaries themselves, or more if they form a cycle.
-- `--exact` still tries to shorten the data that's written in your script, item by item, which can take
-  hours for thousands of items. If it all has to stay, `--keep` its lines, and it's passed over.
-- The same kind of error means its class and its wording, which is the message as far as its first
-  digit, quote, bracket, colon or dash. The rest counts as data, and may change. A message that starts
-  with data goes by what follows the last of those. That may be nothing, as it usually is for a
-  KeyError, and **such messages aren't told apart.**
-- A NameError, UnboundLocalError, AttributeError or TypeError has to keep its whole message, unless your
-  own `raise` throws it. If that message changes from run to run, the script comes back uncut.
-- A short script with many bare tuples may come back uncut, since the first cut has to pay for the
-  brackets that Python adds, as in `a, b = (1, 2)`.
+
+### Chance
 - A version has to fail three times in a row, or 20 if it can see a set's order. That can't rule out
   luck, as when a failure happens nine times in ten, or a library made the set.
 - If the script draws without a seed after giving its first one, a cut may hand a seeded draw to an
   unseeded generator. The result then gets the warning above. Draws from the system, as by `uuid` or
   `secrets`, aren't noticed.
+
+### Data in the script
+- A table in one line of JSON is slow to shrink, and comes back mangled. A Python list does far better.
+- `--exact` still tries to shorten the data that's written in your script, item by item, which can take
+  hours for thousands of items. If it all has to stay, `--keep` its lines, and it's passed over.
+- Reading the values that `--exact` holds counts toward each run's `--time` and `--megabytes`. It takes about a second for
+  a million items, and several times that if they're lists or dictionaries themselves, or more if they form a cycle.
+- A short script with many bare tuples may come back uncut, since the first cut has to pay for the
+  brackets that Python adds, as in `a, b = (1, 2)`.
+
+### Saving
 - The two files are saved in turn, at the end. They may not match after a kill, a failed save or two
   runs into one folder, and a kill or a failed save loses the search.
 
 ## What's proved
-These hold whatever cuts are proposed, but they're about what the sandboxed Python reports of each run. That isn't
-always what plain Python does, so a result may fail with another error or message there, or not at all, whatever its
-label says. **Run `smallest.py` once yourself before you send it.** REVIEWS.md has the known cases.
+The compiler proves the rules below for every script, whatever cuts are proposed. They're about what the sandboxed Python
+reports of each run, which isn't always what plain Python does. Nothing is proved about the Python code itself.
 
 - **The same failure.** A version is accepted if it's strictly smaller and fails like your script in each of three
   runs, or 20 if it can see a set's order. That means a class with the same full name, and the same wording, from the same
@@ -199,6 +234,8 @@ label says. **Run `smallest.py` once yourself before you send it.** REVIEWS.md h
   still move the script in the instant between that check and the save.
 
 ## What's only tested
+Plain Python here means one that has no packages installed, and runs outside the sandbox. The tests check these things:
+
 - That errors are blamed on the right statement, and that cuts keep the marks. `test/marks.py` tries
   both on generated scripts, with 22 forms of statement. `test/generated.py` shrinks a script that
   fails in each form, among look-alike errors, and checks the results with plain Python.
@@ -208,7 +245,7 @@ label says. **Run `smallest.py` once yourself before you send it.** REVIEWS.md h
   as it does in plain Python, which `test/plain.py` compares.
 - That no needed import is cut (`test/imports.py`), that a script that stops at a file beside it is refused
   (`test/beside.py`), that messages read as your partner's will (`test/messages.py`), and that a script that Python
-  won't read is refused (`test/odd_bytes.py`). These compare with a Python that has no packages installed.
+  won't read is refused (`test/odd_bytes.py`). These also compare with plain Python.
 - That a run sees nothing of an earlier one, and can't change your files. The sandbox enforces that.
 - That the search goes on after a candidate kills or hangs Python, in `test/hostile.sh`, and that its
   result is saved if the Python that makes the cuts dies.
@@ -218,3 +255,12 @@ label says. **Run `smallest.py` once yourself before you send it.** REVIEWS.md h
 - Reading the arguments, the two files' names, the warning, and the record's layout and other lines.
 - `slow/large.sh` shrinks a script of 3,600 lines and one with 100,000 numbers, in about a minute each,
   with and without the options. `slow/example.sh` tries `--exact` on the example.
+
+## Working on the program
+The Stet code makes every decision. Start with `src/progress.stet`, which accepts or refuses each version by the rules in
+`messages.stet`, `seeds.stet` and `cause.stet`. The Python code has two jobs: `src/cutter.py` proposes cuts, and
+`src/runner.py` runs one version and reports how it ended. requirements.txt lists the modules that each of them uses,
+and a new one has to be added there. NOTES.md has the finer rules.
+
+To check a change, run `stet prove --thorough` and then `stet test --thorough --scripts`. The scripts need `--thorough`,
+since the quicker build prints a warning after Ctrl-C that `test/label.py` doesn't expect.
