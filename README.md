@@ -217,9 +217,9 @@ reports of each run, which isn't always what plain Python does. Nothing is prove
   and comparing their values, which is done by a 128-bit digest, are only tested.
 - **Seeds.** Once a version has no unseeded draw, no later version has one. While there is one, no cut makes a
   statement give fewer seeds. Both rules go by each version's first run. Noticing seeds and draws is only tested.
-- **Limits.** A version is never accepted if one of its runs ran out of steps. The search starts by allowing each run
-  the same memory as your script, and at least the steps that it took. It isn't proved that those limits stay the same
-  after a cut. Counting steps, and allowing enough time, are only tested.
+- **Limits.** A version is never accepted if one of its runs ran out of steps. Each run is allowed the same
+  memory as your script, and at least the steps that it took, and no cut changes those limits.
+  Counting steps, and allowing enough time, are only tested.
 - **The cuts.** The list has one cut for each accepted version, and leads from your script's size to the result's with
   no gap. No accepted version is smaller than the result.
 - **What's saved.** Only two things are ever saved: the result with any label, and a record with a row for each cut.
@@ -234,27 +234,27 @@ reports of each run, which isn't always what plain Python does. Nothing is prove
   still move the script in the instant between that check and the save.
 
 ## What's only tested
-Plain Python here means one that has no packages installed, and runs outside the sandbox. The tests check these things:
+Plain Python here means one that has no packages installed, and runs outside the sandbox.
 
-- That errors are blamed on the right statement, and that cuts keep the marks. `test/marks.py` tries
-  both on generated scripts, with 22 forms of statement. `test/generated.py` shrinks a script that
-  fails in each form, among look-alike errors, and checks the results with plain Python.
-- That two values count as the same just when they should. `test/digests.py` compares that with a slow model,
-  on values that hold themselves. `test/probes.py` checks which statements ran against Python's own trace.
-- The rest of the Python: the cuts and their descriptions, the limits, and that a script fails here
-  as it does in plain Python, which `test/plain.py` compares.
-- That no needed import is cut (`test/imports.py`), that a script that stops at a file beside it is refused
-  (`test/beside.py`), that messages read as your partner's will (`test/messages.py`), and that a script that Python
-  won't read is refused (`test/odd_bytes.py`). These also compare with plain Python.
-- That a run sees nothing of an earlier one, and can't change your files. The sandbox enforces that.
-- That the search goes on after a candidate kills or hangs Python, in `test/hostile.sh`, and that its
-  result is saved if the Python that makes the cuts dies.
-- That the search favors what works, that it ends with no cut left, and that Ctrl-C keeps its result.
-- That `--label` changes no cut, size or exit code. `test/label.py` checks labels against plain Python, in several
-  encodings and after Ctrl-C.
-- Reading the arguments, the two files' names, the warning, and the record's layout and other lines.
-- `slow/large.sh` shrinks a script of 3,600 lines and one with 100,000 numbers, in about a minute each,
+- **The failing statement.** `test/marks.py` checks that an error is blamed on the right statement, and that each cut keeps
+  track of where its statements came from. It uses generated scripts, with 22 forms of statement. `test/generated.py`
+  shrinks a script that fails in each form, among look-alike errors, and runs the results in plain Python.
+- **Agreeing with plain Python.** `test/plain.py` checks that a script fails here as it does there. Other scripts check that
+  no needed import is cut (`test/imports.py`), that a script that stops at a file beside it is refused (`test/beside.py`),
+  that messages read as your partner's will (`test/messages.py`), and that a script that Python won't read is refused
+  (`test/odd_bytes.py`).
+- **The cause.** `test/digests.py` checks against a slow model that two values count as the same just when they should,
+  even if they hold themselves. `test/probes.py` checks which statements ran against Python's own trace.
+- **The sandbox.** Tests check that a run sees nothing of an earlier one, and can't change your files. `test/hostile.sh`
+  checks that the search goes on after a version kills or hangs Python.
+- **The search.** Tests check that it favors what works and ends with no cut left, and that its result is saved after
+  Ctrl-C, or if the Python that makes the cuts dies.
+- **The label.** Tests check that `--label` changes no cut, size or exit code. `test/label.py` checks labels against plain
+  Python, in several encodings and after Ctrl-C.
+- **Large scripts.** `slow/large.sh` shrinks a script of 3,600 lines and one with 100,000 numbers, in about a minute each,
   with and without the options. `slow/example.sh` tries `--exact` on the example.
+- **The rest.** The cuts and their descriptions, the three limits, reading the arguments, the two files' names, the warning,
+  and the record's layout and other lines are all only tested too.
 
 ## Working on the program
 The Stet code makes every decision. Start with `src/progress.stet`, which accepts or refuses each version by the rules in
