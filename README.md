@@ -217,7 +217,7 @@ reports of each run, which isn't always what plain Python does. Nothing is prove
   and comparing their values, which is done by a 128-bit digest, are only tested.
 - **Seeds.** Once a version has no unseeded draw, no later version has one. While there is one, no cut makes a
   statement give fewer seeds. Both rules go by each version's first run. Noticing seeds and draws is only tested.
-- **Limits.** A version is never accepted if one of its runs ran out of steps. Each run is allowed the same
+- **Limits.** A version is never accepted if one of its runs ran out of steps. The search starts by allowing each run the same
   memory as your script, and at least the steps that it took, and no cut changes those limits.
   Counting steps, and allowing enough time, are only tested.
 - **The cuts.** The list has one cut for each accepted version, and leads from your script's size to the result's with
